@@ -1,0 +1,25 @@
+# Notes
+
+## Open questions about the spec
+Each has the answer that the package gives today.
+
+- **Is a percentile interpolated?** No. "The 90th percentile and up" is the top tenth of the
+  records, so a cutoff is always a value that some peer has.
+- **What is a tenth of 15 records, and is the item that crosses 80% of sales in or out?** The rule
+  declares whether to round up or down. That's separate from how it treats ties.
+- **Does a record that an earlier rule took, or that misses a floor, still count as a peer?** Yes.
+  So "top 80%" and then "top 95%" are both shares of the whole group.
+- **What if even the widest group is too small?** The grouping declares whether to use it anyway,
+  let nobody pass or refuse the call.
+- **What is a share of a total that has negative parts?** It has no one meaning, so it's refused.
+
+## Rules that must always hold
+1. Records with equal values in the same groups get the same category.
+2. A tie across a boundary is all in or all out, as the rule declares.
+3. Applying the reported cutoffs as plain thresholds reproduces every assignment.
+4. A relative test takes just the places that its rank, percentile or share allows, and never
+   passes over a record to take one that's behind it.
+5. A record gets the first rule that it meets, and no rank gets it past an absolute floor.
+6. A group that's too small is compared with the narrowest wider group that's large enough, and
+   a group that's large enough is compared with itself.
+7. The order of the records changes nobody's category and no cutoff.
