@@ -1,0 +1,68 @@
+// Ranks a group's values, and finds the threshold that fills a number of places.
+import ./threshold { Threshold }
+
+// Where the places are counted from: the highest value or the lowest.
+pub type End = top | bottom
+
+// What happens to equal values when only some of them have a place.
+pub type Ties = include | exclude
+
+pub fn End.is_ahead(self, value: Int, other: Int) -> Bool {
+  match self {
+    :top => value > other
+    :bottom => value < other
+  }
+}
+
+// Returns the values with first place first.
+pub fn rank(values: [Int], end: End) -> List<Int> {
+  claim is_permutation(result, values) and is_ranked(result, end)
+
+  var ranked = copy values
+  ranked.sort_with((a, b) => end.is_ahead(a, b))
+  ranked
+}
+
+// Returns the threshold that admits the first `places` values, with a tie at the boundary settled.
+pub fn threshold_for(ranked: [Int], end: End, places: Size, ties: Ties) -> Threshold {
+  require places <= ranked.size
+  proved require is_ranked(ranked, end)
+  claim every value in ranked {
+    result.admits(value) == has_place(value, ranked, end, places, ties)
+  }
+
+  if places == 0 { return :nobody }
+  last = ranked[places - 1]
+  splits_tie = ranked.get(places) == last
+  if not splits_tie or ties is :include { return reaching(last, end) }
+
+  tie_start = ranked.partition_point(value => end.is_ahead(value, last))
+  if tie_start == 0 { :nobody } else { reaching(ranked[tie_start - 1], end) }
+}
+
+// Admits a value and everything that's ahead of it.
+fn reaching(value: Int, end: End) -> Threshold {
+  match end {
+    :top => :at_least(value)
+    :bottom => :at_most(value)
+  }
+}
+
+pub spec fn is_ranked(values: [Int], end: End) -> Bool {
+  every j in 0..values.size {
+    every i in 0..j { not beats(values[j], values[i], end) }
+  }
+}
+
+pub spec fn beats(value: Int, other: Int, end: End) -> Bool {
+  if end is :top { value > other } else { value < other }
+}
+
+// What it means to be among the first `places`, whatever order the peers are in. An included tie
+// needs a place for one of its members, and an excluded tie needs places for them all.
+pub spec fn has_place(value: Int, peers: [Int], end: End, places: Int, ties: Ties) -> Bool {
+  match ties {
+    :include => peers.count(peer => beats(peer, value, end)) < places
+    :exclude => peers.count(peer => not beats(value, peer, end)) <= places
+  }
+}

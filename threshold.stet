@@ -1,0 +1,24 @@
+// A plain test of one value. An absolute condition is one, and a relative one turns into one.
+pub type Threshold = at_least(Int) | at_most(Int) | nobody
+
+pub fn Threshold.admits(self, value: Int) -> Bool {
+  match self {
+    :at_least(floor) => value >= floor
+    :at_most(ceiling) => value <= ceiling
+    :nobody => false
+  }
+}
+
+Threshold is Shown {
+  fn text(self) -> Text {
+    match self {
+      :at_least(floor) => "at least {floor}"
+      :at_most(ceiling) => "at most {ceiling}"
+      :nobody => "nobody"
+    }
+  }
+}
+
+expect Threshold.at_least(5).admits(5) and not Threshold.at_least(5).admits(4)
+expect Threshold.at_most(5).admits(5) and not Threshold.at_most(5).admits(6)
+expect not Threshold.nobody.admits(0)
