@@ -1,0 +1,39 @@
+// The things that are classified, and what can be wrong with one.
+
+// Labels say which groups a record is in, and values are what the rules test. A value of none is
+// unknown. Leaving a measure out altogether is a flaw, so that a misspelled name is noticed.
+pub data Record { labels: Map<Text, Text> = Map(), values: Map<Text, Int?> = Map() }
+
+// Why a record can't be classified.
+pub type Flaw = no_measure(Text)
+
+// A flaw in the record at this index of the caller's list.
+pub data BadRecord { index: Size, flaw: Flaw }
+
+pub fn Record.with_label(take self, name: Str, label: Str) -> Record {
+  var record = take self
+  record.labels[name] = label
+  record
+}
+
+pub fn Record.with_value(take self, measure: Str, value: Int?) -> Record {
+  var record = take self
+  record.values[measure] = value
+  record
+}
+
+internal fn Record.value(self, measure: Str) -> Int? fails Flaw {
+  @values.get(measure) else fail :no_measure(measure)
+}
+
+Flaw is Shown {
+  fn text(self) -> Text {
+    match self {
+      :no_measure(measure) => "it has no measure named {measure}"
+    }
+  }
+}
+
+BadRecord is Shown {
+  fn text(self) -> Text { "can't classify the record at index {@index}: {@flaw}" }
+}

@@ -1,0 +1,14 @@
+import peerrank { Record, Scheme, classify }
+
+pub fn store(country: Str, region: Str, sales: Int?) -> Record {
+  Record {}.with_label("country", country).with_label("region", region).with_value("sales", sales)
+}
+
+pub fn stores(country: Str, region: Str, sales: [Int]) -> List<Record> {
+  sales.map(amount => store(country, region, amount))
+}
+
+// Joins the records' categories, which are one character each in these tests.
+pub fn categories(records: [Record], scheme: Scheme) -> Text {
+  classify(records, scheme).assignments.map(assignment => assignment.category).join("")
+}
