@@ -3,6 +3,10 @@
 
 pub module
 
+import ./cutoff { cutoffs_by_group }
+import ./peers { Member }
+import ./quota
+import ./ranking
 import ./record as record_types
 import ./scheme as scheme_types
 import ./threshold
@@ -16,29 +20,55 @@ pub type Condition = scheme_types.Condition
 pub type Criterion = scheme_types.Criterion
 pub type Assignment = scheme_types.Assignment
 pub type Threshold = threshold.Threshold
+pub type Grouping = peers.Grouping
+pub type Selection = cutoff.Selection
+pub type End = ranking.End
+pub type Ties = ranking.Ties
+pub type Quota = quota.Quota
+pub type Fraction = quota.Fraction
+pub type Rounding = quota.Rounding
+pub type CutoffKey = cutoff.CutoffKey
+pub type Cutoff = cutoff.Cutoff
 
-// There's one assignment for each record, in the records' order.
-pub data Classification { assignments: List<Assignment> }
-
-// Gives every record its category.
-pub fn classify(records: [Record], scheme: Scheme) -> Classification fails BadRecord {
-  check_measures(records, scheme)
-  assignments = records.map(record => {
-    scheme.assign(record) catch _ { panic("every record was checked") }
-  })
-
-  Classification { assignments }
+pub data Classification {
+  // One for each record, in the records' order.
+  assignments: List<Assignment>,
+  // One for each relative condition and each of its groups, in the rules' order.
+  cutoffs: Map<CutoffKey, Cutoff>,
 }
 
-// Checks even the rules that no record would reach, so that a mistake in one shows at once.
-fn check_measures(records: [Record], scheme: Scheme) {
-  for rule in scheme.rules {
-    for condition in rule.conditions {
-      if records.find_where(record => not record.values.has(condition.measure)) is some(index) {
-        fail BadRecord { index, flaw: :no_measure(condition.measure) }
+// Gives every record its category, and reports the cutoff that each relative condition turned into
+// for each group.
+pub fn classify(records: [Record], scheme: Scheme) -> Classification fails BadRecord {
+  cutoffs = find_cutoffs(records, scheme)
+  assignments = records.map(record => {
+    scheme.assign(record, cutoffs) catch _ { panic("finding the cutoffs checked every record") }
+  })
+
+  Classification { assignments, cutoffs }
+}
+
+// This checks the records against every condition, even one that none of them would reach, so that
+// a mistake in a rule shows at once.
+fn find_cutoffs(records: [Record], scheme: Scheme) -> Map<CutoffKey, Cutoff> {
+  var cutoffs = Map<CutoffKey, Cutoff>()
+  for rule_index, rule in scheme.rules {
+    for index, condition in rule.conditions {
+      members = read_members(records, condition)
+      :relative(selection, _) = condition.criterion else continue
+      for group, found in cutoffs_by_group(members, selection) {
+        cutoffs[CutoffKey { rule: rule_index, condition: index, group }] = found
       }
     }
   }
+
+  cutoffs
+}
+
+fn read_members(records: [Record], condition: Condition) -> List<Member> {
+  List.filled_by(records.size, index => {
+    condition.read_member(records[index]) catch flaw { fail BadRecord { index, flaw } }
+  })
 }
 
 // The value is `floor` or more.
@@ -49,4 +79,20 @@ pub fn at_least(measure: Str, floor: Int) -> Condition {
 // The value is `ceiling` or less.
 pub fn at_most(measure: Str, ceiling: Int) -> Condition {
   Condition { measure, criterion: :absolute(:at_most(ceiling)) }
+}
+
+// The value is among the highest of its peers.
+pub fn top(measure: Str, quota: Quota, grouping: Grouping, ties: Ties) -> Condition {
+  Condition { measure, criterion: :relative(Selection { end: :top, quota, ties }, grouping) }
+}
+
+// The value is among the lowest of its peers.
+pub fn bottom(measure: Str, quota: Quota, grouping: Grouping, ties: Ties) -> Condition {
+  Condition { measure, criterion: :relative(Selection { end: :bottom, quota, ties }, grouping) }
+}
+
+pub fn percent(part: Int) -> Fraction {
+  require 0 <= part <= 100
+
+  Fraction { part, whole: 100 }
 }

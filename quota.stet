@@ -3,12 +3,6 @@
 // An exact ratio, so that a third of nine records is three however it's rounded.
 pub data Fraction { part: Int, whole: Int } where 0 <= part <= whole and whole >= 1
 
-pub fn percent(part: Int) -> Fraction {
-  require 0 <= part <= 100
-
-  Fraction { part, whole: 100 }
-}
-
 // Whether the one record that straddles a fraction's boundary gets a place.
 pub type Rounding = round_up | round_down
 

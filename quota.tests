@@ -1,3 +1,4 @@
+fn percent(part: Int) -> Fraction { Fraction { part, whole: 100 } }
 fn ones(count: Size) -> List<Int> { List.filled(count, 1) }
 
 test "a rank takes that many places, or all that there are" {

@@ -5,7 +5,10 @@
 pub data Record { labels: Map<Text, Text> = Map(), values: Map<Text, Int?> = Map() }
 
 // Why a record can't be classified.
-pub type Flaw = no_measure(Text)
+// - `no_measure` and `no_label` hold a name that a rule uses and the record lacks.
+// - `negative_share` holds a measure that a rule takes a share of, and that's below zero.
+// - `no_cutoff` holds the group of a later record, when no classified record was in that group.
+pub type Flaw = no_measure(Text) | no_label(Text) | negative_share(Text) | no_cutoff(List<Text>)
 
 // A flaw in the record at this index of the caller's list.
 pub data BadRecord { index: Size, flaw: Flaw }
@@ -26,10 +29,17 @@ internal fn Record.value(self, measure: Str) -> Int? fails Flaw {
   @values.get(measure) else fail :no_measure(measure)
 }
 
+internal fn Record.label(self, name: Str) -> Text fails Flaw {
+  @labels.get(name) else fail :no_label(name)
+}
+
 Flaw is Shown {
   fn text(self) -> Text {
     match self {
       :no_measure(measure) => "it has no measure named {measure}"
+      :no_label(name) => "it has no label named {name}"
+      :negative_share(measure) => "its value for {measure} is negative, so it has no share"
+      :no_cutoff(group) => "there's no cutoff for its group, {group}"
     }
   }
 }

@@ -1,0 +1,87 @@
+import peerrank {
+  BadRecord, CutoffKey, Grouping, Rule, Scheme, at_least, bottom, classify, percent, top,
+}
+import ./helpers { categories, one_rule, store, stores }
+
+const by_region = Grouping { by: ["region"] }
+const everyone = Grouping { by: [] }
+
+test "each group gets its own cutoff" {
+  records = stores("UK", "North", [10, 30, 20]) + stores("UK", "South", [300, 100, 200])
+  scheme = one_rule([at_least("sales", 0), top("sales", :rank(2), by_region, ties: :include)])
+  expect categories(records, scheme) == "-AAA-A"
+  expect classify(records, scheme).cutoffs.map((key, cutoff) => (key, cutoff.threshold)) == [
+    (CutoffKey { rule: 0, condition: 1, group: ["North"] }, :at_least(20)),
+    (CutoffKey { rule: 0, condition: 1, group: ["South"] }, :at_least(200)),
+  ]
+}
+
+test "a tie across the boundary is included or excluded as a whole" {
+  records = stores("UK", "North", [2, 1, 2, 9])
+  half: peerrank.Quota = :percentile(percent(50), :round_up)
+  expect categories(records, one_rule([bottom("sales", half, by_region, ties: :include)])) == "AAA-"
+  expect categories(records, one_rule([bottom("sales", half, by_region, ties: :exclude)])) == "-A--"
+}
+
+test "the best of a weak group doesn't get past a floor" {
+  records = stores("UK", "North", [10, 30]) + stores("UK", "South", [300, 100])
+  scheme = one_rule([top("sales", :rank(1), by_region, ties: :include), at_least("sales", 50)])
+  expect categories(records, scheme) == "--A-"
+}
+
+test "a later rule's share counts the records that an earlier rule took" {
+  most = top("sales", :share(percent(80), :round_up), everyone, ties: :include)
+  nearly_all = top("sales", :share(percent(95), :round_up), everyone, ties: :include)
+  scheme = Scheme {
+    rules: [
+      Rule { category: "A", conditions: [most] },
+      Rule { category: "B", conditions: [nearly_all] },
+    ],
+    otherwise: "C",
+  }
+
+  expect categories(stores("UK", "North", [50, 30, 10, 6, 4, 0]), scheme) == "AABBCC"
+}
+
+test "one rule can use two groupings" {
+  records = stores("UK", "North", [10, 30]) + stores("UK", "South", [300, 100])
+  local = top("sales", :rank(1), by_region, ties: :include)
+  overall = top("sales", :rank(2), everyone, ties: :include)
+  expect categories(records, one_rule([local, overall])) == "--A-"
+}
+
+test "a record whose value is unknown isn't a peer" {
+  records = stores("UK", "North", [1, 2]) + [store("UK", "North", none), store("UK", "West", none)]
+  half = bottom("sales", :percentile(percent(50), :round_up), by_region, ties: :include)
+  expect categories(records, one_rule([half])) == "A---"
+  cutoffs = classify(records, one_rule([half])).cutoffs
+  expect cutoffs.map((_, cutoff) => (cutoff.peer_count, cutoff.threshold))
+    == [(2, :at_most(1)), (0, :nobody)]
+}
+
+test "a negative value can be ranked, but has no share" {
+  records = stores("UK", "North", [5, -1])
+  expect categories(records, one_rule([bottom("sales", :rank(1), everyone, ties: :include)]))
+    == "-A"
+  most = top("sales", :share(percent(80), :round_up), everyone, ties: :include)
+  expect classify(records, one_rule([most])) fails BadRecord {
+    index: 1,
+    flaw: :negative_share("sales"),
+  }
+}
+
+test "a record that lacks a label is refused" {
+  best = top("sales", :rank(1), Grouping { by: ["city"] }, ties: :include)
+  expect classify(stores("UK", "North", [5]), one_rule([best])) fails BadRecord {
+    index: 0,
+    flaw: :no_label("city"),
+  }
+}
+
+test "the cutoffs apply to a later record, if its group has them" {
+  scheme = one_rule([top("sales", :rank(1), by_region, ties: :include)])
+  cutoffs = classify(stores("UK", "North", [10, 30]), scheme).cutoffs
+  expect scheme.assign(store("UK", "North", 30), cutoffs).category == "A"
+  expect scheme.assign(store("UK", "North", 29), cutoffs).category == "-"
+  expect scheme.assign(store("UK", "West", 99), cutoffs) fails :no_cutoff(["West"])
+}
