@@ -1,5 +1,5 @@
 // Turns a relative test into a concrete cutoff for each group.
-import ./peers { Group, Member, pool_values }
+import ./peers { Group, Grouping, Member, pool_values }
 import ./quota { Quota, count_places }
 import ./ranking { End, Ties, rank, threshold_for }
 import ./threshold { Threshold }
@@ -11,6 +11,10 @@ pub data Selection { end: End, quota: Quota, ties: Ties }
 // other fields explain it.
 pub data Cutoff {
   threshold: Threshold,
+  // The group whose values were ranked, which is a wider one if this group was too small.
+  compared_with: Group,
+  // Whether even that one was too small, so that the grouping's last resort applied.
+  is_too_small: Bool,
   // How many records were ranked. Those whose value is unknown aren't.
   peer_count: Size,
   // How many of them the quota asked for. A tie can make the threshold admit more or fewer.
@@ -21,16 +25,48 @@ pub data Cutoff {
 pub data CutoffKey { rule: Size, condition: Size, group: Group }
 pub type Cutoffs = Map<CutoffKey, Cutoff>
 
+// Even the widest comparison for `group` has too few values, and its grouping says to refuse.
+pub data TooFewPeers { measure: Text, group: Group, peer_count: Size, min_size: Size }
+
+TooFewPeers is Shown {
+  fn text(self) -> Text {
+    "the widest comparison for {@group} has {@peer_count.with_noun("value", "values")} "
+      + "for {@measure}, and min_size is {@min_size}"
+  }
+}
+
 // Returns a cutoff for each member's group, in the order that the groups first appear.
-pub fn cutoffs_by_group(members: [Member], selection: Selection) -> Map<Group, Cutoff> {
+pub fn cutoffs_by_group(
+  members: [Member],
+  selection: Selection,
+  grouping: Grouping,
+) -> Map<Group, Cutoff> {
+  pools = pool_values(members)
   var cutoffs = Map<Group, Cutoff>()
-  for group, values in pool_values(members) { cutoffs[group] = cutoff_among(values, selection) }
+
+  // Many small groups may borrow the same large one, which should only be sorted once.
+  var by_comparison = Map<Group, Cutoff>()
+  for member in members {
+    if cutoffs.has(member.group) { continue }
+    compared_with = grouping.comparison_group(member.group, pools)
+    cutoffs[member.group] = by_comparison.get_or_insert_by(compared_with, () => {
+      cutoff_among(compared_with, pools.get(compared_with) else [], selection, grouping)
+    })
+  }
+
   cutoffs
 }
 
-fn cutoff_among(values: [Int], selection: Selection) -> Cutoff {
+fn cutoff_among(
+  compared_with: Group,
+  values: [Int],
+  selection: Selection,
+  grouping: Grouping,
+) -> Cutoff {
+  is_too_small = values.size < grouping.min_size
+  can_compare = not is_too_small or grouping.if_still_too_small is :compare_anyway
   ranked = rank(values, selection.end)
-  places = count_places(ranked, selection.quota)
+  places = if can_compare { count_places(ranked, selection.quota) } else { 0 }
   threshold = threshold_for(ranked, selection.end, places, selection.ties)
-  Cutoff { threshold, peer_count: values.size, places }
+  Cutoff { threshold, compared_with, is_too_small, peer_count: values.size, places }
 }

@@ -21,6 +21,7 @@ pub type Criterion = scheme_types.Criterion
 pub type Assignment = scheme_types.Assignment
 pub type Threshold = threshold.Threshold
 pub type Grouping = peers.Grouping
+pub type LastResort = peers.LastResort
 pub type Selection = cutoff.Selection
 pub type End = ranking.End
 pub type Ties = ranking.Ties
@@ -29,6 +30,7 @@ pub type Fraction = quota.Fraction
 pub type Rounding = quota.Rounding
 pub type CutoffKey = cutoff.CutoffKey
 pub type Cutoff = cutoff.Cutoff
+pub type TooFewPeers = cutoff.TooFewPeers
 
 pub data Classification {
   // One for each record, in the records' order.
@@ -39,7 +41,7 @@ pub data Classification {
 
 // Gives every record its category, and reports the cutoff that each relative condition turned into
 // for each group.
-pub fn classify(records: [Record], scheme: Scheme) -> Classification fails BadRecord {
+pub fn classify(records: [Record], scheme: Scheme) -> Classification fails BadRecord | TooFewPeers {
   cutoffs = find_cutoffs(records, scheme)
   assignments = records.map(record => {
     scheme.assign(record, cutoffs) catch _ { panic("finding the cutoffs checked every record") }
@@ -55,8 +57,17 @@ fn find_cutoffs(records: [Record], scheme: Scheme) -> Map<CutoffKey, Cutoff> {
   for rule_index, rule in scheme.rules {
     for index, condition in rule.conditions {
       members = read_members(records, condition)
-      :relative(selection, _) = condition.criterion else continue
-      for group, found in cutoffs_by_group(members, selection) {
+      :relative(selection, grouping) = condition.criterion else continue
+      for group, found in cutoffs_by_group(members, selection, grouping) {
+        if found.is_too_small and grouping.if_still_too_small is :refuse {
+          fail TooFewPeers {
+            measure: condition.measure,
+            group,
+            peer_count: found.peer_count,
+            min_size: grouping.min_size,
+          }
+        }
+
         cutoffs[CutoffKey { rule: rule_index, condition: index, group }] = found
       }
     }

@@ -1,26 +1,50 @@
 // Decides who each record is compared with.
 import ./record { Flaw, Record }
 
-// Records are peers if they have the same label for each name in `by`. With no names, everyone is.
-pub data Grouping { by: List<Text> }
+// Records are in the same group if they have the same label for each name in `within` and `by`.
+// With no names at all, everyone is in one group.
+pub data Grouping {
+  // Widest first, as in ["country", "region"]. A small group widens by dropping the last of them.
+  by: List<Text>,
+  // The fewest known values that a comparison needs.
+  min_size: Size = 0,
+  // Names that are never dropped, such as a currency.
+  within: List<Text> = [],
+  if_still_too_small: LastResort = :refuse,
+}
 
-// A group's labels, in the order that its grouping names them.
+// What happens when even the widest group has fewer than `min_size` values.
+pub type LastResort = refuse | admit_nobody | compare_anyway
+
+// A group's labels: those for `within`, and then those for `by`. A wider group's are a prefix.
 pub type Group = List<Text>
 
 // A record, as one condition sees it.
 pub data Member { group: Group, value: Int? }
 
 pub fn Grouping.group_of(self, record: Record) -> Group fails Flaw {
-  @by.map(name => record.label(name))
+  (@within + @by).map(name => record.label(name))
 }
 
-// Returns the known values in each member's group.
-pub fn pool_values(members: [Member]) -> Map<Group, List<Int>> {
-  var pools = Map<Group, List<Int>>()
+// The known values in each group.
+pub type Pools = Map<Group, List<Int>>
+
+// Pools the values for each member's group, and for every group that's wider.
+pub fn pool_values(members: [Member]) -> Pools {
+  var pools: Pools = Map()
   for member in members {
-    edit pool = pools.get_or_insert(member.group, [])
-    if member.value is some(value) { pool.push(value) }
+    value = member.value else continue
+    for depth in 0..member.group.size + 1 {
+      pools.get_or_insert(member.group[..depth], []).push(value)
+    }
   }
 
   pools
+}
+
+// Returns the narrowest group that contains this one and is large enough, or else the widest.
+pub fn Grouping.comparison_group(self, group: Group, pools: Pools) -> Group {
+  var depth = group.size
+  while depth > @within.size and (pools.get(group[..depth])?.size else 0) < @min_size { depth -= 1 }
+  group[..depth]
 }

@@ -1,0 +1,62 @@
+import peerrank { Grouping, Record, Scheme, TooFewPeers, classify, top }
+import ./helpers { categories, one_rule, store, stores }
+
+fn best_of(grouping: Grouping) -> Scheme {
+  one_rule([top("sales", :rank(1), grouping, ties: :include)])
+}
+
+fn comparisons(records: [Record], grouping: Grouping) -> List<Text> {
+  classify(records, best_of(grouping)).cutoffs.map((_, cutoff) => cutoff.compared_with.join("/"))
+}
+
+fn chain() -> List<Record> {
+  stores("UK", "North", [10, 20, 30]) + stores("UK", "Isles", [40]) + stores("FR", "North", [5, 35])
+}
+
+const regions = Grouping { by: ["country", "region"], min_size: 3 }
+const regions_at_home = Grouping { within: ["country"], by: ["region"], min_size: 3 }
+
+test "a small group borrows the narrowest group that's large enough" {
+  expect comparisons(chain(), regions) == ["UK/North", "UK", ""]
+  expect comparisons(chain(), Grouping { ..regions, min_size: 2 }) == ["UK/North", "UK", "FR/North"]
+  expect comparisons(chain(), Grouping { ..regions, min_size: 4 }) == ["UK", "UK", ""]
+}
+
+test "a group that's large enough keeps its own cutoff when a neighbor borrows it" {
+  expect categories(chain(), best_of(regions)) == "--AA--"
+}
+
+test "unknown values don't make a group large enough" {
+  records = chain() + [store("FR", "North", none), store("UK", "West", none)]
+  expect comparisons(records, regions) == ["UK/North", "UK", "", "UK"]
+}
+
+test "by default, a group that can't widen enough is refused" {
+  problem = TooFewPeers { measure: "sales", group: ["FR", "North"], peer_count: 2, min_size: 3 }
+  expect classify(chain(), best_of(regions_at_home)) fails TooFewPeers {
+    measure: "sales",
+    group: ["FR", "North"],
+    peer_count: 2,
+    min_size: 3,
+  }
+
+  expect "{problem}"
+    == `the widest comparison for ["FR", "North"] has 2 values for sales, and min_size is 3`
+}
+
+test "a group that can't widen enough may admit nobody, or compare anyway" {
+  closed = Grouping { ..regions_at_home, if_still_too_small: :admit_nobody }
+  open = Grouping { ..regions_at_home, if_still_too_small: :compare_anyway }
+  expect categories(chain(), best_of(closed)) == "--AA--"
+  expect categories(chain(), best_of(open)) == "--AA-A"
+
+  grouping = each(closed, open)
+  expect comparisons(chain(), grouping) == ["UK/North", "UK", "FR"]
+  cutoffs = classify(chain(), best_of(grouping)).cutoffs
+  expect cutoffs.map((_, cutoff) => cutoff.is_too_small) == [false, false, true]
+}
+
+test "labels that would read the same when joined are different groups" {
+  records = stores("a/b", "c", [1]) + stores("a", "b/c", [2]) + stores("a", "", [3])
+  expect categories(records, best_of(Grouping { ..regions, min_size: 1 })) == "AAA"
+}
