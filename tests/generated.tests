@@ -1,0 +1,163 @@
+// Tries the whole package on random records and schemes. They're drawn from a few labels and
+// values, so that ties and small groups are common.
+import peerrank {
+  BadRecord, Condition, Cutoff, CutoffKey, End, Fraction, Grouping, LastResort, Quota, Record,
+  Rounding, Rule, Scheme, Selection, Ties, TooFewPeers, at_least, at_most, classify,
+}
+import random { Rng }
+import ./model
+
+const measures: List<Text> = ["sales", "growth"]
+const label_names: List<Text> = ["country", "region", "format"]
+
+fn pick<T: Copy + Owned>(edit rng: Rng, choices: [T]) -> T { choices[rng.below(choices.size)] }
+
+fn draw_record(edit rng: Rng) -> Record {
+  var record = Record {}
+  for name in label_names { record.labels[name] = "{rng.below(2)}" }
+  for measure in measures {
+    record.values[measure] = match rng.below(30) {
+      0..=2 => none
+      3 => Int.max_value()
+      4 if measure == "growth" => pick(edit rng, [-1, Int.min_value()])
+      else => rng.below(6)
+    }
+  }
+
+  record
+}
+
+fn draw_grouping(edit rng: Rng) -> Grouping {
+  var names = copy label_names
+  rng.shuffle(edit names)
+  used = rng.below(names.size + 1)
+  fixed = rng.below(used + 1)
+  Grouping {
+    within: names[..fixed],
+    by: names[fixed..used],
+    min_size: rng.below(7),
+    if_still_too_small: pick(edit rng, LastResort.all),
+  }
+}
+
+fn draw_quota(edit rng: Rng) -> Quota {
+  whole = 1 + rng.below(10)
+  fraction = Fraction { part: rng.below(whole + 1), whole }
+  rounding = pick(edit rng, Rounding.all)
+  match rng.below(3) {
+    0 => :rank(rng.below(6))
+    1 => :percentile(fraction, rounding)
+    else => :share(fraction, rounding)
+  }
+}
+
+fn draw_condition(edit rng: Rng) -> Condition {
+  measure = pick(edit rng, measures)
+  match rng.below(6) {
+    0 => at_least(measure, rng.below(6))
+    1 => at_most(measure, rng.below(6))
+    else => {
+      selection = Selection {
+        end: pick(edit rng, End.all),
+        quota: draw_quota(edit rng),
+        ties: pick(edit rng, Ties.all),
+      }
+
+      Condition { measure, criterion: :relative(selection, draw_grouping(edit rng)) }
+    }
+  }
+}
+
+fn draw_case(edit rng: Rng) -> (List<Record>, Scheme) {
+  records = List.filled_by(rng.below(25), _ => draw_record(edit rng))
+  rules = List.filled_by(1 + rng.below(3), index => {
+    conditions = List.filled_by(1 + rng.below(2), _ => draw_condition(edit rng))
+    Rule { category: "rule {index}", conditions }
+  })
+
+  (records, Scheme { rules, otherwise: "no rule" })
+}
+
+test "assignments and refusals agree with the model" (seed: u64) {
+  var rng = random.new(seed)
+  (records, scheme) = draw_case(edit rng)
+  for condition in scheme.rules.flat_map(rule => rule.conditions) {
+    if model.has_negative_share(records, condition) {
+      expect classify(records, scheme) fails BadRecord { flaw: :negative_share(_), .. }
+      return
+    }
+
+    if model.has_too_few_peers(records, condition) {
+      expect classify(records, scheme) fails TooFewPeers { .. }
+      return
+    }
+  }
+
+  assignments = classify(records, scheme).assignments
+  expect assignments.size == records.size
+  for index, record in records {
+    rule = model.rule_for(record, records, scheme)
+    expect assignments[index].rule == rule
+    expect assignments[index].category == if rule is some(at) { "rule {at}" } else { "no rule" }
+  }
+}
+
+// What someone would do with only the scheme and the report, calling none of the package's code.
+fn passes_by_hand(
+  record: Record,
+  rule_index: Size,
+  rule: Rule,
+  cutoffs: Map<CutoffKey, Cutoff>,
+) -> Bool {
+  for index, condition in rule.conditions {
+    value = record.values[condition.measure] else return false
+    threshold = match condition.criterion {
+      :absolute(fixed) => fixed
+      :relative(_, grouping) => {
+        group = (grouping.within + grouping.by).map(name => record.labels[name])
+        cutoffs[CutoffKey { rule: rule_index, condition: index, group }].threshold
+      }
+    }
+
+    match threshold {
+      :at_least(floor) if value >= floor => {}
+      :at_most(ceiling) if value <= ceiling => {}
+      else => return false
+    }
+  }
+
+  true
+}
+
+test "the reported cutoffs reproduce every assignment" (seed: u64) {
+  var rng = random.new(seed)
+  (records, scheme) = draw_case(edit rng)
+  found = classify(records, scheme) catch _ { return }  // The model's test covers refusals.
+  for index, record in records {
+    met = List.filled_by(
+      scheme.rules.size,
+      at => passes_by_hand(record, at, scheme.rules[at], found.cutoffs),
+    )
+    expect found.assignments[index].rule == met.find(true)
+  }
+}
+
+test "records that are alike get the same category" (seed: u64) {
+  var rng = random.new(seed)
+  (drawn, scheme) = draw_case(edit rng)
+  twin = draw_record(edit rng)
+  records = [twin.with_label("name", "first")] + drawn + [twin.with_label("name", "last")]
+  found = classify(records, scheme) catch _ { return }
+  expect found.assignments.first() == found.assignments.last()
+}
+
+test "the order of the records doesn't matter" (seed: u64) {
+  var rng = random.new(seed)
+  (records, scheme) = draw_case(edit rng)
+  found = classify(records, scheme) catch _ { return }
+  var order = List.filled_by(records.size, index => index)
+  rng.shuffle(edit order)
+  shuffled = classify(order.map(index => records[index]), scheme)
+  expect shuffled.assignments == order.map(index => found.assignments[index])
+  expect shuffled.cutoffs == found.cutoffs
+}
