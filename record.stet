@@ -47,3 +47,6 @@ Flaw is Shown {
 BadRecord is Shown {
   fn text(self) -> Text { "can't classify the record at index {@index}: {@flaw}" }
 }
+
+expect "{BadRecord { index: 3, flaw: :no_label("region") }}"
+  == "can't classify the record at index 3: it has no label named region"
