@@ -31,10 +31,24 @@ pub type Pools = Map<Group, List<Int>>
 
 // Pools the values for each member's group, and for every group that's wider.
 pub fn pool_values(members: [Member]) -> Pools {
+  claim every group: Group { pool_of(result, group) == values_in(members, group) }
+
   var pools: Pools = Map()
-  for member in members {
+  for at, member in members {
+    invariant every group: Group { pool_of(pools, group) == values_in(members[..at], group) }
+
     value = member.value else continue
+    spec before = pools
     for depth in 0..member.group.size + 1 {
+      invariant every group: Group {
+        pool_of(pools, group)
+          == if group.size < depth and group.is_prefix_of(member.group) {
+            pool_of(before, group) + [value]
+          } else {
+            pool_of(before, group)
+          }
+      }
+
       pools.get_or_insert(member.group[..depth], []).push(value)
     }
   }
@@ -44,7 +58,21 @@ pub fn pool_values(members: [Member]) -> Pools {
 
 // Returns the narrowest group that contains this one and is large enough, or else the widest.
 pub fn Grouping.comparison_group(self, group: Group, pools: Pools) -> Group {
+  require group.size >= @within.size
+  claim result.is_prefix_of(group) and result.size >= @within.size
+  claim pool_of(pools, result).size >= @min_size or result.size == @within.size
+  claim every depth in result.size + 1..group.size + 1 {
+    pool_of(pools, group[..depth]).size < @min_size
+  }
+
   var depth = group.size
   while depth > @within.size and (pools.get(group[..depth])?.size else 0) < @min_size { depth -= 1 }
   group[..depth]
 }
+
+// The known values of the members of a group, including those of its narrower groups.
+pub spec fn values_in(members: [Member], group: [Text]) -> [Int] {
+  members.filter_map(member => if group.is_prefix_of(member.group) { member.value } else { none })
+}
+
+pub spec fn pool_of(pools: Pools, group: [Text]) -> [Int] { pools.get(group) else [] }
