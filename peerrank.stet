@@ -8,7 +8,7 @@ import ./peers { Member }
 import ./quota
 import ./ranking
 import ./record as record_types
-import ./scheme as scheme_types
+import ./scheme as scheme_types { follows_from }
 import ./threshold
 
 pub type Record = record_types.Record
@@ -42,6 +42,13 @@ pub data Classification {
 // Gives every record its category, and reports the cutoff that each relative condition turned into
 // for each group.
 pub fn classify(records: [Record], scheme: Scheme) -> Classification fails BadRecord | TooFewPeers {
+  // Applying the reported cutoffs as plain thresholds reproduces every assignment.
+  claim if succeeds {
+    result.assignments.size == records.size and every index, record in records {
+      follows_from(result.assignments[index], record, scheme, result.cutoffs)
+    }
+  }
+
   cutoffs = find_cutoffs(records, scheme)
   assignments = records.map(record => {
     scheme.assign(record, cutoffs) catch _ { panic("finding the cutoffs checked every record") }

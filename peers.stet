@@ -23,6 +23,8 @@ pub type Group = List<Text>
 pub data Member { group: Group, value: Int? }
 
 pub fn Grouping.group_of(self, record: Record) -> Group fails Flaw {
+  claim if succeeds { is_in(record, result, self) }
+
   (@within + @by).map(name => record.label(name))
 }
 
@@ -68,6 +70,12 @@ pub fn Grouping.comparison_group(self, group: Group, pools: Pools) -> Group {
   var depth = group.size
   while depth > @within.size and (pools.get(group[..depth])?.size else 0) < @min_size { depth -= 1 }
   group[..depth]
+}
+
+// The group is the record's own, and not a wider one.
+pub spec fn is_in(record: Record, group: [Text], grouping: Grouping) -> Bool {
+  names = grouping.within + grouping.by
+  group.size == names.size and every at, name in names { record.labels.get(name) == group[at] }
 }
 
 // The known values of the members of a group, including those of its narrower groups.

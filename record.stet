@@ -50,3 +50,5 @@ BadRecord is Shown {
 
 expect "{BadRecord { index: 3, flaw: :no_label("region") }}"
   == "can't classify the record at index 3: it has no label named region"
+
+pub spec fn known_value(record: Record, measure: Text) -> Int? { try record.values.get(measure) }

@@ -1,7 +1,7 @@
 // Ordered rules, and how they give one record its category.
 import ./cutoff { CutoffKey, Cutoffs, Selection }
-import ./peers { Grouping, Member }
-import ./record { Flaw, Record }
+import ./peers { Grouping, Member, is_in }
+import ./record { Flaw, Record, known_value }
 import ./threshold { Threshold }
 
 // A record gets the category of the first rule that it meets, or else `otherwise`.
@@ -19,6 +19,8 @@ pub data Assignment { category: Text, rule: Size? }
 // Applies cutoffs as plain thresholds, without looking at any other record. They have to come from
 // classifying with this same scheme, but the record needn't be one that was classified.
 pub fn Scheme.assign(self, record: Record, cutoffs: Cutoffs) -> Assignment fails Flaw {
+  claim if succeeds { follows_from(result, record, self, cutoffs) }
+
   for index, rule in @rules {
     if rule.is_met(index, record, cutoffs) {
       return Assignment { category: rule.category, rule: index }
@@ -29,6 +31,8 @@ pub fn Scheme.assign(self, record: Record, cutoffs: Cutoffs) -> Assignment fails
 }
 
 fn Rule.is_met(self, rule_index: Size, record: Record, cutoffs: Cutoffs) -> Bool {
+  claim if succeeds { result == meets(record, self, rule_index, cutoffs) }
+
   for index, condition in @conditions {
     value = record.value(condition.measure) else return false
     threshold = match condition.criterion {
@@ -56,4 +60,48 @@ internal fn Condition.read_member(self, record: Record) -> Member fails Flaw {
   }
 
   Member { group: grouping.group_of(record), value }
+}
+
+// The assignment is that of the first rule whose thresholds all admit the record.
+pub spec fn follows_from(
+  assignment: Assignment,
+  record: Record,
+  scheme: Scheme,
+  cutoffs: Cutoffs,
+) -> Bool {
+  chosen = assignment.rule else scheme.rules.size
+  if chosen > scheme.rules.size { return false }
+  if any earlier in 0..chosen { meets(record, scheme.rules[earlier], earlier, cutoffs) } {
+    return false
+  }
+
+  if assignment.rule is none { return assignment.category == scheme.otherwise }
+  scheme.rules.get(chosen) is some(rule)
+    and meets(record, rule, chosen, cutoffs)
+    and assignment.category == rule.category
+}
+
+pub spec fn meets(record: Record, rule: Rule, rule_index: Size, cutoffs: Cutoffs) -> Bool {
+  every index, condition in rule.conditions {
+    passes(record, condition, rule_index, index, cutoffs)
+  }
+}
+
+spec fn passes(
+  record: Record,
+  condition: Condition,
+  rule_index: Size,
+  index: Size,
+  cutoffs: Cutoffs,
+) -> Bool {
+  value = known_value(record, condition.measure) else return false
+  match condition.criterion {
+    :absolute(threshold) => threshold.admits(value)
+    :relative(_, grouping) => any key, cutoff in cutoffs {
+      key.rule == rule_index
+        and key.condition == index
+        and is_in(record, key.group, grouping)
+        and cutoff.threshold.admits(value)
+    }
+  }
 }

@@ -1,0 +1,51 @@
+// Laws that compare one record's result with another's. This file is only here for its proofs.
+import ./cutoff { Cutoffs }
+import ./peerrank { classify }
+import ./record { Record, known_value }
+import ./scheme { Assignment, Scheme, follows_from, meets }
+
+// Records with equal values in the same groups get the same category, by the same rule.
+pub proof fn equals_are_treated_equally(records: [Record], scheme: Scheme, i: Size, j: Size) {
+  require i < records.size, j < records.size, are_alike(records[i], records[j], scheme)
+  claim if classify(records, scheme) returns found { found.assignments[i] == found.assignments[j] }
+
+  if classify(records, scheme) returns found {
+    alike_records_agree(
+      records[i],
+      records[j],
+      found.assignments[i],
+      found.assignments[j],
+      scheme,
+      found.cutoffs,
+    )
+  }
+}
+
+// The records have equal values and are in the same groups, as far as the scheme looks.
+spec fn are_alike(a: Record, b: Record, scheme: Scheme) -> Bool {
+  every rule in scheme.rules {
+    every condition in rule.conditions {
+      known_value(a, condition.measure) == known_value(b, condition.measure)
+        and if condition.criterion is :relative(_, grouping) {
+          every name in grouping.within + grouping.by { a.labels.get(name) == b.labels.get(name) }
+        }
+    }
+  }
+}
+
+proof fn alike_records_agree(
+  a: Record,
+  b: Record,
+  first: Assignment,
+  second: Assignment,
+  scheme: Scheme,
+  cutoffs: Cutoffs,
+) {
+  require follows_from(first, a, scheme, cutoffs), follows_from(second, b, scheme, cutoffs)
+  require are_alike(a, b, scheme)
+  claim first == second
+
+  prove every index, rule in scheme.rules {
+    meets(a, rule, index, cutoffs) == meets(b, rule, index, cutoffs)
+  }
+}
