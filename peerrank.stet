@@ -3,11 +3,12 @@
 
 pub module
 
-import ./cutoff { cutoffs_by_group }
-import ./peers { Member }
+import ./cutoff
+import ./peers
 import ./quota
 import ./ranking
 import ./record as record_types
+import ./report { find_cutoffs }
 import ./scheme as scheme_types { follows_from }
 import ./threshold
 
@@ -55,38 +56,6 @@ pub fn classify(records: [Record], scheme: Scheme) -> Classification fails BadRe
   })
 
   Classification { assignments, cutoffs }
-}
-
-// This checks the records against every condition, even one that none of them would reach, so that
-// a mistake in a rule shows at once.
-fn find_cutoffs(records: [Record], scheme: Scheme) -> Map<CutoffKey, Cutoff> {
-  var cutoffs = Map<CutoffKey, Cutoff>()
-  for rule_index, rule in scheme.rules {
-    for index, condition in rule.conditions {
-      members = read_members(records, condition)
-      :relative(selection, grouping) = condition.criterion else continue
-      for group, found in cutoffs_by_group(members, selection, grouping) {
-        if found.is_too_small and grouping.if_still_too_small is :refuse {
-          fail TooFewPeers {
-            measure: condition.measure,
-            group,
-            peer_count: found.peer_count,
-            min_size: grouping.min_size,
-          }
-        }
-
-        cutoffs[CutoffKey { rule: rule_index, condition: index, group }] = found
-      }
-    }
-  }
-
-  cutoffs
-}
-
-fn read_members(records: [Record], condition: Condition) -> List<Member> {
-  List.filled_by(records.size, index => {
-    condition.read_member(records[index]) catch flaw { fail BadRecord { index, flaw } }
-  })
 }
 
 // The value is `floor` or more.
