@@ -1,7 +1,7 @@
 // Turns a relative test into a concrete cutoff for each group.
-import ./peers { Group, Grouping, Member, pool_values }
-import ./quota { Quota, count_places }
-import ./ranking { End, Ties, rank, threshold_for }
+import ./peers { Group, Grouping, Member, pool_values, values_in }
+import ./quota { Quota, count_places, fills }
+import ./ranking { End, Ties, has_place, is_ranked, rank, threshold_for }
 import ./threshold { Threshold }
 
 // Which of its peers a relative test takes.
@@ -41,12 +41,24 @@ pub fn cutoffs_by_group(
   selection: Selection,
   grouping: Grouping,
 ) -> Map<Group, Cutoff> {
+  claim every member in members { result.has(member.group) }
+  claim every group, cutoff in result { is_cutoff_for(cutoff, group, members, selection, grouping) }
+
   pools = pool_values(members)
   var cutoffs = Map<Group, Cutoff>()
 
   // Many small groups may borrow the same large one, which should only be sorted once.
   var by_comparison = Map<Group, Cutoff>()
   for member in members {
+    invariant every group, cutoff in cutoffs {
+      is_cutoff_for(cutoff, group, members, selection, grouping)
+    }
+
+    invariant every group, cutoff in by_comparison {
+      cutoff.compared_with == group
+        and is_cutoff_among(cutoff, values_in(members, group), selection, grouping)
+    }
+
     if cutoffs.has(member.group) { continue }
     compared_with = grouping.comparison_group(member.group, pools)
     cutoffs[member.group] = by_comparison.get_or_insert_by(compared_with, () => {
@@ -63,10 +75,61 @@ fn cutoff_among(
   selection: Selection,
   grouping: Grouping,
 ) -> Cutoff {
+  claim result.compared_with == compared_with
+  claim is_cutoff_among(result, values, selection, grouping)
+
   is_too_small = values.size < grouping.min_size
   can_compare = not is_too_small or grouping.if_still_too_small is :compare_anyway
   ranked = rank(values, selection.end)
   places = if can_compare { count_places(ranked, selection.quota) } else { 0 }
   threshold = threshold_for(ranked, selection.end, places, selection.ties)
   Cutoff { threshold, compared_with, is_too_small, peer_count: values.size, places }
+}
+
+// The cutoff comes from the narrowest group around this one that's large enough, or else the
+// widest.
+pub spec fn is_cutoff_for(
+  cutoff: Cutoff,
+  group: [Text],
+  members: [Member],
+  selection: Selection,
+  grouping: Grouping,
+) -> Bool {
+  used = cutoff.compared_with
+  used.is_prefix_of(group)
+    and used.size >= grouping.within.size
+    and (not cutoff.is_too_small or used.size == grouping.within.size)
+    and is_cutoff_among(cutoff, values_in(members, used), selection, grouping)
+    and every depth in used.size + 1..group.size + 1 {
+      values_in(members, group[..depth]).size < grouping.min_size
+    }
+}
+
+// The cutoff has the places that its quota asks for, and admits just the values that have one.
+spec fn is_cutoff_among(
+  cutoff: Cutoff,
+  values: [Int],
+  selection: Selection,
+  grouping: Grouping,
+) -> Bool {
+  opaque
+  has_right_places = if cutoff.is_too_small and grouping.if_still_too_small is not :compare_anyway {
+    cutoff.places == 0
+  } else {
+    any ranked: List<Int> {
+      is_permutation(ranked, values)
+        and is_ranked(ranked, selection.end)
+        and fills(cutoff.places, ranked, selection.quota)
+    }
+  }
+
+  cutoff.peer_count == values.size
+    and cutoff.is_too_small == (values.size < grouping.min_size)
+    and has_right_places
+    and every value: Int {
+      if values.has(value) {
+        cutoff.threshold.admits(value)
+          == has_place(value, values, selection.end, cutoff.places, selection.ties)
+      }
+    }
 }

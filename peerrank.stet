@@ -8,7 +8,7 @@ import ./peers
 import ./quota
 import ./ranking
 import ./record as record_types
-import ./report { find_cutoffs }
+import ./report { find_cutoffs, is_right }
 import ./scheme as scheme_types { follows_from }
 import ./threshold
 
@@ -48,6 +48,11 @@ pub fn classify(records: [Record], scheme: Scheme) -> Classification fails BadRe
     result.assignments.size == records.size and every index, record in records {
       follows_from(result.assignments[index], record, scheme, result.cutoffs)
     }
+  }
+
+  // Each cutoff comes from the right peers, fills its quota and settles ties as declared.
+  claim if succeeds {
+    every key, found in result.cutoffs { is_right(key, found, records, scheme) }
   }
 
   cutoffs = find_cutoffs(records, scheme)

@@ -1,18 +1,28 @@
 // Finds the cutoffs for a whole scheme.
-import ./cutoff { CutoffKey, Cutoffs, TooFewPeers, cutoffs_by_group }
-import ./peers { Member }
-import ./record { BadRecord, Record }
+import ./cutoff { CutoffKey, Cutoffs, TooFewPeers, Cutoff, cutoffs_by_group, is_cutoff_for }
+import ./peers { Grouping, Member, is_in }
+import ./record { BadRecord, Record, known_value }
 import ./scheme { Condition, Scheme }
 
 // This checks the records against every condition, even one that none of them would reach, so that
 // a mistake in a rule shows at once.
 pub fn find_cutoffs(records: [Record], scheme: Scheme) -> Cutoffs {
+  claim if succeeds {
+    every key, cutoff in result { is_right(key, cutoff, records, scheme) }
+  }
+
   var cutoffs: Cutoffs = Map()
   for rule_index, rule in scheme.rules {
+    invariant every key, cutoff in cutoffs { is_right(key, cutoff, records, scheme) }
+
     for index, condition in rule.conditions {
+      invariant every key, cutoff in cutoffs { is_right(key, cutoff, records, scheme) }
+
       members = read_members(records, condition)
       :relative(selection, grouping) = condition.criterion else continue
       for group, found in cutoffs_by_group(members, selection, grouping) {
+        invariant every key, cutoff in cutoffs { is_right(key, cutoff, records, scheme) }
+
         if found.is_too_small and grouping.if_still_too_small is :refuse {
           fail TooFewPeers {
             measure: condition.measure,
@@ -31,7 +41,34 @@ pub fn find_cutoffs(records: [Record], scheme: Scheme) -> Cutoffs {
 }
 
 fn read_members(records: [Record], condition: Condition) -> List<Member> {
+  claim if succeeds and condition.criterion is :relative(_, grouping) {
+    are_read_from(result, records, condition.measure, grouping)
+  }
+
   List.filled_by(records.size, index => {
     condition.read_member(records[index]) catch flaw { fail BadRecord { index, flaw } }
   })
+}
+
+// The key names a relative condition, and the cutoff is what that comes to for the key's group.
+pub spec fn is_right(key: CutoffKey, cutoff: Cutoff, records: [Record], scheme: Scheme) -> Bool {
+  rule = scheme.rules.get(key.rule) else return false
+  condition = rule.conditions.get(key.condition) else return false
+  :relative(selection, grouping) = condition.criterion else return false
+  any members: List<Member> {
+    are_read_from(members, records, condition.measure, grouping)
+      and is_cutoff_for(cutoff, key.group, members, selection, grouping)
+  }
+}
+
+spec fn are_read_from(
+  members: [Member],
+  records: [Record],
+  measure: Text,
+  grouping: Grouping,
+) -> Bool {
+  members.size == records.size and every index, record in records {
+    members[index].value == known_value(record, measure)
+      and is_in(record, members[index].group, grouping)
+  }
 }
