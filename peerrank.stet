@@ -8,7 +8,7 @@ import ./peers
 import ./quota
 import ./ranking
 import ./record as record_types
-import ./report { find_cutoffs, is_right }
+import ./report { covers, find_cutoffs, is_right }
 import ./scheme as scheme_types { follows_from }
 import ./threshold
 
@@ -53,6 +53,11 @@ pub fn classify(records: [Record], scheme: Scheme) -> Classification fails BadRe
   // Each cutoff comes from the right peers, fills its quota and settles ties as declared.
   claim if succeeds {
     every key, found in result.cutoffs { is_right(key, found, records, scheme) }
+  }
+
+  // No group is left out of the report.
+  claim if succeeds {
+    every index, rule in scheme.rules { covers(result.cutoffs, records, index, rule.conditions) }
   }
 
   cutoffs = find_cutoffs(records, scheme)

@@ -31,6 +31,17 @@ pub fn threshold_for(ranked: [Int], end: End, places: Size, ties: Ties) -> Thres
     result.admits(value) == has_place(value, ranked, end, places, ties)
   }
 
+  // Excluding ties never gives out too many places, and including them never leaves one empty.
+  spec admitted = ranked.count(value => result.admits(value))
+  claim if ties is :exclude { admitted <= places } else { admitted >= places }
+
+  // Doing better never costs a place, even with a value that no peer has.
+  claim every value: Int {
+    every better: Int {
+      if result.admits(value) and beats(better, value, end) { result.admits(better) }
+    }
+  }
+
   if places == 0 { return :nobody }
   last = ranked[places - 1]
   splits_tie = ranked.get(places) == last

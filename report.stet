@@ -11,16 +11,36 @@ pub fn find_cutoffs(records: [Record], scheme: Scheme) -> Cutoffs {
     every key, cutoff in result { is_right(key, cutoff, records, scheme) }
   }
 
+  claim if succeeds {
+    every rule_index, rule in scheme.rules { covers(result, records, rule_index, rule.conditions) }
+  }
+
   var cutoffs: Cutoffs = Map()
   for rule_index, rule in scheme.rules {
     invariant every key, cutoff in cutoffs { is_right(key, cutoff, records, scheme) }
+    invariant every done in 0..rule_index {
+      covers(cutoffs, records, done, scheme.rules[done].conditions)
+    }
 
     for index, condition in rule.conditions {
       invariant every key, cutoff in cutoffs { is_right(key, cutoff, records, scheme) }
+      invariant every done in 0..rule_index {
+        covers(cutoffs, records, done, scheme.rules[done].conditions)
+      }
+
+      invariant covers(cutoffs, records, rule_index, rule.conditions[..index])
 
       members = read_members(records, condition)
       :relative(selection, grouping) = condition.criterion else continue
-      for group, found in cutoffs_by_group(members, selection, grouping) {
+      by_group = cutoffs_by_group(members, selection, grouping)
+      spec before = cutoffs
+      for group, found in by_group {
+        invariant every key, _ in before { cutoffs.has(key) }
+        invariant every done, _ in by_group {
+          _rest.has(done)
+            or cutoffs.has(CutoffKey { rule: rule_index, condition: index, group: done })
+        }
+
         invariant every key, cutoff in cutoffs { is_right(key, cutoff, records, scheme) }
 
         if found.is_too_small and grouping.if_still_too_small is :refuse {
@@ -58,6 +78,24 @@ pub spec fn is_right(key: CutoffKey, cutoff: Cutoff, records: [Record], scheme: 
   any members: List<Member> {
     are_read_from(members, records, condition.measure, grouping)
       and is_cutoff_for(cutoff, key.group, members, selection, grouping)
+  }
+}
+
+// Each relative condition among these has a cutoff for every record's group.
+pub spec fn covers(
+  cutoffs: Cutoffs,
+  records: [Record],
+  rule_index: Int,
+  conditions: [Condition],
+) -> Bool {
+  every index, condition in conditions {
+    if condition.criterion is :relative(_, grouping) {
+      every record in records {
+        any key, _ in cutoffs {
+          key.rule == rule_index and key.condition == index and is_in(record, key.group, grouping)
+        }
+      }
+    }
   }
 }
 
