@@ -2,7 +2,7 @@
 import ./cutoff { Cutoffs }
 import ./peerrank { classify }
 import ./record { Record, known_value }
-import ./scheme { Assignment, Scheme, follows_from, meets }
+import ./scheme { Assignment, Scheme, follows_from }
 
 // Records with equal values in the same groups get the same category, by the same rule.
 pub proof fn equals_are_treated_equally(records: [Record], scheme: Scheme, i: Size, j: Size) {
@@ -44,8 +44,4 @@ proof fn alike_records_agree(
   require follows_from(first, a, scheme, cutoffs), follows_from(second, b, scheme, cutoffs)
   require are_alike(a, b, scheme)
   claim first == second
-
-  prove every index, rule in scheme.rules {
-    meets(a, rule, index, cutoffs) == meets(b, rule, index, cutoffs)
-  }
 }

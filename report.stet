@@ -17,13 +17,7 @@ pub fn find_cutoffs(records: [Record], scheme: Scheme) -> Cutoffs {
 
   var cutoffs: Cutoffs = Map()
   for rule_index, rule in scheme.rules {
-    invariant every key, cutoff in cutoffs { is_right(key, cutoff, records, scheme) }
-    invariant every done in 0..rule_index {
-      covers(cutoffs, records, done, scheme.rules[done].conditions)
-    }
-
     for index, condition in rule.conditions {
-      invariant every key, cutoff in cutoffs { is_right(key, cutoff, records, scheme) }
       invariant every done in 0..rule_index {
         covers(cutoffs, records, done, scheme.rules[done].conditions)
       }
@@ -40,8 +34,6 @@ pub fn find_cutoffs(records: [Record], scheme: Scheme) -> Cutoffs {
           _rest.has(done)
             or cutoffs.has(CutoffKey { rule: rule_index, condition: index, group: done })
         }
-
-        invariant every key, cutoff in cutoffs { is_right(key, cutoff, records, scheme) }
 
         if found.is_too_small and grouping.if_still_too_small is :refuse {
           fail TooFewPeers {

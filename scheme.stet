@@ -81,7 +81,7 @@ pub spec fn follows_from(
     and assignment.category == rule.category
 }
 
-pub spec fn meets(record: Record, rule: Rule, rule_index: Size, cutoffs: Cutoffs) -> Bool {
+spec fn meets(record: Record, rule: Rule, rule_index: Size, cutoffs: Cutoffs) -> Bool {
   every index, condition in rule.conditions {
     passes(record, condition, rule_index, index, cutoffs)
   }
