@@ -22,6 +22,7 @@ pub type Group = List<Text>
 // A record, as one condition sees it.
 pub data Member { group: Group, value: Int? }
 
+// Returns the record's own group, which is the one that its cutoffs are reported under.
 pub fn Grouping.group_of(self, record: Record) -> Group fails Flaw {
   claim if succeeds { is_in(record, result, self) }
 
@@ -59,7 +60,7 @@ pub fn pool_values(members: [Member]) -> Pools {
 }
 
 // Returns the narrowest group that contains this one and is large enough, or else the widest.
-pub fn Grouping.comparison_group(self, group: Group, pools: Pools) -> Group {
+internal fn Grouping.comparison_group(self, group: Group, pools: Pools) -> Group {
   require group.size >= @within.size
   claim result.is_prefix_of(group) and result.size >= @within.size
   claim pool_of(pools, result).size >= @min_size or result.size == @within.size

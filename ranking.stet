@@ -7,7 +7,7 @@ pub type End = top | bottom
 // What happens to equal values when only some of them have a place.
 pub type Ties = include | exclude
 
-pub fn End.is_ahead(self, value: Int, other: Int) -> Bool {
+fn End.is_ahead(self, value: Int, other: Int) -> Bool {
   match self {
     :top => value > other
     :bottom => value < other
@@ -65,7 +65,7 @@ pub spec fn is_ranked(values: [Int], end: End) -> Bool {
   }
 }
 
-pub spec fn beats(value: Int, other: Int, end: End) -> Bool {
+spec fn beats(value: Int, other: Int, end: End) -> Bool {
   if end is :top { value > other } else { value < other }
 }
 

@@ -1,5 +1,5 @@
 // Finds the cutoffs for a whole scheme.
-import ./cutoff { CutoffKey, Cutoffs, TooFewPeers, Cutoff, cutoffs_by_group, is_cutoff_for }
+import ./cutoff { Cutoff, CutoffKey, Cutoffs, TooFewPeers, cutoffs_by_group, is_cutoff_for }
 import ./peers { Grouping, Member, is_in }
 import ./record { BadRecord, Record, known_value }
 import ./scheme { Condition, Scheme }
