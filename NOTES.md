@@ -23,3 +23,14 @@ Each has the answer that the package gives today.
 6. A group that's too small is compared with the narrowest wider group that's large enough, and
    a group that's large enough is compared with itself.
 7. The order of the records changes nobody's category and no cutoff.
+
+## Other rules
+- A share stops as soon as it's reached. So the top 100% of sales leaves out the items that sold
+  nothing, and a group whose total is zero admits nobody, from either end.
+- Records are checked against every condition, even one that none of them reaches. The failure
+  that's reported is that of the earliest condition.
+- A group whose values are all unknown still gets a cutoff, and can be refused as too small.
+- Labels are compared exactly, so "North" and "north" are different groups.
+- Cutoffs are listed by rule, then by condition, then in the order that their groups first appear.
+- `Scheme.assign` only reads what it needs to decide. It fails with `:no_cutoff` if that includes a
+  group that had no classified record, and it accepts a negative value against a share's cutoff.
