@@ -1,7 +1,7 @@
 // Turns a relative test into a concrete cutoff for each group.
 import ./peers { Group, Grouping, Member, pool_values, values_in }
 import ./quota { Quota, count_places, fills }
-import ./ranking { End, Ties, has_place, is_ranked, rank, threshold_for }
+import ./ranking { End, Ties, ends_at_a_peer, has_place, is_ranked, rank, threshold_for }
 import ./threshold { Threshold }
 
 // Which of its peers a relative test takes.
@@ -105,7 +105,8 @@ pub spec fn is_cutoff_for(
     }
 }
 
-// The cutoff has the places that its quota asks for, and admits just the values that have one.
+// The cutoff has the places that its quota asks for, admits just the values that have one, and
+// names the last of them.
 spec fn is_cutoff_among(
   cutoff: Cutoff,
   values: [Int],
@@ -126,6 +127,7 @@ spec fn is_cutoff_among(
   cutoff.peer_count == values.size
     and cutoff.is_too_small == (values.size < grouping.min_size)
     and has_right_places
+    and ends_at_a_peer(cutoff.threshold, values, selection.end)
     and every value: Int {
       if values.has(value) {
         cutoff.threshold.admits(value)

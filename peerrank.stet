@@ -50,7 +50,8 @@ pub fn classify(records: [Record], scheme: Scheme) -> Classification fails BadRe
     }
   }
 
-  // Each cutoff comes from the right peers, fills its quota and settles ties as declared.
+  // Each cutoff comes from the right peers, fills its quota, settles ties as declared and names the
+  // last value that got in.
   claim if succeeds {
     every key, found in result.cutoffs { is_right(key, found, records, scheme) }
   }

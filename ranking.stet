@@ -31,6 +31,9 @@ pub fn threshold_for(ranked: [Int], end: End, places: Size, ties: Ties) -> Thres
     result.admits(value) == has_place(value, ranked, end, places, ties)
   }
 
+  // Users publish the number and apply it to later records, so it can't lie in a gap between peers.
+  claim ends_at_a_peer(result, ranked, end)
+
   // Excluding ties never gives out too many places, and including them never leaves one empty.
   spec admitted = ranked.count(value => result.admits(value))
   claim if ties is :exclude { admitted <= places } else { admitted >= places }
@@ -75,5 +78,15 @@ pub spec fn has_place(value: Int, peers: [Int], end: End, places: Int, ties: Tie
   match ties {
     :include => peers.count(peer => beats(peer, value, end)) < places
     :exclude => peers.count(peer => not beats(value, peer, end)) <= places
+  }
+}
+
+// The threshold faces the right end, and its number is a peer's value. Since it admits its own
+// number and nothing behind that, the number is the last value that got in.
+pub spec fn ends_at_a_peer(threshold: Threshold, peers: [Int], end: End) -> Bool {
+  match threshold {
+    :at_least(floor) => end is :top and peers.has(floor)
+    :at_most(ceiling) => end is :bottom and peers.has(ceiling)
+    :nobody => true
   }
 }
