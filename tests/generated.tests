@@ -102,6 +102,13 @@ test "assignments and refusals agree with the model" (seed: u64) {
   }
 }
 
+test "every cutoff, and their order, agrees with the model" (seed: u64) {
+  var rng = random.new(seed)
+  (records, scheme) = draw_case(edit rng)
+  found = classify(records, scheme) catch _ { return }  // The test above covers refusals.
+  expect found.cutoffs.map((key, cutoff) => (key, cutoff)) == model.cutoffs(records, scheme)
+}
+
 // What someone would do with only the scheme and the report, calling none of the package's code.
 fn passes_by_hand(
   record: Record,

@@ -1,10 +1,54 @@
-// A slow model, which judges one record at a time against its peers and never makes a cutoff.
-import peerrank { Condition, Fraction, Grouping, Record, Rounding, Scheme, Selection }
+// A slow model, which judges one record at a time against its peers. It never applies a cutoff, and
+// works out what the report should say from who got in.
+import peerrank {
+  Condition, Cutoff, CutoffKey, Fraction, Grouping, Record, Rounding, Scheme, Selection, Threshold,
+}
 
 pub fn rule_for(record: Record, records: [Record], scheme: Scheme) -> Int? {
   scheme.rules.find_where(
     rule => rule.conditions.all(condition => passes(record, records, condition))
   )
+}
+
+// Lists the cutoffs by rule, then by condition, then in the order that their groups first appear.
+pub fn cutoffs(records: [Record], scheme: Scheme) -> List<(CutoffKey, Cutoff)> {
+  var listed = List<(CutoffKey, Cutoff)>()
+  for rule_index, rule in scheme.rules {
+    for index, condition in rule.conditions {
+      :relative(selection, grouping) = condition.criterion else continue
+      for record in records {
+        group = labels_of(record, grouping.within + grouping.by)
+        key = CutoffKey { rule: rule_index, condition: index, group }
+        cutoff = cutoff_for(record, records, condition.measure, selection, grouping)
+        listed.push_unique((key, cutoff))
+      }
+    }
+  }
+
+  listed
+}
+
+fn cutoff_for(
+  record: Record,
+  records: [Record],
+  measure: Str,
+  selection: Selection,
+  grouping: Grouping,
+) -> Cutoff {
+  peers = peers_of(record, records, measure, grouping)
+  line: List<Int> = if can_compare(peers, grouping) { line_up(peers.values, selection) } else { [] }
+  threshold: Threshold = match line.filter(value => is_selected(value, line, selection)).last() {
+    none => :nobody
+    some(last) => if selection.end is :top { :at_least(last) } else { :at_most(last) }
+  }
+
+  Cutoff {
+    threshold,
+    compared_with: peers.group,
+    is_too_small: peers.values.size < grouping.min_size,
+    peer_count: peers.values.size,
+    places: List.filled_by(line.size, at => at).count(at => is_inside(at, line, selection)),
+  }
 }
 
 pub fn has_negative_share(records: [Record], condition: Condition) -> Bool {
@@ -17,17 +61,29 @@ pub fn has_too_few_peers(records: [Record], condition: Condition) -> Bool {
   condition.criterion is :relative(_, grouping)
     and grouping.if_still_too_small is :refuse
     and records.any(
-      record => peers_of(record, records, condition.measure, grouping).size < grouping.min_size
+      record => peers_of(record, records, condition.measure, grouping).values.size
+        < grouping.min_size
     )
 }
 
-fn peers_of(record: Record, records: [Record], measure: Str, grouping: Grouping) -> List<Int> {
+fn labels_of(record: Record, names: [Text]) -> List<Text> { names.map(name => record.labels[name]) }
+
+data Peers { group: List<Text>, values: List<Int> }
+
+fn can_compare(peers: Peers, grouping: Grouping) -> Bool {
+  peers.values.size >= grouping.min_size or grouping.if_still_too_small is :compare_anyway
+}
+
+fn peers_of(record: Record, records: [Record], measure: Str, grouping: Grouping) -> Peers {
   var names = grouping.within + grouping.by
   loop {
     values = records
       .filter(other => names.all(name => other.labels[name] == record.labels[name]))
       .filter_map(other => other.values[measure])
-    if values.size >= grouping.min_size or names.size == grouping.within.size { return values }
+    if values.size >= grouping.min_size or names.size == grouping.within.size {
+      return Peers { group: labels_of(record, names), values }
+    }
+
     _ = names.pop()
   }
 }
@@ -40,15 +96,18 @@ fn passes(record: Record, records: [Record], condition: Condition) -> Bool {
     :absolute(:nobody) => false
     :relative(selection, grouping) => {
       peers = peers_of(record, records, condition.measure, grouping)
-      (peers.size >= grouping.min_size or grouping.if_still_too_small is :compare_anyway)
-        and is_selected(value, peers, selection)
+      can_compare(peers, grouping) and is_selected(value, peers.values, selection)
     }
   }
 }
 
+fn line_up(peers: [Int], selection: Selection) -> List<Int> {
+  if selection.end is :top { peers.sorted().reversed() } else { peers.sorted() }
+}
+
 // Lines the peers up, and asks about each position that this value could stand in.
 fn is_selected(value: Int, peers: [Int], selection: Selection) -> Bool {
-  line = if selection.end is :top { peers.sorted().reversed() } else { peers.sorted() }
+  line = line_up(peers, selection)
   positions = List.filled_by(line.size, at => at).filter(at => line[at] == value)
   match selection.ties {
     :include => positions.any(at => is_inside(at, line, selection))

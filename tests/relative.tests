@@ -1,5 +1,5 @@
 import peerrank {
-  BadRecord, CutoffKey, Grouping, Rule, Scheme, at_least, bottom, classify, percent, top,
+  BadRecord, CutoffKey, Grouping, Rule, Scheme, Ties, at_least, bottom, classify, percent, top,
 }
 import ./helpers { categories, one_rule, store, stores }
 
@@ -21,6 +21,23 @@ test "a tie across the boundary is included or excluded as a whole" {
   half: peerrank.Quota = :percentile(percent(50), :round_up)
   expect categories(records, one_rule([bottom("sales", half, by_region, ties: :include)])) == "AAA-"
   expect categories(records, one_rule([bottom("sales", half, by_region, ties: :exclude)])) == "-A--"
+}
+
+test "a later value between the last one in and the first one out stays out" {
+  records = stores("UK", "North", [10, 20, 20, 30])
+  (places, ties) = each((1, Ties.include), (1, Ties.exclude), (2, Ties.exclude))
+  scheme = Scheme {
+    rules: [
+      Rule { category: "T", conditions: [top("sales", :rank(places), everyone, ties)] },
+      Rule { category: "B", conditions: [bottom("sales", :rank(places), everyone, ties)] },
+    ],
+    otherwise: "-",
+  }
+
+  cutoffs = classify(records, scheme).cutoffs
+  expect cutoffs.map((_, cutoff) => cutoff.threshold) == [:at_least(30), :at_most(10)]
+  later = stores("UK", "North", [9, 10, 11, 19, 21, 29, 30, 31])
+  expect later.map(record => scheme.assign(record, cutoffs).category).join("") == "BB----TT"
 }
 
 test "the best of a weak group doesn't get past a floor" {
