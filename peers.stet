@@ -25,6 +25,9 @@ pub data Member { group: Group, value: Int? }
 // Returns the record's own group, which is the one that its cutoffs are reported under.
 pub fn Grouping.group_of(self, record: Record) -> Group fails Flaw {
   claim if succeeds { is_in(record, result, self) }
+  claim if fails flaw {
+    flaw is :no_label(name) and is_first_missing(name, record, self)
+  }
 
   (@within + @by).map(name => record.label(name))
 }
@@ -77,6 +80,14 @@ internal fn Grouping.comparison_group(self, group: Group, pools: Pools) -> Group
 pub spec fn is_in(record: Record, group: [Text], grouping: Grouping) -> Bool {
   names = grouping.within + grouping.by
   group.size == names.size and every at, name in names { record.labels.get(name) == group[at] }
+}
+
+// Of the labels that the grouping names, this is the first that the record lacks.
+pub spec fn is_first_missing(name: Text, record: Record, grouping: Grouping) -> Bool {
+  names = grouping.within + grouping.by
+  not record.labels.has(name) and any at in 0..names.size {
+    names[at] == name and every earlier in 0..at { record.labels.has(names[earlier]) }
+  }
 }
 
 // The known values of the members of a group, including those of its narrower groups.

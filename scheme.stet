@@ -1,6 +1,6 @@
 // Ordered rules, and how they give one record its category.
 import ./cutoff { CutoffKey, Cutoffs, Selection }
-import ./peers { Grouping, Member, is_in }
+import ./peers { Grouping, Member, is_first_missing, is_in }
 import ./record { Flaw, Record, known_value }
 import ./threshold { Threshold }
 
@@ -21,6 +21,19 @@ pub data Assignment { category: Text, rule: Size? }
 pub fn Scheme.assign(self, record: Record, cutoffs: Cutoffs) -> Assignment fails Flaw {
   claim if succeeds { follows_from(result, record, self, cutoffs) }
 
+  // It fails just when something that it needs is missing, and names the first such thing.
+  claim succeeds == can_decide_rules(record, self, @rules.size, cutoffs)
+  claim if fails flaw {
+    any index, rule in @rules {
+      can_decide_rules(record, self, index, cutoffs)
+        and reaches_rule(record, self, index, cutoffs)
+        and blocks_rule(flaw, record, rule, index, cutoffs)
+    }
+  }
+
+  // A later record adds nothing to a total, so its sign can't matter.
+  claim never fails :negative_share(_)
+
   for index, rule in @rules {
     if rule.is_met(index, record, cutoffs) {
       return Assignment { category: rule.category, rule: index }
@@ -32,6 +45,8 @@ pub fn Scheme.assign(self, record: Record, cutoffs: Cutoffs) -> Assignment fails
 
 fn Rule.is_met(self, rule_index: Size, record: Record, cutoffs: Cutoffs) -> Bool {
   claim if succeeds { result == meets(record, self, rule_index, cutoffs) }
+  claim succeeds == can_decide(record, self, rule_index, cutoffs)
+  claim if fails flaw { blocks_rule(flaw, record, self, rule_index, cutoffs) }
 
   for index, condition in @conditions {
     value = record.value(condition.measure) else return false
@@ -103,5 +118,94 @@ spec fn passes(
         and is_in(record, key.group, grouping)
         and cutoff.threshold.admits(value)
     }
+  }
+}
+
+// A rule is only needed if the record meets no earlier one.
+spec fn reaches_rule(record: Record, scheme: Scheme, rule_index: Int, cutoffs: Cutoffs) -> Bool {
+  every index, rule in scheme.rules {
+    if index < rule_index { not meets(record, rule, index, cutoffs) }
+  }
+}
+
+// A condition is only needed if the record passes the earlier ones of its rule.
+spec fn reaches_condition(
+  record: Record,
+  rule: Rule,
+  rule_index: Size,
+  index: Int,
+  cutoffs: Cutoffs,
+) -> Bool {
+  every earlier, condition in rule.conditions {
+    if earlier < index { passes(record, condition, rule_index, earlier, cutoffs) }
+  }
+}
+
+// Nothing is missing for those of the first `count` rules that the record reaches.
+spec fn can_decide_rules(record: Record, scheme: Scheme, count: Int, cutoffs: Cutoffs) -> Bool {
+  every index, rule in scheme.rules {
+    if index < count and reaches_rule(record, scheme, index, cutoffs) {
+      can_decide(record, rule, index, cutoffs)
+    }
+  }
+}
+
+spec fn can_decide(record: Record, rule: Rule, rule_index: Size, cutoffs: Cutoffs) -> Bool {
+  every index, condition in rule.conditions {
+    if reaches_condition(record, rule, rule_index, index, cutoffs) {
+      can_test(record, condition, rule_index, index, cutoffs)
+    }
+  }
+}
+
+// An unknown value passes nothing, so it needs no labels and no cutoff.
+spec fn can_test(
+  record: Record,
+  condition: Condition,
+  rule_index: Size,
+  index: Size,
+  cutoffs: Cutoffs,
+) -> Bool {
+  if not record.values.has(condition.measure) { return false }
+  if known_value(record, condition.measure) is none { return true }
+  :relative(_, grouping) = condition.criterion else return true
+  any key, _ in cutoffs {
+    key.rule == rule_index and key.condition == index and is_in(record, key.group, grouping)
+  }
+}
+
+// The flaw is what's missing for a condition that the record reaches.
+spec fn blocks_rule(
+  flaw: Flaw,
+  record: Record,
+  rule: Rule,
+  rule_index: Size,
+  cutoffs: Cutoffs,
+) -> Bool {
+  any index, condition in rule.conditions {
+    reaches_condition(record, rule, rule_index, index, cutoffs)
+      and blocks_condition(flaw, record, condition, rule_index, index, cutoffs)
+  }
+}
+
+spec fn blocks_condition(
+  flaw: Flaw,
+  record: Record,
+  condition: Condition,
+  rule_index: Size,
+  index: Size,
+  cutoffs: Cutoffs,
+) -> Bool {
+  if not record.values.has(condition.measure) {
+    return flaw is :no_measure(measure) and measure == condition.measure
+  }
+
+  if known_value(record, condition.measure) is none { return false }
+  :relative(_, grouping) = condition.criterion else return false
+  match flaw {
+    :no_label(name) => is_first_missing(name, record, grouping)
+    :no_cutoff(group) => is_in(record, group, grouping)
+      and not cutoffs.has(CutoffKey { rule: rule_index, condition: index, group })
+    :no_measure(_) | :negative_share(_) => false
   }
 }
