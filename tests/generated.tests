@@ -27,6 +27,24 @@ fn draw_record(edit rng: Rng) -> Record {
   record
 }
 
+// A record that may lack any of its labels and measures, and whose values are often negative.
+fn draw_flawed_record(edit rng: Rng) -> Record {
+  var record = draw_record(edit rng)
+  for name in label_names {
+    if rng.below(5) == 0 { _ = record.labels.swap_remove(name) }
+  }
+
+  for measure in measures {
+    match rng.below(6) {
+      0 => _ = record.values.swap_remove(measure)
+      1 => record.values[measure] = -1
+      else => {}
+    }
+  }
+
+  record
+}
+
 fn draw_grouping(edit rng: Rng) -> Grouping {
   var names = copy label_names
   rng.shuffle(edit names)
@@ -107,6 +125,21 @@ test "every cutoff, and their order, agrees with the model" (seed: u64) {
   (records, scheme) = draw_case(edit rng)
   found = classify(records, scheme) catch _ { return }  // The test above covers refusals.
   expect found.cutoffs.map((key, cutoff) => (key, cutoff)) == model.cutoffs(records, scheme)
+}
+
+test "a later record's rule or refusal agrees with the model" (seed: u64) {
+  var rng = random.new(seed)
+  (records, scheme) = draw_case(edit rng)
+  found = classify(records, scheme) catch _ { return }
+  for _ in 0..10 {
+    later = draw_flawed_record(edit rng)
+    rule = model.rule_for_later(later, records, scheme) catch flaw {
+      expect scheme.assign(later, found.cutoffs) fails flaw
+      continue
+    }
+
+    expect scheme.assign(later, found.cutoffs).rule == rule
+  }
 }
 
 // What someone would do with only the scheme and the report, calling none of the package's code.

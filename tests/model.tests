@@ -1,13 +1,38 @@
 // A slow model, which judges one record at a time against its peers. It never applies a cutoff, and
 // works out what the report should say from who got in.
 import peerrank {
-  Condition, Cutoff, CutoffKey, Fraction, Grouping, Record, Rounding, Scheme, Selection, Threshold,
+  Condition, Cutoff, CutoffKey, Flaw, Fraction, Grouping, Record, Rounding, Scheme, Selection,
+  Threshold,
 }
 
 pub fn rule_for(record: Record, records: [Record], scheme: Scheme) -> Int? {
   scheme.rules.find_where(
     rule => rule.conditions.all(condition => passes(record, records, condition))
   )
+}
+
+// The same for a record that isn't one of `records`, and so isn't anyone's peer.
+pub fn rule_for_later(later: Record, records: [Record], scheme: Scheme) -> Int? fails Flaw {
+  scheme.rules.find_where(
+    rule => rule.conditions.all(condition => passes_later(later, records, condition))
+  )
+}
+
+// A later record passes a relative test by doing at least as well as some peer that got in.
+fn passes_later(later: Record, records: [Record], condition: Condition) -> Bool fails Flaw {
+  if not later.values.has(condition.measure) { fail :no_measure(condition.measure) }
+  :relative(selection, grouping) = condition.criterion else return passes(later, records, condition)
+  value = later.values[condition.measure] else return false
+  names = grouping.within + grouping.by
+  if names.first_where(name => not later.labels.has(name)) is some(name) { fail :no_label(name) }
+  group = labels_of(later, names)
+  if not records.any(record => labels_of(record, names) == group) { fail :no_cutoff(group) }
+
+  peers = peers_of(later, records, condition.measure, grouping)
+  can_compare(peers, grouping) and peers.values.any(peer => {
+    is_as_good = if selection.end is :top { value >= peer } else { value <= peer }
+    is_as_good and is_selected(peer, peers.values, selection)
+  })
 }
 
 // Lists the cutoffs by rule, then by condition, then in the order that their groups first appear.
