@@ -29,6 +29,9 @@ Each has the answer that the package gives today.
   nothing, and a group whose total is zero admits nobody, from either end.
 - Records are checked against every condition, even one that none of them reaches. The failure
   that's reported is that of the earliest condition.
+- A condition reports its first flawed record, or if there's none, its first group that's too small.
+  A record's measure is checked first, then its sign, and then its labels, even if its value is
+  unknown.
 - A group whose values are all unknown still gets a cutoff, and can be refused as too small.
 - Labels are compared exactly, so "North" and "north" are different groups.
 - Cutoffs are listed by rule, then by condition, then in the order that their groups first appear.

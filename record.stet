@@ -51,4 +51,8 @@ BadRecord is Shown {
 expect "{BadRecord { index: 3, flaw: :no_label("region") }}"
   == "can't classify the record at index 3: it has no label named region"
 
+expect "{Flaw.no_measure("sales")}" == "it has no measure named sales"
+expect "{Flaw.negative_share("sales")}" == "its value for sales is negative, so it has no share"
+expect "{Flaw.no_cutoff(["UK", "West"])}" == `there's no cutoff for its group, ["UK", "West"]`
+
 pub spec fn known_value(record: Record, measure: Text) -> Int? { try record.values.get(measure) }

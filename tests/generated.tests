@@ -96,19 +96,14 @@ fn draw_case(edit rng: Rng) -> (List<Record>, Scheme) {
   (records, Scheme { rules, otherwise: "no rule" })
 }
 
-test "assignments and refusals agree with the model" (seed: u64) {
-  var rng = random.new(seed)
-  (records, scheme) = draw_case(edit rng)
-  for condition in scheme.rules.flat_map(rule => rule.conditions) {
-    if model.has_negative_share(records, condition) {
-      expect classify(records, scheme) fails BadRecord { flaw: :negative_share(_), .. }
-      return
+fn compare_with_model(records: [Record], scheme: Scheme) {
+  model.check_input(records, scheme) catch refusal {
+    match refusal {
+      BadRecord(expected) => expect classify(records, scheme) fails BadRecord(expected)
+      TooFewPeers(expected) => expect classify(records, scheme) fails TooFewPeers(expected)
     }
 
-    if model.has_too_few_peers(records, condition) {
-      expect classify(records, scheme) fails TooFewPeers { .. }
-      return
-    }
+    return
   }
 
   assignments = classify(records, scheme).assignments
@@ -120,10 +115,24 @@ test "assignments and refusals agree with the model" (seed: u64) {
   }
 }
 
+test "assignments and refusals agree with the model" (seed: u64) {
+  var rng = random.new(seed)
+  (records, scheme) = draw_case(edit rng)
+  compare_with_model(records, scheme)
+}
+
+test "they also agree when some records lack labels and measures" (seed: u64) {
+  var rng = random.new(seed)
+  (drawn, scheme) = draw_case(edit rng)
+  var records = drawn + List.filled_by(1 + rng.below(3), _ => draw_flawed_record(edit rng))
+  rng.shuffle(edit records)
+  compare_with_model(records, scheme)
+}
+
 test "every cutoff, and their order, agrees with the model" (seed: u64) {
   var rng = random.new(seed)
   (records, scheme) = draw_case(edit rng)
-  found = classify(records, scheme) catch _ { return }  // The test above covers refusals.
+  found = classify(records, scheme) catch _ { return }  // The tests above cover refusals.
   expect found.cutoffs.map((key, cutoff) => (key, cutoff)) == model.cutoffs(records, scheme)
 }
 

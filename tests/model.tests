@@ -1,8 +1,8 @@
 // A slow model, which judges one record at a time against its peers. It never applies a cutoff, and
 // works out what the report should say from who got in.
 import peerrank {
-  Condition, Cutoff, CutoffKey, Flaw, Fraction, Grouping, Record, Rounding, Scheme, Selection,
-  Threshold,
+  BadRecord, Condition, Cutoff, CutoffKey, Flaw, Fraction, Grouping, Record, Rounding, Scheme,
+  Selection, Threshold, TooFewPeers,
 }
 
 pub fn rule_for(record: Record, records: [Record], scheme: Scheme) -> Int? {
@@ -76,19 +76,37 @@ fn cutoff_for(
   }
 }
 
-pub fn has_negative_share(records: [Record], condition: Condition) -> Bool {
-  condition.criterion is :relative(selection, _)
-    and selection.quota is :share(_, _)
-    and records.any(record => record.values[condition.measure] is some(value) and value < 0)
+// Fails as `classify` should, if it should.
+pub fn check_input(records: [Record], scheme: Scheme) fails BadRecord | TooFewPeers {
+  for condition in scheme.rules.flat_map(rule => rule.conditions) {
+    for index, record in records {
+      if flaw_in(record, condition) is some(flaw) { fail BadRecord { index, flaw } }
+    }
+
+    :relative(_, grouping) = condition.criterion else continue
+    if grouping.if_still_too_small is not :refuse { continue }
+    for record in records {
+      peer_count = peers_of(record, records, condition.measure, grouping).values.size
+      if peer_count < grouping.min_size {
+        group = labels_of(record, grouping.within + grouping.by)
+        fail TooFewPeers {
+          measure: condition.measure,
+          group,
+          peer_count,
+          min_size: grouping.min_size,
+        }
+      }
+    }
+  }
 }
 
-pub fn has_too_few_peers(records: [Record], condition: Condition) -> Bool {
-  condition.criterion is :relative(_, grouping)
-    and grouping.if_still_too_small is :refuse
-    and records.any(
-      record => peers_of(record, records, condition.measure, grouping).values.size
-        < grouping.min_size
-    )
+fn flaw_in(record: Record, condition: Condition) -> Flaw? {
+  if not record.values.has(condition.measure) { return :no_measure(condition.measure) }
+  :relative(selection, grouping) = condition.criterion else return none
+  is_negative = record.values[condition.measure] is some(value) and value < 0
+  if is_negative and selection.quota is :share(_, _) { return :negative_share(condition.measure) }
+  names = grouping.within + grouping.by
+  :no_label(try names.first_where(name => not record.labels.has(name)))
 }
 
 fn labels_of(record: Record, names: [Text]) -> List<Text> { names.map(name => record.labels[name]) }

@@ -1,0 +1,58 @@
+// Which failure `classify` reports, when there are several to choose from.
+import peerrank { BadRecord, Grouping, Record, TooFewPeers, at_least, classify, percent, top }
+import ./helpers { categories, one_rule, store, stores }
+
+const pairs = Grouping { within: ["country"], by: ["region"], min_size: 2 }
+const most_sales = top("sales", :share(percent(80), :round_up), pairs, ties: :include)
+
+test "the earliest condition's failure is reported, and not the earliest record's" {
+  records = stores("UK", "North", [5, -1])
+  rated = at_least("rating", 0)
+  expect classify(records, one_rule([most_sales, rated])) fails BadRecord {
+    index: 1,
+    flaw: :negative_share("sales"),
+  }
+
+  expect classify(records, one_rule([rated, most_sales])) fails BadRecord {
+    index: 0,
+    flaw: :no_measure("rating"),
+  }
+
+  expect classify(records[..1], one_rule([most_sales, rated])) fails TooFewPeers { .. }
+}
+
+test "a condition reports its first flawed record, before any group that's too small" {
+  records = [store("FR", "South", 1), store("UK", "North", -1), Record {}]
+  expect classify(records, one_rule([most_sales])) fails BadRecord {
+    index: 1,
+    flaw: :negative_share("sales"),
+  }
+}
+
+test "a record's measure is checked first, then its sign, and then its labels" {
+  scheme = one_rule([most_sales])
+  expect classify([Record {}], scheme) fails BadRecord { index: 0, flaw: :no_measure("sales") }
+  expect classify([Record {}.with_value("sales", -1)], scheme) fails BadRecord {
+    index: 0,
+    flaw: :negative_share("sales"),
+  }
+
+  expect classify([Record {}.with_value("sales", none)], scheme) fails BadRecord {
+    index: 0,
+    flaw: :no_label("country"),
+  }
+}
+
+test "the first group that's too small is reported, even if its values are all unknown" {
+  records = stores("UK", "North", [1, 2]) + [store("FR", "South", none), store("DE", "East", 1)]
+  expect classify(records, one_rule([most_sales])) fails TooFewPeers {
+    measure: "sales",
+    group: ["FR", "South"],
+    peer_count: 0,
+    min_size: 2,
+  }
+}
+
+test "with no records, there's no group to be too small" {
+  expect categories([], one_rule([most_sales])) == ""
+}
