@@ -42,6 +42,10 @@ pub fn cutoffs_by_group(
   grouping: Grouping,
 ) -> Map<Group, Cutoff> {
   claim every member in members { result.has(member.group) }
+  claim every group, _ in result {
+    any member in members { member.group == group }
+  }
+
   claim every group, cutoff in result { is_cutoff_for(cutoff, group, members, selection, grouping) }
 
   pools = pool_values(members)

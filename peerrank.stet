@@ -11,6 +11,7 @@ import ./record as record_types
 import ./report { covers, find_cutoffs, is_right }
 import ./scheme as scheme_types { follows_from }
 import ./threshold
+import ./validity { is_first_bad_record, is_first_small_group, is_valid }
 
 pub type Record = record_types.Record
 pub type Flaw = record_types.Flaw
@@ -60,6 +61,11 @@ pub fn classify(records: [Record], scheme: Scheme) -> Classification fails BadRe
   claim if succeeds {
     every index, rule in scheme.rules { covers(result.cutoffs, records, index, rule.conditions) }
   }
+
+  // It accepts all valid input and refuses the rest, naming the first thing that's wrong.
+  claim succeeds == is_valid(records, scheme.rules)
+  claim if fails BadRecord(bad) { is_first_bad_record(bad, records, scheme.rules) }
+  claim if fails TooFewPeers(small) { is_first_small_group(small, records, scheme.rules) }
 
   cutoffs = find_cutoffs(records, scheme)
   assignments = records.map(record => {

@@ -1,8 +1,14 @@
 // Finds the cutoffs for a whole scheme.
+part proofs/report
+
 import ./cutoff { Cutoff, CutoffKey, Cutoffs, TooFewPeers, cutoffs_by_group, is_cutoff_for }
-import ./peers { Grouping, Member, is_in }
+import ./peers { Group, Grouping, Member, is_in, values_in }
 import ./record { BadRecord, Record, known_value }
 import ./scheme { Condition, Scheme }
+import ./validity {
+  all_apply, are_readable, have_enough_peers, is_first_bad_record, is_first_small_group,
+  is_first_unreadable, is_valid, shares_labels, widest_count,
+}
 
 // This checks the records against every condition, even one that none of them would reach, so that
 // a mistake in a rule shows at once.
@@ -15,24 +21,36 @@ pub fn find_cutoffs(records: [Record], scheme: Scheme) -> Cutoffs {
     every rule_index, rule in scheme.rules { covers(result, records, rule_index, rule.conditions) }
   }
 
+  claim succeeds == is_valid(records, scheme.rules)
+  claim if fails BadRecord(bad) { is_first_bad_record(bad, records, scheme.rules) }
+  claim if fails TooFewPeers(small) { is_first_small_group(small, records, scheme.rules) }
+
   var cutoffs: Cutoffs = Map()
   for rule_index, rule in scheme.rules {
+    invariant is_valid(records, scheme.rules[..rule_index])
+
     for index, condition in rule.conditions {
       invariant every done in 0..rule_index {
         covers(cutoffs, records, done, scheme.rules[done].conditions)
       }
 
       invariant covers(cutoffs, records, rule_index, rule.conditions[..index])
+      invariant all_apply(records, rule.conditions[..index])
 
       members = read_members(records, condition)
       :relative(selection, grouping) = condition.criterion else continue
       by_group = cutoffs_by_group(members, selection, grouping)
+      proof too_small_when_widest_is(by_group, members, records, condition)
       spec before = cutoffs
       for group, found in by_group {
         invariant every key, _ in before { cutoffs.has(key) }
         invariant every done, _ in by_group {
           _rest.has(done)
             or cutoffs.has(CutoffKey { rule: rule_index, condition: index, group: done })
+        }
+
+        invariant every done, cutoff in by_group {
+          _rest.has(done) or not cutoff.is_too_small or grouping.if_still_too_small is not :refuse
         }
 
         if found.is_too_small and grouping.if_still_too_small is :refuse {
@@ -46,6 +64,8 @@ pub fn find_cutoffs(records: [Record], scheme: Scheme) -> Cutoffs {
 
         cutoffs[CutoffKey { rule: rule_index, condition: index, group }] = found
       }
+
+      prove have_enough_peers(records, condition)
     }
   }
 
@@ -56,6 +76,9 @@ fn read_members(records: [Record], condition: Condition) -> List<Member> {
   claim if succeeds and condition.criterion is :relative(_, grouping) {
     are_read_from(result, records, condition.measure, grouping)
   }
+
+  claim succeeds == are_readable(records, condition)
+  claim if fails bad { is_first_unreadable(bad, records, condition) }
 
   List.filled_by(records.size, index => {
     condition.read_member(records[index]) catch flaw { fail BadRecord { index, flaw } }

@@ -3,6 +3,7 @@ import ./cutoff { CutoffKey, Cutoffs, Selection }
 import ./peers { Grouping, Member, is_first_missing, is_in }
 import ./record { Flaw, Record, known_value }
 import ./threshold { Threshold }
+import ./validity { is_first_flaw, is_readable }
 
 // A record gets the category of the first rule that it meets, or else `otherwise`.
 pub data Scheme { rules: List<Rule>, otherwise: Text }
@@ -66,6 +67,9 @@ fn Rule.is_met(self, rule_index: Size, record: Record, cutoffs: Cutoffs) -> Bool
 
 // Reads what this condition needs from a record.
 internal fn Condition.read_member(self, record: Record) -> Member fails Flaw {
+  claim succeeds == is_readable(record, self)
+  claim if fails flaw { is_first_flaw(flaw, record, self) }
+
   value = record.value(@measure)
   :relative(selection, grouping) = @criterion else return Member { group: [], value }
 
