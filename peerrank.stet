@@ -67,6 +67,10 @@ pub fn classify(records: [Record], scheme: Scheme) -> Classification fails BadRe
   claim if fails BadRecord(bad) { is_first_bad_record(bad, records, scheme.rules) }
   claim if fails TooFewPeers(small) { is_first_small_group(small, records, scheme.rules) }
 
+  // So it always ends in one of those two ways, and the panic below is never reached.
+  claim never panics
+  claim terminates
+
   cutoffs = find_cutoffs(records, scheme)
   assignments = records.map(record => {
     scheme.assign(record, cutoffs) catch _ { panic("finding the cutoffs checked every record") }

@@ -35,6 +35,9 @@ pub fn Scheme.assign(self, record: Record, cutoffs: Cutoffs) -> Assignment fails
   // A later record adds nothing to a total, so its sign can't matter.
   claim never fails :negative_share(_)
 
+  claim never panics
+  claim terminates
+
   for index, rule in @rules {
     if rule.is_met(index, record, cutoffs) {
       return Assignment { category: rule.category, rule: index }
