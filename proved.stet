@@ -1,8 +1,31 @@
-// Laws that compare one record's result with another's. This file is only here for its proofs.
+// Laws that compare one result with another. This file is only here for its proofs.
 import ./cutoff { Cutoffs }
 import ./peerrank { classify }
+import ./peers { is_in }
 import ./record { Record, known_value }
 import ./scheme { Assignment, Scheme, follows_from }
+
+// Given the reported cutoffs, `assign` accepts every classified record and agrees with `classify`.
+pub proof fn assign_reproduces(records: [Record], scheme: Scheme, i: Size) {
+  require i < records.size
+  claim if classify(records, scheme) returns found {
+    scheme.assign(records[i], found.cutoffs) == found.assignments[i]
+  }
+}
+
+// A later record is only refused for want of a cutoff if no classified record was in its group.
+pub proof fn only_new_groups_lack_cutoffs(records: [Record], scheme: Scheme, later: Record) {
+  claim if classify(records, scheme) returns found
+      and scheme.assign(later, found.cutoffs) fails :no_cutoff(group) {
+    any rule in scheme.rules {
+      any condition in rule.conditions {
+        condition.criterion is :relative(_, grouping)
+          and is_in(later, group, grouping)
+          and every record in records { not is_in(record, group, grouping) }
+      }
+    }
+  }
+}
 
 // Records with equal values in the same groups get the same category, by the same rule.
 pub proof fn equals_are_treated_equally(records: [Record], scheme: Scheme, i: Size, j: Size) {

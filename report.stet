@@ -85,11 +85,13 @@ fn read_members(records: [Record], condition: Condition) -> List<Member> {
   })
 }
 
-// The key names a relative condition, and the cutoff is what that comes to for the key's group.
+// The key names a relative condition and some record's group, and the cutoff is what the condition
+// comes to for that group.
 pub spec fn is_right(key: CutoffKey, cutoff: Cutoff, records: [Record], scheme: Scheme) -> Bool {
   rule = scheme.rules.get(key.rule) else return false
   condition = rule.conditions.get(key.condition) else return false
   :relative(selection, grouping) = condition.criterion else return false
+  if not any record in records { is_in(record, key.group, grouping) } { return false }
   any members: List<Member> {
     are_read_from(members, records, condition.measure, grouping)
       and is_cutoff_for(cutoff, key.group, members, selection, grouping)
