@@ -111,7 +111,7 @@ pub spec fn is_cutoff_for(
 
 // The cutoff has the places that its quota asks for, admits just the values that have one, and
 // names the last of them.
-spec fn is_cutoff_among(
+pub spec fn is_cutoff_among(
   cutoff: Cutoff,
   values: [Int],
   selection: Selection,

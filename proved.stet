@@ -2,8 +2,10 @@
 import ./cutoff { Cutoffs }
 import ./peerrank { classify }
 import ./peers { is_in }
+import ./proofs/order { assignments_agree, reports_agree }
 import ./record { Record, known_value }
 import ./scheme { Assignment, Scheme, follows_from }
+import ./validity { is_valid }
 
 // Given the reported cutoffs, `assign` accepts every classified record and agrees with `classify`.
 pub proof fn assign_reproduces(records: [Record], scheme: Scheme, i: Size) {
@@ -23,6 +25,40 @@ pub proof fn only_new_groups_lack_cutoffs(records: [Record], scheme: Scheme, lat
           and is_in(later, group, grouping)
           and every record in records { not is_in(record, group, grouping) }
       }
+    }
+  }
+}
+
+// Reordering the records changes nobody's category and no cutoff, and can't get them refused.
+pub proof fn order_is_ignored(records: [Record], reordered: [Record], scheme: Scheme) {
+  require is_permutation(records, reordered)
+  claim if classify(records, scheme) returns found {
+    classify(reordered, scheme) returns again
+      and again.cutoffs == found.cutoffs
+      and every i, record in records {
+        every j, moved in reordered {
+          if identical(record, moved) { found.assignments[i] == again.assignments[j] }
+        }
+      }
+  }
+
+  prove is_valid(records, scheme.rules) == is_valid(reordered, scheme.rules)
+
+  if classify(records, scheme) returns found and classify(reordered, scheme) returns again {
+    reports_agree(found.cutoffs, again.cutoffs, records, reordered, scheme)
+    prove every i, record in records {
+      every j, moved in reordered {
+        if identical(record, moved) { found.assignments[i] == again.assignments[j] }
+      }
+    } by {
+      assignments_agree(
+        found.assignments[i],
+        again.assignments[j],
+        found.cutoffs,
+        again.cutoffs,
+        record,
+        scheme,
+      )
     }
   }
 }

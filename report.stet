@@ -116,7 +116,7 @@ pub spec fn covers(
   }
 }
 
-spec fn are_read_from(
+pub spec fn are_read_from(
   members: [Member],
   records: [Record],
   measure: Text,

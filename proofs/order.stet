@@ -1,0 +1,245 @@
+// Shows that only one cutoff is right for a group, whatever order the records are in. So the claims
+// of `classify` leave no field of a cutoff open.
+import /cutoff { Cutoff, CutoffKey, Cutoffs, Selection, is_cutoff_among, is_cutoff_for }
+import /peers { Grouping, Member, is_in, values_in }
+import /quota { Quota, fills }
+import /ranking { End, has_place, is_ranked }
+import /record { Record, known_value }
+import /report { are_read_from, covers, is_right }
+import /scheme { Assignment, Scheme, follows_from }
+import /validity { is_valid }
+
+pub proof fn reports_agree(
+  a: Cutoffs,
+  b: Cutoffs,
+  records: [Record],
+  reordered: [Record],
+  scheme: Scheme,
+) {
+  require is_permutation(records, reordered), is_valid(records, scheme.rules)
+  require is_report(a, records, scheme), is_report(b, reordered, scheme)
+  claim a == b
+
+  prove every key, _ in b { a.has(key) } by {
+    key_is_reported(key, b[key], a, reordered, records, scheme)
+  }
+
+  prove every key, cutoff in a { b.get(key) == cutoff } by {
+    key_is_reported(key, cutoff, b, records, reordered, scheme)
+    right_cutoffs_agree(key, cutoff, b[key], records, reordered, scheme)
+  }
+}
+
+// Equal Maps may list their entries in different orders, which no assignment depends on.
+pub proof fn assignments_agree(
+  first: Assignment,
+  second: Assignment,
+  a: Cutoffs,
+  b: Cutoffs,
+  record: Record,
+  scheme: Scheme,
+) {
+  require a == b, follows_from(first, record, scheme, a), follows_from(second, record, scheme, b)
+  claim first == second
+}
+
+spec fn is_report(cutoffs: Cutoffs, records: [Record], scheme: Scheme) -> Bool {
+  (every key, cutoff in cutoffs { is_right(key, cutoff, records, scheme) })
+    and every index, rule in scheme.rules { covers(cutoffs, records, index, rule.conditions) }
+}
+
+proof fn key_is_reported(
+  key: CutoffKey,
+  cutoff: Cutoff,
+  report: Cutoffs,
+  records: [Record],
+  reordered: [Record],
+  scheme: Scheme,
+) {
+  require is_permutation(records, reordered)
+  require is_right(key, cutoff, records, scheme), is_report(report, reordered, scheme)
+  claim report.has(key)
+
+  rule = scheme.rules[key.rule]
+  if rule.conditions[key.condition].criterion is :relative(_, grouping) {
+    permutation_has_same_items(records, reordered)
+    prove any record in reordered { is_in(record, key.group, grouping) }
+    prove covers(report, reordered, key.rule, rule.conditions)
+  }
+}
+
+proof fn right_cutoffs_agree(
+  key: CutoffKey,
+  a: Cutoff,
+  b: Cutoff,
+  records: [Record],
+  reordered: [Record],
+  scheme: Scheme,
+) {
+  require is_permutation(records, reordered), is_valid(records, scheme.rules)
+  require is_right(key, a, records, scheme), is_right(key, b, reordered, scheme)
+  claim a == b
+
+  condition = scheme.rules[key.rule].conditions[key.condition]
+  if condition.criterion is :relative(selection, grouping) {
+    prove every members: List<Member> {
+      every others: List<Member> {
+        if are_read_from(members, records, condition.measure, grouping)
+            and are_read_from(others, reordered, condition.measure, grouping)
+            and is_cutoff_for(a, key.group, members, selection, grouping)
+            and is_cutoff_for(b, key.group, others, selection, grouping) {
+          a == b
+        }
+      }
+    } by {
+      pools_agree(a.compared_with, members, others, records, reordered, condition.measure, grouping)
+      pools_agree(b.compared_with, members, others, records, reordered, condition.measure, grouping)
+      comparisons_agree(a, b, key.group, members, others, selection, grouping)
+      cutoffs_among_agree(
+        a,
+        b,
+        values_in(members, a.compared_with),
+        values_in(others, b.compared_with),
+        selection,
+        grouping,
+      )
+    }
+  }
+}
+
+proof fn pools_agree(
+  group: [Text],
+  members: [Member],
+  others: [Member],
+  records: [Record],
+  reordered: [Record],
+  measure: Text,
+  grouping: Grouping,
+) {
+  require is_permutation(records, reordered)
+  require are_read_from(members, records, measure, grouping)
+  require are_read_from(others, reordered, measure, grouping)
+  claim is_permutation(values_in(members, group), values_in(others, group))
+
+  prove every value in values_in(members, group) + values_in(others, group) {
+    values_in(members, group).count_of(value) == values_in(others, group).count_of(value)
+  } by {
+    count_in_pool(value, group, members, records, measure, grouping)
+    count_in_pool(value, group, others, reordered, measure, grouping)
+  }
+}
+
+proof fn count_in_pool(
+  value: Int,
+  group: [Text],
+  members: [Member],
+  records: [Record],
+  measure: Text,
+  grouping: Grouping,
+) {
+  require are_read_from(members, records, measure, grouping)
+  claim values_in(members, group).count_of(value) == records.count(
+    record => known_value(record, measure) == value and is_under(record, group, grouping)
+  )
+
+  if records.size > 0 {
+    last = records.size - 1
+    count_in_pool(value, group, members[..last], records[..last], measure, grouping)
+    prove group.is_prefix_of(members[last].group) == is_under(records[last], group, grouping)
+  }
+}
+
+// The group is the record's own, or a wider one around it.
+spec fn is_under(record: Record, group: [Text], grouping: Grouping) -> Bool {
+  names = grouping.within + grouping.by
+  group.size <= names.size and every at, label in group { record.labels.get(names[at]) == label }
+}
+
+proof fn comparisons_agree(
+  a: Cutoff,
+  b: Cutoff,
+  group: [Text],
+  members: [Member],
+  others: [Member],
+  selection: Selection,
+  grouping: Grouping,
+) {
+  require is_cutoff_for(a, group, members, selection, grouping)
+  require is_cutoff_for(b, group, others, selection, grouping)
+  require values_in(members, a.compared_with).size == values_in(others, a.compared_with).size
+  require values_in(members, b.compared_with).size == values_in(others, b.compared_with).size
+  claim a.compared_with == b.compared_with
+
+  prove a.compared_with == group[..a.compared_with.size]
+  prove b.compared_with == group[..b.compared_with.size]
+  prove a.compared_with.size == b.compared_with.size
+}
+
+proof fn cutoffs_among_agree(
+  a: Cutoff,
+  b: Cutoff,
+  values: [Int],
+  others: [Int],
+  selection: Selection,
+  grouping: Grouping,
+) {
+  require is_permutation(values, others), can_count(values, selection.quota)
+  require is_cutoff_among(a, values, selection, grouping)
+  require is_cutoff_among(b, others, selection, grouping)
+  require a.compared_with == b.compared_with
+  claim a == b
+
+  prove every first: List<Int> {
+    every second: List<Int> {
+      if is_permutation(first, values)
+          and is_ranked(first, selection.end)
+          and fills(a.places, first, selection.quota)
+          and is_permutation(second, others)
+          and is_ranked(second, selection.end)
+          and fills(b.places, second, selection.quota) {
+        a.places == b.places
+      }
+    }
+  } by {
+    permutation_transitive(first, values, others)
+    permutation_transitive(first, others, second)
+    rankings_agree(first, second, selection.end)
+    places_agree(a.places, b.places, first, selection.quota)
+  }
+
+  prove a.places == b.places
+  prove every value in values {
+    has_place(value, values, selection.end, a.places, selection.ties)
+      == has_place(value, others, selection.end, a.places, selection.ties)
+  }
+
+  permutation_has_same_items(values, others)
+  prove every value: Int {
+    if values.has(value) { a.threshold.admits(value) == b.threshold.admits(value) }
+  }
+
+  prove a.threshold == b.threshold
+}
+
+proof fn rankings_agree(a: [Int], b: [Int], end: End) {
+  require is_permutation(a, b), is_ranked(a, end), is_ranked(b, end)
+  claim a == b
+
+  permutation_sorted(a, b, (x, y) => if end is :top { x > y } else { x < y })
+}
+
+spec fn can_count(values: [Int], quota: Quota) -> Bool {
+  quota is not :share(_, _) or every value in values { value >= 0 }
+}
+
+proof fn places_agree(a: Int, b: Int, ranked: [Int], quota: Quota) {
+  require fills(a, ranked, quota), fills(b, ranked, quota), can_count(ranked, quota)
+  claim a == b
+
+  if a != b and quota is :share(_, _) {
+    fewer = min(a, b)
+    more = max(a, b)
+    prove ranked[..fewer].sum() <= ranked[..more - 1].sum()
+    prove ranked[..fewer + 1].sum() <= ranked[..more].sum()
+  }
+}
