@@ -14,12 +14,23 @@ pub type Flaw = no_measure(Text) | no_label(Text) | negative_share(Text) | no_cu
 pub data BadRecord { index: Size, flaw: Flaw }
 
 pub fn Record.with_label(take self, name: Str, label: Str) -> Record {
+  claim result.labels.get(name) == label and identical(result.values, old @values)
+  claim every other: Text {
+    other == name or result.labels.get(other) == (old @labels).get(other)
+  }
+
   var record = take self
   record.labels[name] = label
   record
 }
 
 pub fn Record.with_value(take self, measure: Str, value: Int?) -> Record {
+  claim result.values.has(measure) and result.values[measure] == value
+  claim identical(result.labels, old @labels)
+  claim every other: Text {
+    other == measure or result.values.get(other) == (old @values).get(other)
+  }
+
   var record = take self
   record.values[measure] = value
   record

@@ -2,6 +2,11 @@
 pub type Threshold = at_least(Int) | at_most(Int) | nobody
 
 pub fn Threshold.admits(self, value: Int) -> Bool {
+  // Most other claims are worded with this function, so a slip here would change them too.
+  claim if self is :at_least(floor) { result == (value >= floor) }
+  claim if self is :at_most(ceiling) { result == (value <= ceiling) }
+  claim if self is :nobody { not result }
+
   match self {
     :at_least(floor) => value >= floor
     :at_most(ceiling) => value <= ceiling
