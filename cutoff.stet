@@ -48,12 +48,16 @@ pub fn cutoffs_by_group(
 
   claim every group, cutoff in result { is_cutoff_for(cutoff, group, members, selection, grouping) }
 
+  claim are_in_order(result.keys(), members)
+
   pools = pool_values(members)
   var cutoffs = Map<Group, Cutoff>()
 
   // Many small groups may borrow the same large one, which should only be sorted once.
   var by_comparison = Map<Group, Cutoff>()
-  for member in members {
+  for at, member in members {
+    invariant every done in members[..at] { cutoffs.has(done.group) }
+    invariant are_in_order(cutoffs.keys(), members)
     invariant every group, cutoff in cutoffs {
       is_cutoff_for(cutoff, group, members, selection, grouping)
     }
@@ -88,6 +92,16 @@ fn cutoff_among(
   places = if can_compare { count_places(ranked, selection.quota) } else { 0 }
   threshold = threshold_for(ranked, selection.end, places, selection.ties)
   Cutoff { threshold, compared_with, is_too_small, peer_count: values.size, places }
+}
+
+// The groups are in the order that they first appear among the members.
+spec fn are_in_order(groups: [Group], members: [Member]) -> Bool {
+  every index, group in groups {
+    any at, member in members {
+      member.group == group
+        and every earlier in members[..at] { groups[..index].has(earlier.group) }
+    }
+  }
 }
 
 // The cutoff comes from the narrowest group around this one that's large enough, or else the

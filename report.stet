@@ -7,7 +7,7 @@ import ./record { BadRecord, Record, known_value }
 import ./scheme { Condition, Scheme }
 import ./validity {
   all_apply, are_readable, have_enough_peers, is_first_bad_record, is_first_small_group,
-  is_first_unreadable, is_valid, shares_labels, widest_count,
+  is_first_unreadable, is_valid, lacks_peers, shares_labels, widest_count,
 }
 
 // This checks the records against every condition, even one that none of them would reach, so that
@@ -42,6 +42,7 @@ pub fn find_cutoffs(records: [Record], scheme: Scheme) -> Cutoffs {
       by_group = cutoffs_by_group(members, selection, grouping)
       proof too_small_when_widest_is(by_group, members, records, condition)
       spec before = cutoffs
+      spec var seen: [Group] = []
       for group, found in by_group {
         invariant every key, _ in before { cutoffs.has(key) }
         invariant every done, _ in by_group {
@@ -53,7 +54,20 @@ pub fn find_cutoffs(records: [Record], scheme: Scheme) -> Cutoffs {
           _rest.has(done) or not cutoff.is_too_small or grouping.if_still_too_small is not :refuse
         }
 
+        invariant seen + _rest.keys() == by_group.keys()
+        invariant every done in seen { by_group.has(done) and not _rest.has(done) }
+
         if found.is_too_small and grouping.if_still_too_small is :refuse {
+          prove by_group.keys()[seen.size] == group and by_group.keys()[..seen.size] == seen
+          prove any at, member in members {
+            member.group == group and every earlier in members[..at] { seen.has(earlier.group) }
+          }
+
+          prove any at, member in members {
+            member.group == group
+              and every earlier in 0..at { not lacks_peers(records[earlier], records, condition) }
+          }
+
           fail TooFewPeers {
             measure: condition.measure,
             group,
@@ -63,6 +77,7 @@ pub fn find_cutoffs(records: [Record], scheme: Scheme) -> Cutoffs {
         }
 
         cutoffs[CutoffKey { rule: rule_index, condition: index, group }] = found
+        spec seen = seen + [group]
       }
 
       prove have_enough_peers(records, condition)

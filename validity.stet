@@ -95,17 +95,22 @@ pub spec fn is_first_small_group(small: TooFewPeers, records: [Record], rules: [
     is_valid(records, rules[..rule_index]) and any index, condition in rule.conditions {
       all_apply(records, rule.conditions[..index])
         and are_readable(records, condition)
-        and is_small_group(small, records, condition)
+        and is_first_too_small(small, records, condition)
     }
   }
 }
 
-pub spec fn is_small_group(small: TooFewPeers, records: [Record], condition: Condition) -> Bool {
+pub spec fn is_first_too_small(
+  small: TooFewPeers,
+  records: [Record],
+  condition: Condition,
+) -> Bool {
   :relative(_, grouping) = condition.criterion else return false
   small.measure == condition.measure
     and small.min_size == grouping.min_size
-    and any record in records {
+    and any at, record in records {
       lacks_peers(record, records, condition)
+        and (every earlier in records[..at] { not lacks_peers(earlier, records, condition) })
         and is_in(record, small.group, grouping)
         and small.peer_count == widest_count(record, records, condition.measure, grouping)
     }
