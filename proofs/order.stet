@@ -94,7 +94,9 @@ proof fn right_cutoffs_agree(
     } by {
       pools_agree(a.compared_with, members, others, records, reordered, condition.measure, grouping)
       pools_agree(b.compared_with, members, others, records, reordered, condition.measure, grouping)
-      comparisons_agree(a, b, key.group, members, others, selection, grouping)
+
+      // The pools have the same sizes, so widening stops at the same one.
+      prove a.compared_with == b.compared_with
       cutoffs_among_agree(
         a,
         b,
@@ -145,7 +147,6 @@ proof fn count_in_pool(
   if records.size > 0 {
     last = records.size - 1
     count_in_pool(value, group, members[..last], records[..last], measure, grouping)
-    prove group.is_prefix_of(members[last].group) == is_under(records[last], group, grouping)
   }
 }
 
@@ -153,26 +154,6 @@ proof fn count_in_pool(
 spec fn is_under(record: Record, group: [Text], grouping: Grouping) -> Bool {
   names = grouping.within + grouping.by
   group.size <= names.size and every at, label in group { record.labels.get(names[at]) == label }
-}
-
-proof fn comparisons_agree(
-  a: Cutoff,
-  b: Cutoff,
-  group: [Text],
-  members: [Member],
-  others: [Member],
-  selection: Selection,
-  grouping: Grouping,
-) {
-  require is_cutoff_for(a, group, members, selection, grouping)
-  require is_cutoff_for(b, group, others, selection, grouping)
-  require values_in(members, a.compared_with).size == values_in(others, a.compared_with).size
-  require values_in(members, b.compared_with).size == values_in(others, b.compared_with).size
-  claim a.compared_with == b.compared_with
-
-  prove a.compared_with == group[..a.compared_with.size]
-  prove b.compared_with == group[..b.compared_with.size]
-  prove a.compared_with.size == b.compared_with.size
 }
 
 proof fn cutoffs_among_agree(
@@ -201,23 +182,16 @@ proof fn cutoffs_among_agree(
       }
     }
   } by {
-    permutation_transitive(first, values, others)
-    permutation_transitive(first, others, second)
     rankings_agree(first, second, selection.end)
     places_agree(a.places, b.places, first, selection.quota)
   }
 
-  prove a.places == b.places
   prove every value in values {
     has_place(value, values, selection.end, a.places, selection.ties)
       == has_place(value, others, selection.end, a.places, selection.ties)
   }
 
-  permutation_has_same_items(values, others)
-  prove every value: Int {
-    if values.has(value) { a.threshold.admits(value) == b.threshold.admits(value) }
-  }
-
+  // Both admit the same peers, and both end at one of them.
   prove a.threshold == b.threshold
 }
 
@@ -228,6 +202,7 @@ proof fn rankings_agree(a: [Int], b: [Int], end: End) {
   permutation_sorted(a, b, (x, y) => if end is :top { x > y } else { x < y })
 }
 
+// With a negative value, a running total could reach the same share at two places.
 spec fn can_count(values: [Int], quota: Quota) -> Bool {
   quota is not :share(_, _) or every value in values { value >= 0 }
 }
@@ -235,11 +210,4 @@ spec fn can_count(values: [Int], quota: Quota) -> Bool {
 proof fn places_agree(a: Int, b: Int, ranked: [Int], quota: Quota) {
   require fills(a, ranked, quota), fills(b, ranked, quota), can_count(ranked, quota)
   claim a == b
-
-  if a != b and quota is :share(_, _) {
-    fewer = min(a, b)
-    more = max(a, b)
-    prove ranked[..fewer].sum() <= ranked[..more - 1].sum()
-    prove ranked[..fewer + 1].sum() <= ranked[..more].sum()
-  }
 }

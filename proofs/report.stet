@@ -57,6 +57,7 @@ proof fn widest_pool_size(
   spec widest = members[at].group[..grouping.within.size]
   claim values_in(members, widest).size == widest_count(records[at], records, measure, grouping)
 
+  // A group's labels start with those for `within`, so both sides count the same records.
   prove every index, other in records {
     widest.is_prefix_of(members[index].group) == shares_labels(other, records[at], grouping.within)
   }
