@@ -1,4 +1,4 @@
-import peerrank { Grouping, Record, Scheme, TooFewPeers, classify, top }
+import peerrank { Grouping, Record, Scheme, TooFewPeers, classify, percent, top }
 import ./helpers { categories, one_rule, store, stores }
 
 fn best_of(grouping: Grouping) -> Scheme {
@@ -59,4 +59,19 @@ test "a group that can't widen enough may admit nobody, or compare anyway" {
 test "labels that would read the same when joined are different groups" {
   records = stores("a/b", "c", [1]) + stores("a", "b/c", [2]) + stores("a", "", [3])
   expect categories(records, best_of(Grouping { ..regions, min_size: 1 })) == "AAA"
+}
+
+test "labels that differ only in case or spaces are different groups" {
+  records = stores("UK", "North", [1]) + stores("UK", "north", [2]) + stores("UK", "North ", [3])
+  expect categories(records, best_of(Grouping { ..regions, min_size: 1 })) == "AAA"
+}
+
+// The random cases are small. This one would run out of time if each borrower sorted its country.
+test "thousands of small groups can borrow the same large one" {
+  records = List.filled_by(20_000, index => store("UK", "{index}", index * 7919 % 20_000))
+  tenth = top("sales", :percentile(percent(10), :round_up), regions, ties: :include)
+  found = classify(records, one_rule([tenth]))
+  expect found.assignments.count(assignment => assignment.category == "A") == 2000
+  expect found.cutoffs.size == 20_000
+  expect found.cutoffs.all((_, cutoff) => cutoff.threshold == :at_least(18_000))
 }
