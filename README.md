@@ -85,24 +85,43 @@ and `grouping.group_of(record)` gives the third.
 | `is_too_small` | Whether `if_still_too_small` applied |
 
 `scheme.assign(record, found.cutoffs)` applies that scheme's cutoffs to one record, even a new one.
+It fails with a `Flaw` if it needs a label or a measure that the record lacks, or a cutoff for a
+group that had no classified record.
 
 `classify` fails with `BadRecord` if a record lacks a label or a measure that a rule names, or has a
 negative value where a share is taken. It fails with `TooFewPeers` where a grouping says to refuse.
 
 ## What's proved
-Whenever `classify` returns a result:
+`classify` returns a result unless one of the failures above applies, and then it always fails. It
+reports the earliest condition that can't be applied. For that condition it names the first flawed
+record and its flaw, or else the first group that's too small and how many peers it had.
+
+Whenever it returns a result:
 - Records with equal values in the same groups get the same category.
 - Each record gets the first rule whose floors, ceilings and reported cutoffs it passes as plain
-  thresholds.
-- Every relative condition has a cutoff for every record's group. It comes from the narrowest group
-  that's large enough, or from the widest allowed if none is.
+  thresholds, and `scheme.assign` gives it that same assignment.
+- Every relative condition has a cutoff for every record's group, and for no other. It comes from
+  the narrowest group that's large enough, or from the widest allowed if none is.
 - Of those peers, a cutoff admits just the ones that its rank, percentile or share calls for, with a
   tie all in or all out as declared. It admits none if they're too few, unless the grouping says to
   compare anyway.
+- A threshold's number is the last peer's value that got in. It's a floor for `top` and a ceiling
+  for `bottom`, or `:nobody` if no peer got in.
+- The same records in another order are accepted too, and get the same categories and cutoffs.
 
-**Only tested,** by examples and by random schemes against a slow model: that `classify` returns for
-all valid input and refuses the rest, that the order of the records doesn't matter, and the helpers
-that build records and conditions, such as `top` and `with_value`.
+`scheme.assign` gives a later record the first rule that it passes. It fails just when a measure, a
+label or a cutoff is missing for a condition that the record reaches, and names the first of those.
+It never refuses a value for being negative.
+
+Both calls always end, and neither panics. The proofs don't cover running out of memory, or how
+long a call takes.
+
+`with_label` and `with_value` set the entry that they name, and change no other.
+
+**Only tested:** the order in which cutoffs are listed, the wording of thresholds and failures, and
+the helpers that build conditions (`top`, `bottom`, `at_least`, `at_most` and `percent`), since the
+proofs start from the `Scheme` that those make. Random schemes also compare categories, cutoffs,
+refusals and later records with a slow model, in case a claim says the wrong thing.
 
 **Checked at run time:** a fraction outside 0 to 1, or a negative rank or size, panics where it's
 built.
