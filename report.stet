@@ -58,6 +58,8 @@ pub fn find_cutoffs(records: [Record], scheme: Scheme) -> Cutoffs {
         invariant every done in seen { by_group.has(done) and not _rest.has(done) }
 
         if found.is_too_small and grouping.if_still_too_small is :refuse {
+          // The records before this group's first are in groups that were seen, and weren't
+          // refused.
           prove by_group.keys()[seen.size] == group and by_group.keys()[..seen.size] == seen
           prove any at, member in members {
             member.group == group and every earlier in members[..at] { seen.has(earlier.group) }
