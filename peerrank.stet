@@ -81,11 +81,19 @@ pub fn classify(records: [Record], scheme: Scheme) -> Classification fails BadRe
 
 // The value is `floor` or more.
 pub fn at_least(measure: Str, floor: Int) -> Condition {
+  claim result.measure == measure
+  claim result.criterion is :absolute(limit)
+    and every value: Int { limit.admits(value) == (value >= floor) }
+
   Condition { measure, criterion: :absolute(:at_least(floor)) }
 }
 
 // The value is `ceiling` or less.
 pub fn at_most(measure: Str, ceiling: Int) -> Condition {
+  claim result.measure == measure
+  claim result.criterion is :absolute(limit)
+    and every value: Int { limit.admits(value) == (value <= ceiling) }
+
   Condition { measure, criterion: :absolute(:at_most(ceiling)) }
 }
 

@@ -1,6 +1,6 @@
-// Laws that compare one result with another. This file is only here for its proofs.
+// Laws that span several calls or records. This file is only here for its proofs.
 import ./cutoff { Cutoffs }
-import ./peerrank { classify }
+import ./peerrank { at_least, at_most, classify }
 import ./peers { is_in }
 import ./proofs/order { assignments_agree, reports_agree }
 import ./record { Record, known_value }
@@ -12,6 +12,26 @@ pub proof fn assign_reproduces(records: [Record], scheme: Scheme, i: Size) {
   require i < records.size
   claim if classify(records, scheme) returns found {
     scheme.assign(records[i], found.cutoffs) == found.assignments[i]
+  }
+}
+
+// However a record ranks, it never gets a rule whose floor or ceiling it misses.
+pub proof fn limits_are_never_waived(
+  records: [Record],
+  scheme: Scheme,
+  i: Size,
+  measure: Text,
+  limit: Int,
+) {
+  require i < records.size
+  claim if classify(records, scheme) returns found and found.assignments[i].rule is some(chosen) {
+    every condition in scheme.rules[chosen].conditions {
+      if condition == at_least(measure, limit) {
+        known_value(records[i], measure) is some(value) and value >= limit
+      } else if condition == at_most(measure, limit) {
+        known_value(records[i], measure) is some(value) and value <= limit
+      }
+    }
   }
 }
 
