@@ -99,16 +99,34 @@ pub fn at_most(measure: Str, ceiling: Int) -> Condition {
 
 // The value is among the highest of its peers.
 pub fn top(measure: Str, quota: Quota, grouping: Grouping, ties: Ties) -> Condition {
+  claim asks_for(result, :top, measure, quota, grouping, ties)
+
   Condition { measure, criterion: :relative(Selection { end: :top, quota, ties }, grouping) }
 }
 
 // The value is among the lowest of its peers.
 pub fn bottom(measure: Str, quota: Quota, grouping: Grouping, ties: Ties) -> Condition {
+  claim asks_for(result, :bottom, measure, quota, grouping, ties)
+
   Condition { measure, criterion: :relative(Selection { end: :bottom, quota, ties }, grouping) }
 }
 
 pub fn percent(part: Int) -> Fraction {
   require 0 <= part <= 100
+  claim result.part * 100 == part * result.whole
 
   Fraction { part, whole: 100 }
+}
+
+// The condition keeps all that its caller declared. The claims of `classify` start from there.
+spec fn asks_for(
+  condition: Condition,
+  end: End,
+  measure: Str,
+  quota: Quota,
+  grouping: Grouping,
+  ties: Ties,
+) -> Bool {
+  :relative(selection, among) = condition.criterion else return false
+  condition.measure == measure and among == grouping and selection == Selection { end, quota, ties }
 }

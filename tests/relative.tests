@@ -23,6 +23,12 @@ test "a tie across the boundary is included or excluded as a whole" {
   expect categories(records, one_rule([bottom("sales", half, by_region, ties: :exclude)])) == "-A--"
 }
 
+test "a percentile of 0 takes nobody, and one of 100 takes everyone" {
+  (part, expected) = each((0, "---"), (100, "AAA"))
+  condition = top("sales", :percentile(percent(part), :round_up), everyone, ties: :include)
+  expect categories(stores("UK", "North", [1, 2, 3]), one_rule([condition])) == expected
+}
+
 test "a later value between the last one in and the first one out stays out" {
   records = stores("UK", "North", [10, 20, 20, 30])
   (places, ties) = each((1, Ties.include), (1, Ties.exclude), (2, Ties.exclude))

@@ -1,4 +1,4 @@
-import peerrank { Grouping, Record, Scheme, TooFewPeers, classify, percent, top }
+import peerrank { Grouping, Record, Scheme, TooFewPeers, bottom, classify, percent, top }
 import ./helpers { categories, one_rule, store, stores }
 
 fn best_of(grouping: Grouping) -> Scheme {
@@ -54,6 +54,13 @@ test "a group that can't widen enough may admit nobody, or compare anyway" {
   expect comparisons(chain(), grouping) == ["UK/North", "UK", "FR"]
   cutoffs = classify(chain(), best_of(grouping)).cutoffs
   expect cutoffs.map((_, cutoff) => cutoff.is_too_small) == [false, false, true]
+}
+
+test "the worst of a small group is also found without leaving `within`" {
+  at_home = Grouping { ..regions_at_home, if_still_too_small: :compare_anyway }
+  records = stores("UK", "North", [10, 20, 30]) + stores("JP", "North", [2000, 4000])
+  expect categories(records, one_rule([bottom("sales", :rank(1), at_home, ties: :include)]))
+    == "A--A-"
 }
 
 test "labels that would read the same when joined are different groups" {
