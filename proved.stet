@@ -4,7 +4,7 @@ import ./peerrank { at_least, at_most, classify }
 import ./peers { is_in }
 import ./proofs/order { assignments_agree, reports_agree }
 import ./record { Record, known_value }
-import ./scheme { Assignment, Scheme, follows_from }
+import ./scheme { Assignment, Condition, Scheme, follows_from }
 import ./validity { is_valid }
 
 // Given the reported cutoffs, `assign` accepts every classified record and agrees with `classify`.
@@ -123,4 +123,33 @@ proof fn alike_records_agree(
   require follows_from(first, a, scheme, cutoffs), follows_from(second, b, scheme, cutoffs)
   require are_alike(a, b, scheme)
   claim first == second
+}
+
+// Whatever rule a record gets, one that does at least as well on that rule's conditions, in the
+// same groups, gets that rule or an earlier one.
+pub proof fn nobody_is_passed_over(records: [Record], scheme: Scheme, ahead: Size, behind: Size) {
+  require ahead < records.size, behind < records.size
+  claim if classify(records, scheme) returns found
+      and found.assignments[behind].rule is some(chosen)
+      and every condition in scheme.rules[chosen].conditions {
+        does_as_well(records[ahead], records[behind], condition)
+      } {
+    found.assignments[ahead].rule is some(rule) and rule <= chosen
+  }
+}
+
+spec fn does_as_well(record: Record, rival: Record, condition: Condition) -> Bool {
+  value = known_value(record, condition.measure) else return false
+  other = known_value(rival, condition.measure) else return false
+  match condition.criterion {
+    :absolute(:at_least(_)) => value >= other
+    :absolute(:at_most(_)) => value <= other
+    :absolute(:nobody) => true
+    :relative(selection, grouping) => {
+      is_as_good = if selection.end is :top { value >= other } else { value <= other }
+      is_as_good and every name in grouping.within + grouping.by {
+        record.labels.get(name) == rival.labels.get(name)
+      }
+    }
+  }
 }
