@@ -81,12 +81,15 @@ and `grouping.group_of(record)` gives the third.
 |-|-|
 | `threshold` | `:at_least(n)` or `:at_most(n)`, where n is the last value that got in, or `:nobody` |
 | `compared_with` | The labels of the group that was ranked. They're fewer if it was borrowed, and `[]` for everyone |
-| `peer_count`, `places` | How many values were ranked, and how many the quota asked for before ties |
+| `peer_count` | How many known values that group has |
+| `places` | How many of them the quota took before ties were settled. It's 0 if `:admit_nobody` applied |
 | `is_too_small` | Whether `if_still_too_small` applied |
 
 `scheme.assign(record, found.cutoffs)` applies that scheme's cutoffs to one record, even a new one.
 It fails with a `Flaw` if it needs a label or a measure that the record lacks, or a cutoff for a
-group that had no classified record.
+group that had no classified record. **The scheme has to be the one that made the cutoffs, and
+nothing checks that.** They're found by position, so after you edit or reorder the rules, old cutoffs
+can give a wrong category. Classify again instead.
 
 `classify` fails with `BadRecord` if a record lacks a label or a measure that a rule names, or has a
 negative value where a share is taken. It fails with `TooFewPeers` where a grouping says to refuse.
@@ -100,6 +103,8 @@ Whenever it returns a result:
 - Records with equal values in the same groups get the same category.
 - Each record gets the first rule whose floors, ceilings and reported cutoffs it passes as plain
   thresholds, and `scheme.assign` gives it that same assignment.
+- If a record gets a rule, any record in the same groups that does at least as well on each of that
+  rule's conditions gets that rule or an earlier one.
 - Every relative condition has a cutoff for every record's group, and for no other. It comes from
   the narrowest group that's large enough, or from the widest allowed if none is.
 - Of those peers, a cutoff admits just the ones that its rank, percentile or share calls for, with a
@@ -111,17 +116,17 @@ Whenever it returns a result:
 
 `scheme.assign` gives a later record the first rule that it passes. It fails just when a measure, a
 label or a cutoff is missing for a condition that the record reaches, and names the first of those.
-It never refuses a value for being negative.
+An unknown value needs no label and no cutoff, and no value is refused for being negative.
 
 Both calls always end, and neither panics. The proofs don't cover running out of memory, or how
 long a call takes.
 
-`with_label` and `with_value` set the entry that they name, and change no other.
+`with_label` and `with_value` set the entry that they name, and change no other. `top`, `bottom`,
+`at_least`, `at_most` and `percent` build just what their arguments ask for.
 
 **Only tested:** the order in which cutoffs are listed, the wording of thresholds and failures, and
-the helpers that build conditions (`top`, `bottom`, `at_least`, `at_most` and `percent`), since the
-proofs start from the `Scheme` that those make. Random schemes also compare categories, cutoffs,
-refusals and later records with a slow model, in case a claim says the wrong thing.
+that `percent` accepts 0 and 100. Random schemes also compare categories, cutoffs, refusals and later
+records with a slow model, in case a claim says the wrong thing.
 
-**Checked at run time:** a fraction outside 0 to 1, or a negative rank or size, panics where it's
-built.
+**Checked at run time:** a fraction outside 0 to 1, or a rank or size outside 0 to 2^56, panics
+where it's built.

@@ -17,7 +17,7 @@ pub data Cutoff {
   is_too_small: Bool,
   // How many records were ranked. Those whose value is unknown aren't.
   peer_count: Size,
-  // How many of them the quota asked for. A tie can make the threshold admit more or fewer.
+  // How many of them the quota took. A tie can make the threshold admit more or fewer.
   places: Size,
 }
 
