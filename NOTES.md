@@ -3,28 +3,11 @@
 ## Open questions about the spec
 Each has the answer that the package gives today.
 
-- **Is a percentile interpolated?** No. "The 90th percentile and up" is the top tenth of the
-  records, so a cutoff is always a value that some peer has.
-- **What is a tenth of 15 records, and is the item that crosses 80% of sales in or out?** The rule
-  declares whether to round up or down.
-- **Which wins when the rounding and the tie rule disagree?** Rounding, which comes first. The top
-  40% of sales of 50 and 50, rounded down, takes neither even with `:include`. The top 60%, rounded
-  up, takes both even with `:exclude`. Ties could instead be judged at the unrounded boundary.
-- **Does a record that an earlier rule took, or that misses a floor, still count as a peer?** Yes.
-  So "top 80%" and then "top 95%" are both shares of the whole group.
-- **What if even the widest group is too small?** The grouping declares whether to use it anyway,
-  let nobody pass or refuse the call.
-- **What is a share of a total that has negative parts?** It has no one meaning, so it's refused,
-  even if an earlier rule takes the negative record.
 - **Who is in the bottom 5% of sales, in a group that sold nothing?** Nobody, since a total of zero
   admits nobody from either end. Yet of 0, 0 and 1, both zeros are. A bottom share could instead
   always take the zeros.
-- **Should a group whose values are all unknown be refused as too small?** It can be, since it gets a
-  cutoff like any other. It could instead get `:nobody`, since none of its records can pass.
 - **Should a later record in a new group borrow a wider one?** It doesn't: `Scheme.assign` fails with
   `:no_cutoff`. To borrow, the report would have to hold the wider groups' cutoffs too.
-- **Should a later record's negative value be refused against a share?** It isn't, so it passes a
-  bottom share's ceiling. It could instead be refused, as it is by `classify`.
 - **Should `Scheme.assign` refuse cutoffs that another scheme made?** It can't tell, so reordered
   rules with old cutoffs can give a wrong category. Each cutoff would have to carry its condition.
 
@@ -40,6 +23,10 @@ Each has the answer that the package gives today.
 7. The order of the records changes nobody's category and no cutoff.
 
 ## Other rules
+- Percentiles aren't interpolated, so a cutoff is always a value that some peer has.
+- A grouping's last resort applies even to a group whose values are all unknown.
+- `classify` refuses a negative value in a share, even if an earlier rule takes that record.
+  `Scheme.assign` applies the plain threshold to one, so it passes a bottom share's ceiling.
 - A share stops as soon as it's reached. So the top 100% of sales leaves out the items that sold
   nothing.
 - Records are checked against every condition, even one that none of them reaches. The failure

@@ -59,6 +59,15 @@ For "either of these", write two rules with one category. A condition is `at_lea
 place, `:include` takes them all and `:exclude` takes none. So the top two of 10, 8, 8 and 5 are
 either three records or one. A tie that fits is always in.
 
+So rounding comes before ties. Of sales of 50 and 50:
+
+| `top` share | Places | With `:include` | With `:exclude` |
+|-|-|-|-|
+| 40%, `:round_down` | 0 | Neither | Neither |
+| 40%, `:round_up` | 1 | Both | Neither |
+| 60%, `:round_down` | 1 | Both | Neither |
+| 60%, `:round_up` | 2 | Both | Both |
+
 Peers are the whole group, including records that an earlier rule took or that miss a floor.
 
 ## Small groups

@@ -1,5 +1,6 @@
 import peerrank {
-  BadRecord, CutoffKey, Grouping, Rule, Scheme, Ties, at_least, bottom, classify, percent, top,
+  BadRecord, CutoffKey, Grouping, Rounding, Rule, Scheme, Ties, at_least, bottom, classify, percent,
+  top,
 }
 import ./helpers { categories, one_rule, store, stores }
 
@@ -21,6 +22,19 @@ test "a tie across the boundary is included or excluded as a whole" {
   half: peerrank.Quota = :percentile(percent(50), :round_up)
   expect categories(records, one_rule([bottom("sales", half, by_region, ties: :include)])) == "AAA-"
   expect categories(records, one_rule([bottom("sales", half, by_region, ties: :exclude)])) == "-A--"
+}
+
+test "rounding comes before ties" {
+  (part, rounding, included, excluded) = each(
+    (40, Rounding.round_down, "--", "--"),
+    (40, Rounding.round_up, "AA", "--"),
+    (60, Rounding.round_down, "AA", "--"),
+    (60, Rounding.round_up, "AA", "AA"),
+  )
+
+  (ties, expected) = each((Ties.include, included), (Ties.exclude, excluded))
+  share = top("sales", :share(percent(part), rounding), everyone, ties)
+  expect categories(stores("UK", "North", [50, 50]), one_rule([share])) == expected
 }
 
 test "a percentile of 0 takes nobody, and one of 100 takes everyone" {
