@@ -8,7 +8,13 @@ pub data Record { labels: Map<Text, Text> = Map(), values: Map<Text, Int?> = Map
 // - `no_measure` and `no_label` hold a name that a rule uses and the record lacks.
 // - `negative_share` holds a measure that a rule takes a share of, and that's below zero.
 // - `no_cutoff` holds the group of a later record, when no classified record was in that group.
-pub type Flaw = no_measure(Text) | no_label(Text) | negative_share(Text) | no_cutoff(List<Text>)
+// - `other_rules` says that the cutoffs were made by other conditions than the scheme's.
+pub type Flaw =
+  | no_measure(Text)
+  | no_label(Text)
+  | negative_share(Text)
+  | no_cutoff(List<Text>)
+  | other_rules
 
 // A flaw in the record at this index of the caller's list.
 pub data BadRecord { index: Size, flaw: Flaw }
@@ -51,6 +57,7 @@ Flaw is Shown {
       :no_label(name) => "it has no label named {name}"
       :negative_share(measure) => "its value for {measure} is negative, so it has no share"
       :no_cutoff(group) => "there's no cutoff for its group, {group}"
+      :other_rules => "the cutoffs were made by other rules"
     }
   }
 }
@@ -65,5 +72,6 @@ expect "{BadRecord { index: 3, flaw: :no_label("region") }}"
 expect "{Flaw.no_measure("sales")}" == "it has no measure named sales"
 expect "{Flaw.negative_share("sales")}" == "its value for sales is negative, so it has no share"
 expect "{Flaw.no_cutoff(["UK", "West"])}" == `there's no cutoff for its group, ["UK", "West"]`
+expect "{Flaw.other_rules}" == "the cutoffs were made by other rules"
 
 pub spec fn known_value(record: Record, measure: Text) -> Int? { try record.values.get(measure) }

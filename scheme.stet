@@ -213,6 +213,6 @@ spec fn blocks_condition(
     :no_label(name) => is_first_missing(name, record, grouping)
     :no_cutoff(group) => is_in(record, group, grouping)
       and not cutoffs.has(CutoffKey { rule: rule_index, condition: index, group })
-    :no_measure(_) | :negative_share(_) => false
+    :no_measure(_) | :negative_share(_) | :other_rules => false
   }
 }

@@ -1,0 +1,48 @@
+// `Scheme.assign`, with cutoffs that were made before the scheme was edited.
+import peerrank { Condition, Grouping, Record, Rule, Scheme, at_least, bottom, classify, top }
+import ./helpers { store, stores }
+
+const by_region = Grouping { by: ["region"] }
+const best = top("sales", :rank(1), by_region, ties: :include)
+const worst = bottom("sales", :rank(1), by_region, ties: :include)
+
+fn star(conditions: [Condition]) -> Rule { Rule { category: "star", conditions } }
+fn close() -> Rule { Rule { category: "close", conditions: [worst] } }
+fn scheme_of(rules: [Rule]) -> Scheme { Scheme { rules, otherwise: "keep" } }
+fn original() -> Scheme { scheme_of([star([best]), close()]) }
+fn swapped() -> Scheme { scheme_of([close(), star([best])]) }
+
+// Applies the original scheme's cutoffs.
+fn category(later: Record, scheme: Scheme) -> Text {
+  found = classify(stores("UK", "North", [900, 400, 100]), original())
+  scheme.assign(later, found.cutoffs).category
+}
+
+test "cutoffs that other rules made are refused" {
+  edited = each(
+    swapped(),
+    scheme_of([star([top("sales", :rank(2), by_region, ties: :include)]), close()]),
+    scheme_of([star([best, at_least("sales", 500)]), close()]),
+    scheme_of([star([best])]),
+  )
+
+  expect category(store("UK", "North", 900), edited) fails :other_rules
+}
+
+test "they're refused before the record is read" {
+  expect category(Record {}, swapped()) fails :other_rules
+}
+
+test "they're refused even if no records were classified" {
+  cutoffs = classify([], original()).cutoffs
+  expect swapped().assign(store("UK", "North", 900), cutoffs) fails :other_rules
+  expect original().assign(store("UK", "North", 900), cutoffs) fails :no_cutoff(["North"])
+}
+
+test "the categories' names may differ" {
+  var renamed = original()
+  renamed.rules[0].category = "gold"
+  expect category(store("UK", "North", 900), renamed) == "gold"
+  renamed.otherwise = "hold"
+  expect category(store("UK", "North", 400), renamed) == "hold"
+}
