@@ -15,6 +15,24 @@ pub proof fn assign_reproduces(records: [Record], scheme: Scheme, i: Size) {
   }
 }
 
+// Cutoffs only give a category under the conditions that made them. Under any others every record
+// is refused, and under the same ones none is refused for that reason.
+pub proof fn cutoffs_keep_to_their_rules(
+  records: [Record],
+  maker: Scheme,
+  user: Scheme,
+  later: Record,
+) {
+  claim if classify(records, maker) returns found {
+    (user.assign(later, found.cutoffs) fails :other_rules) == not have_same_conditions(maker, user)
+  }
+}
+
+spec fn have_same_conditions(a: Scheme, b: Scheme) -> Bool {
+  a.rules.size == b.rules.size
+    and every index, rule in a.rules { rule.conditions == b.rules[index].conditions }
+}
+
 // However a record ranks, it never gets a rule whose floor or ceiling it misses.
 pub proof fn limits_are_never_waived(
   records: [Record],
