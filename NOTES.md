@@ -8,8 +8,6 @@ Each has the answer that the package gives today.
   always take the zeros.
 - **Should a later record in a new group borrow a wider one?** It doesn't: `Scheme.assign` fails with
   `:no_cutoff`. To borrow, the report would have to hold the wider groups' cutoffs too.
-- **Should `Scheme.assign` refuse cutoffs that another scheme made?** It can't tell, so reordered
-  rules with old cutoffs can give a wrong category. Each cutoff would have to carry its condition.
 
 ## Rules that must always hold
 1. Records with equal values in the same groups get the same category.
@@ -21,6 +19,7 @@ Each has the answer that the package gives today.
 6. A group that's too small is compared with the narrowest wider group that's large enough, and
    a group that's large enough is compared with itself.
 7. The order of the records changes nobody's category and no cutoff.
+8. `Scheme.assign` never gives a category from cutoffs that other conditions made.
 
 ## Other rules
 - Percentiles aren't interpolated, so a cutoff is always a value that some peer has.

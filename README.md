@@ -23,7 +23,7 @@ fn main() {
 
   found = classify(stores, Scheme { rules: [star], otherwise: "regular" })
   Console.print(found.assignments.map(assignment => assignment.category).join(" "))
-  for key, cutoff in found.cutoffs {
+  for key, cutoff in found.cutoffs.listed {
     Console.print("{key.group[0]}: {cutoff.threshold}, among {cutoff.peer_count} stores")
   }
 }
@@ -83,7 +83,7 @@ keep their own cutoffs. Without a `min_size`, no group borrows.
 ## Results
 `assignments` has each record's `category`, and the index of the `rule` that gave it.
 
-`cutoffs` is a Map whose keys are `CutoffKey { rule, condition, group }`. The first two are indexes,
+`cutoffs.listed` is a Map whose keys are `CutoffKey { rule, condition, group }`. The first two are indexes,
 and `grouping.group_of(record)` gives the third.
 
 | A cutoff's field | Meaning |
@@ -96,9 +96,12 @@ and `grouping.group_of(record)` gives the third.
 
 `scheme.assign(record, found.cutoffs)` applies that scheme's cutoffs to one record, even a new one.
 It fails with a `Flaw` if it needs a label or a measure that the record lacks, or a cutoff for a
-group that had no classified record. **The scheme has to be the one that made the cutoffs, and
-nothing checks that.** They're found by position, so after you edit or reorder the rules, old cutoffs
-can give a wrong category. Classify again instead.
+group that had no classified record.
+
+The cutoffs remember the conditions that made them. Unless the scheme has just those conditions, in
+the same rules and order, `assign` refuses every record with `:other_rules`, and you have to classify
+again. Floors and ceilings count too, and conditions are compared as written, so 1 of 2 isn't
+`percent(50)`. The categories' names and `otherwise` may differ.
 
 `classify` fails with `BadRecord` if a record lacks a label or a measure that a rule names, or has a
 negative value where a share is taken. It fails with `TooFewPeers` where a grouping says to refuse.

@@ -23,7 +23,7 @@ pub data Cutoff {
 
 // Names a cutoff by the indexes of its rule and of its condition in that rule, and by its group.
 pub data CutoffKey { rule: Size, condition: Size, group: Group }
-pub type Cutoffs = Map<CutoffKey, Cutoff>
+pub type Listing = Map<CutoffKey, Cutoff>
 
 // Even the widest comparison for `group` has too few values, and its grouping says to refuse.
 pub data TooFewPeers { measure: Text, group: Group, peer_count: Size, min_size: Size }

@@ -8,7 +8,7 @@ import ./peers
 import ./quota
 import ./ranking
 import ./record as record_types
-import ./report { covers, find_cutoffs, is_right }
+import ./report { come_from, covers, find_cutoffs, is_right }
 import ./scheme as scheme_types { follows_from }
 import ./threshold
 import ./validity { is_first_bad_record, is_first_small_group, is_valid }
@@ -30,6 +30,7 @@ pub type Ties = ranking.Ties
 pub type Quota = quota.Quota
 pub type Fraction = quota.Fraction
 pub type Rounding = quota.Rounding
+pub type Cutoffs = report.Cutoffs
 pub type CutoffKey = cutoff.CutoffKey
 pub type Cutoff = cutoff.Cutoff
 pub type TooFewPeers = cutoff.TooFewPeers
@@ -37,8 +38,8 @@ pub type TooFewPeers = cutoff.TooFewPeers
 pub data Classification {
   // One for each record, in the records' order.
   assignments: List<Assignment>,
-  // One for each relative condition and each of its groups, in the rules' order.
-  cutoffs: Map<CutoffKey, Cutoff>,
+  // What each relative condition came to, for `Scheme.assign` to apply to later records.
+  cutoffs: Cutoffs,
 }
 
 // Gives every record its category, and reports the cutoff that each relative condition turned into
@@ -54,13 +55,18 @@ pub fn classify(records: [Record], scheme: Scheme) -> Classification fails BadRe
   // Each cutoff comes from the right peers, fills its quota, settles ties as declared and names the
   // last value that got in.
   claim if succeeds {
-    every key, found in result.cutoffs { is_right(key, found, records, scheme) }
+    every key, found in result.cutoffs.listed { is_right(key, found, records, scheme) }
   }
 
   // No group is left out of the report.
   claim if succeeds {
-    every index, rule in scheme.rules { covers(result.cutoffs, records, index, rule.conditions) }
+    every index, rule in scheme.rules {
+      covers(result.cutoffs.listed, records, index, rule.conditions)
+    }
   }
+
+  // The cutoffs remember the conditions that made them.
+  claim if succeeds { come_from(result.cutoffs, scheme) }
 
   // It accepts all valid input and refuses the rest, naming the first thing that's wrong.
   claim succeeds == is_valid(records, scheme.rules)
@@ -73,7 +79,7 @@ pub fn classify(records: [Record], scheme: Scheme) -> Classification fails BadRe
 
   cutoffs = find_cutoffs(records, scheme)
   assignments = records.map(record => {
-    scheme.assign(record, cutoffs) catch _ { panic("finding the cutoffs checked every record") }
+    scheme.apply_own(record, cutoffs) catch _ { panic("finding the cutoffs checked every record") }
   })
 
   Classification { assignments, cutoffs }

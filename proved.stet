@@ -1,9 +1,9 @@
 // Laws that span several calls or records. This file is only here for its proofs.
-import ./cutoff { Cutoffs }
 import ./peerrank { at_least, at_most, classify }
 import ./peers { is_in }
 import ./proofs/order { assignments_agree, reports_agree }
 import ./record { Record, known_value }
+import ./report { Cutoffs }
 import ./scheme { Assignment, Condition, Scheme, follows_from }
 import ./validity { is_valid }
 

@@ -1,7 +1,7 @@
 // Finds the cutoffs for a whole scheme.
 part proofs/report
 
-import ./cutoff { Cutoff, CutoffKey, Cutoffs, TooFewPeers, cutoffs_by_group, is_cutoff_for }
+import ./cutoff { Cutoff, CutoffKey, Listing, TooFewPeers, cutoffs_by_group, is_cutoff_for }
 import ./peers { Group, Grouping, Member, is_in, values_in }
 import ./record { BadRecord, Record, known_value }
 import ./scheme { Condition, Scheme }
@@ -10,22 +10,46 @@ import ./validity {
   is_first_unreadable, is_valid, lacks_peers, shares_labels, widest_count,
 }
 
+// What `classify` found out about the groups, which is all that later records need.
+pub type Cutoffs {
+  // One for each relative condition and each group that had a record, in the rules' order.
+  pub readonly listed: Listing,
+  // Each rule's conditions. A key is only a position, so it means nothing without them.
+  internal readonly conditions: List<List<Condition>>,
+}
+
+pub Cutoffs is Equal
+
+internal fn Cutoffs.are_made_by(self, scheme: Scheme) -> Bool {
+  claim result == come_from(self, scheme)
+
+  if @conditions.size != scheme.rules.size { return false }
+  for index, rule in scheme.rules {
+    if rule.conditions != @conditions[index] { return false }
+  }
+
+  true
+}
+
 // This checks the records against every condition, even one that none of them would reach, so that
 // a mistake in a rule shows at once.
 pub fn find_cutoffs(records: [Record], scheme: Scheme) -> Cutoffs {
+  claim if succeeds { come_from(result, scheme) }
   claim if succeeds {
-    every key, cutoff in result { is_right(key, cutoff, records, scheme) }
+    every key, cutoff in result.listed { is_right(key, cutoff, records, scheme) }
   }
 
   claim if succeeds {
-    every rule_index, rule in scheme.rules { covers(result, records, rule_index, rule.conditions) }
+    every rule_index, rule in scheme.rules {
+      covers(result.listed, records, rule_index, rule.conditions)
+    }
   }
 
   claim succeeds == is_valid(records, scheme.rules)
   claim if fails BadRecord(bad) { is_first_bad_record(bad, records, scheme.rules) }
   claim if fails TooFewPeers(small) { is_first_small_group(small, records, scheme.rules) }
 
-  var cutoffs: Cutoffs = Map()
+  var cutoffs: Listing = Map()
   for rule_index, rule in scheme.rules {
     invariant is_valid(records, scheme.rules[..rule_index])
 
@@ -86,7 +110,7 @@ pub fn find_cutoffs(records: [Record], scheme: Scheme) -> Cutoffs {
     }
   }
 
-  cutoffs
+  Cutoffs { listed: cutoffs, conditions: scheme.rules.map(rule => rule.conditions) }
 }
 
 fn read_members(records: [Record], condition: Condition) -> List<Member> {
@@ -100,6 +124,12 @@ fn read_members(records: [Record], condition: Condition) -> List<Member> {
   List.filled_by(records.size, index => {
     condition.read_member(records[index]) catch flaw { fail BadRecord { index, flaw } }
   })
+}
+
+// The scheme has just the conditions that made the cutoffs, in the same rules and order.
+pub spec fn come_from(cutoffs: Cutoffs, scheme: Scheme) -> Bool {
+  cutoffs.conditions.size == scheme.rules.size
+    and every index, rule in scheme.rules { rule.conditions == cutoffs.conditions[index] }
 }
 
 // The key names a relative condition and some record's group, and the cutoff is what the condition
@@ -117,7 +147,7 @@ pub spec fn is_right(key: CutoffKey, cutoff: Cutoff, records: [Record], scheme: 
 
 // Each relative condition among these has a cutoff for every record's group.
 pub spec fn covers(
-  cutoffs: Cutoffs,
+  cutoffs: Listing,
   records: [Record],
   rule_index: Int,
   conditions: [Condition],

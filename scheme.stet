@@ -1,7 +1,8 @@
 // Ordered rules, and how they give one record its category.
-import ./cutoff { CutoffKey, Cutoffs, Selection }
+import ./cutoff { CutoffKey, Selection }
 import ./peers { Grouping, Member, is_first_missing, is_in }
 import ./record { Flaw, Record, known_value }
+import ./report { Cutoffs, come_from }
 import ./threshold { Threshold }
 import ./validity { is_first_flaw, is_readable }
 
@@ -18,18 +19,16 @@ pub type Criterion = absolute(Threshold) | relative(Selection, Grouping)
 pub data Assignment { category: Text, rule: Size? }
 
 // Applies cutoffs as plain thresholds, without looking at any other record. They have to come from
-// classifying with this same scheme, but the record needn't be one that was classified.
+// classifying with these same conditions, but the record needn't be one that was classified.
 pub fn Scheme.assign(self, record: Record, cutoffs: Cutoffs) -> Assignment fails Flaw {
   claim if succeeds { follows_from(result, record, self, cutoffs) }
 
-  // It fails just when something that it needs is missing, and names the first such thing.
-  claim succeeds == can_decide_rules(record, self, @rules.size, cutoffs)
-  claim if fails flaw {
-    any index, rule in @rules {
-      can_decide_rules(record, self, index, cutoffs)
-        and reaches_rule(record, self, index, cutoffs)
-        and blocks_rule(flaw, record, rule, index, cutoffs)
-    }
+  // It refuses other rules' cutoffs. Otherwise it fails just when something that it needs is
+  // missing, and names the first such thing.
+  claim if not come_from(cutoffs, self) { fails :other_rules }
+  claim if come_from(cutoffs, self) {
+    succeeds == can_decide_rules(record, self, @rules.size, cutoffs)
+      and if fails flaw { blocks_scheme(flaw, record, self, cutoffs) }
   }
 
   // A later record adds nothing to a total, so its sign can't matter.
@@ -37,6 +36,17 @@ pub fn Scheme.assign(self, record: Record, cutoffs: Cutoffs) -> Assignment fails
 
   claim never panics
   claim terminates
+
+  if not cutoffs.are_made_by(self) { fail :other_rules }
+  @apply_own(record, cutoffs)
+}
+
+// The rest of `assign`, so that `classify` needn't compare the conditions for every record.
+internal fn Scheme.apply_own(self, record: Record, cutoffs: Cutoffs) -> Assignment fails Flaw {
+  proved require come_from(cutoffs, self)
+  claim if succeeds { follows_from(result, record, self, cutoffs) }
+  claim succeeds == can_decide_rules(record, self, @rules.size, cutoffs)
+  claim if fails flaw { blocks_scheme(flaw, record, self, cutoffs) }
 
   for index, rule in @rules {
     if rule.is_met(index, record, cutoffs) {
@@ -58,7 +68,7 @@ fn Rule.is_met(self, rule_index: Size, record: Record, cutoffs: Cutoffs) -> Bool
       :absolute(fixed) => fixed
       :relative(_, grouping) => {
         key = CutoffKey { rule: rule_index, condition: index, group: grouping.group_of(record) }
-        cutoffs.get(key)?.threshold else fail Flaw.no_cutoff(key.group)
+        cutoffs.listed.get(key)?.threshold else fail Flaw.no_cutoff(key.group)
       }
     }
 
@@ -119,7 +129,7 @@ spec fn passes(
   value = known_value(record, condition.measure) else return false
   match condition.criterion {
     :absolute(threshold) => threshold.admits(value)
-    :relative(_, grouping) => any key, cutoff in cutoffs {
+    :relative(_, grouping) => any key, cutoff in cutoffs.listed {
       key.rule == rule_index
         and key.condition == index
         and is_in(record, key.group, grouping)
@@ -176,8 +186,17 @@ spec fn can_test(
   if not record.values.has(condition.measure) { return false }
   if known_value(record, condition.measure) is none { return true }
   :relative(_, grouping) = condition.criterion else return true
-  any key, _ in cutoffs {
+  any key, _ in cutoffs.listed {
     key.rule == rule_index and key.condition == index and is_in(record, key.group, grouping)
+  }
+}
+
+// The flaw is what's missing for the first rule that can't be decided.
+spec fn blocks_scheme(flaw: Flaw, record: Record, scheme: Scheme, cutoffs: Cutoffs) -> Bool {
+  any index, rule in scheme.rules {
+    can_decide_rules(record, scheme, index, cutoffs)
+      and reaches_rule(record, scheme, index, cutoffs)
+      and blocks_rule(flaw, record, rule, index, cutoffs)
   }
 }
 
@@ -212,7 +231,7 @@ spec fn blocks_condition(
   match flaw {
     :no_label(name) => is_first_missing(name, record, grouping)
     :no_cutoff(group) => is_in(record, group, grouping)
-      and not cutoffs.has(CutoffKey { rule: rule_index, condition: index, group })
+      and not cutoffs.listed.has(CutoffKey { rule: rule_index, condition: index, group })
     :no_measure(_) | :negative_share(_) | :other_rules => false
   }
 }

@@ -45,7 +45,7 @@ fn main() {
   }
 
   Console.print("")
-  for key, cutoff in found.cutoffs {
+  for key, cutoff in found.cutoffs.listed {
     rule = scheme.rules[key.rule]
     measure = rule.conditions[key.condition].measure
     peers = "{cutoff.peer_count} in {cutoff.compared_with.join("/")}"

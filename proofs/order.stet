@@ -1,11 +1,11 @@
 // Shows that only one cutoff is right for a group, whatever order the records are in. So the claims
 // of `classify` leave no field of a cutoff open.
-import /cutoff { Cutoff, CutoffKey, Cutoffs, Selection, is_cutoff_among, is_cutoff_for }
+import /cutoff { Cutoff, CutoffKey, Selection, is_cutoff_among, is_cutoff_for }
 import /peers { Grouping, Member, is_in, values_in }
 import /quota { Quota, fills }
 import /ranking { End, has_place, is_ranked }
 import /record { Record, known_value }
-import /report { are_read_from, covers, is_right }
+import /report { Cutoffs, are_read_from, come_from, covers, is_right }
 import /scheme { Assignment, Scheme, follows_from }
 import /validity { is_valid }
 
@@ -20,13 +20,13 @@ pub proof fn reports_agree(
   require is_report(a, records, scheme), is_report(b, reordered, scheme)
   claim a == b
 
-  prove every key, _ in b { a.has(key) } by {
-    key_is_reported(key, b[key], a, reordered, records, scheme)
+  prove every key, _ in b.listed { a.listed.has(key) } by {
+    key_is_reported(key, b.listed[key], a, reordered, records, scheme)
   }
 
-  prove every key, cutoff in a { b.get(key) == cutoff } by {
+  prove every key, cutoff in a.listed { b.listed.get(key) == cutoff } by {
     key_is_reported(key, cutoff, b, records, reordered, scheme)
-    right_cutoffs_agree(key, cutoff, b[key], records, reordered, scheme)
+    right_cutoffs_agree(key, cutoff, b.listed[key], records, reordered, scheme)
   }
 }
 
@@ -44,8 +44,11 @@ pub proof fn assignments_agree(
 }
 
 spec fn is_report(cutoffs: Cutoffs, records: [Record], scheme: Scheme) -> Bool {
-  (every key, cutoff in cutoffs { is_right(key, cutoff, records, scheme) })
-    and every index, rule in scheme.rules { covers(cutoffs, records, index, rule.conditions) }
+  come_from(cutoffs, scheme)
+    and (every key, cutoff in cutoffs.listed { is_right(key, cutoff, records, scheme) })
+    and every index, rule in scheme.rules {
+      covers(cutoffs.listed, records, index, rule.conditions)
+    }
 }
 
 proof fn key_is_reported(
@@ -58,13 +61,13 @@ proof fn key_is_reported(
 ) {
   require is_permutation(records, reordered)
   require is_right(key, cutoff, records, scheme), is_report(report, reordered, scheme)
-  claim report.has(key)
+  claim report.listed.has(key)
 
   rule = scheme.rules[key.rule]
   if rule.conditions[key.condition].criterion is :relative(_, grouping) {
     permutation_has_same_items(records, reordered)
     prove any record in reordered { is_in(record, key.group, grouping) }
-    prove covers(report, reordered, key.rule, rule.conditions)
+    prove covers(report.listed, reordered, key.rule, rule.conditions)
   }
 }
 

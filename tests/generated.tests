@@ -133,7 +133,7 @@ test "every cutoff, and their order, agrees with the model" (seed: u64) {
   var rng = random.new(seed)
   (records, scheme) = draw_case(edit rng)
   found = classify(records, scheme) catch _ { return }  // The tests above cover refusals.
-  expect found.cutoffs.map((key, cutoff) => (key, cutoff)) == model.cutoffs(records, scheme)
+  expect found.cutoffs.listed.map((key, cutoff) => (key, cutoff)) == model.cutoffs(records, scheme)
 }
 
 test "a later record's rule or refusal agrees with the model" (seed: u64) {
@@ -185,7 +185,7 @@ test "the reported cutoffs reproduce every assignment" (seed: u64) {
   for index, record in records {
     met = List.filled_by(
       scheme.rules.size,
-      at => passes_by_hand(record, at, scheme.rules[at], found.cutoffs),
+      at => passes_by_hand(record, at, scheme.rules[at], found.cutoffs.listed),
     )
     expect found.assignments[index].rule == met.find(true)
   }

@@ -1,5 +1,7 @@
 // `Scheme.assign`, with cutoffs that were made before the scheme was edited.
-import peerrank { Condition, Grouping, Record, Rule, Scheme, at_least, bottom, classify, top }
+import peerrank {
+  Condition, Fraction, Grouping, Record, Rule, Scheme, at_least, bottom, classify, percent, top,
+}
 import ./helpers { store, stores }
 
 const by_region = Grouping { by: ["region"] }
@@ -27,6 +29,22 @@ test "cutoffs that other rules made are refused" {
   )
 
   expect category(store("UK", "North", 900), edited) fails :other_rules
+}
+
+test "the conditions have to be the same as written, and in the same rules and order" {
+  half = top("sales", :percentile(percent(50), :round_up), by_region, ties: :include)
+  one_in_two = Fraction { part: 1, whole: 2 }
+  floor = at_least("sales", 500)
+  cutoffs = classify([], scheme_of([star([half, floor])])).cutoffs
+  rules: List<Rule> = each(
+    [star([top("sales", :percentile(one_in_two, :round_up), by_region, ties: :include), floor])],
+    [star([half, at_least("sales", 501)])],
+    [star([floor, half])],
+    [star([half]), star([floor])],
+    [star([half, floor]), star([])],
+  )
+
+  expect scheme_of(rules).assign(store("UK", "North", none), cutoffs) fails :other_rules
 }
 
 test "they're refused before the record is read" {

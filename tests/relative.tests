@@ -11,7 +11,7 @@ test "each group gets its own cutoff" {
   records = stores("UK", "North", [10, 30, 20]) + stores("UK", "South", [300, 100, 200])
   scheme = one_rule([at_least("sales", 0), top("sales", :rank(2), by_region, ties: :include)])
   expect categories(records, scheme) == "-AAA-A"
-  expect classify(records, scheme).cutoffs.map((key, cutoff) => (key, cutoff.threshold)) == [
+  expect classify(records, scheme).cutoffs.listed.map((key, cutoff) => (key, cutoff.threshold)) == [
     (CutoffKey { rule: 0, condition: 1, group: ["North"] }, :at_least(20)),
     (CutoffKey { rule: 0, condition: 1, group: ["South"] }, :at_least(200)),
   ]
@@ -55,7 +55,7 @@ test "a later value between the last one in and the first one out stays out" {
   }
 
   cutoffs = classify(records, scheme).cutoffs
-  expect cutoffs.map((_, cutoff) => cutoff.threshold) == [:at_least(30), :at_most(10)]
+  expect cutoffs.listed.map((_, cutoff) => cutoff.threshold) == [:at_least(30), :at_most(10)]
   later = stores("UK", "North", [9, 10, 11, 19, 21, 29, 30, 31])
   expect later.map(record => scheme.assign(record, cutoffs).category).join("") == "BB----TT"
 }
@@ -92,7 +92,7 @@ test "a record whose value is unknown isn't a peer" {
   half = bottom("sales", :percentile(percent(50), :round_up), by_region, ties: :include)
   expect categories(records, one_rule([half])) == "A---"
   cutoffs = classify(records, one_rule([half])).cutoffs
-  expect cutoffs.map((_, cutoff) => (cutoff.peer_count, cutoff.threshold))
+  expect cutoffs.listed.map((_, cutoff) => (cutoff.peer_count, cutoff.threshold))
     == [(2, :at_most(1)), (0, :nobody)]
 }
 

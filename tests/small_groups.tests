@@ -6,7 +6,8 @@ fn best_of(grouping: Grouping) -> Scheme {
 }
 
 fn comparisons(records: [Record], grouping: Grouping) -> List<Text> {
-  classify(records, best_of(grouping)).cutoffs.map((_, cutoff) => cutoff.compared_with.join("/"))
+  classify(records, best_of(grouping)).cutoffs.listed
+    .map((_, cutoff) => cutoff.compared_with.join("/"))
 }
 
 fn chain() -> List<Record> {
@@ -53,7 +54,7 @@ test "a group that can't widen enough may admit nobody, or compare anyway" {
   grouping = each(closed, open)
   expect comparisons(chain(), grouping) == ["UK/North", "UK", "FR"]
   cutoffs = classify(chain(), best_of(grouping)).cutoffs
-  expect cutoffs.map((_, cutoff) => cutoff.is_too_small) == [false, false, true]
+  expect cutoffs.listed.map((_, cutoff) => cutoff.is_too_small) == [false, false, true]
 }
 
 test "the worst of a small group is also found without leaving `within`" {
@@ -79,6 +80,6 @@ test "thousands of small groups can borrow the same large one" {
   tenth = top("sales", :percentile(percent(10), :round_up), regions, ties: :include)
   found = classify(records, one_rule([tenth]))
   expect found.assignments.count(assignment => assignment.category == "A") == 2000
-  expect found.cutoffs.size == 20_000
-  expect found.cutoffs.all((_, cutoff) => cutoff.threshold == :at_least(18_000))
+  expect found.cutoffs.listed.size == 20_000
+  expect found.cutoffs.listed.all((_, cutoff) => cutoff.threshold == :at_least(18_000))
 }
