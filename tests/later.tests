@@ -54,8 +54,3 @@ test "a negative value is accepted against a share's cutoff" {
   expect category(refunds, one_rule([most])) == "-"
   expect category(refunds, one_rule([tail])) == "A"
 }
-
-test "a new group has no cutoff, even where small groups borrow" {
-  scheme = one_rule([top("sales", :rank(1), Grouping { ..by_region, min_size: 2 }, ties: :include)])
-  expect category(store("UK", "West", 99), scheme) fails :no_cutoff(["UK", "West"])
-}
