@@ -5,7 +5,7 @@ import ./proofs/order { assignments_agree, reports_agree }
 import ./record { Record, known_value }
 import ./report { Cutoffs }
 import ./scheme { Assignment, Condition, Scheme, follows_from }
-import ./validity { is_valid }
+import ./validity { is_valid, lacks_peers }
 
 // Given the reported cutoffs, `assign` accepts every classified record and agrees with `classify`.
 pub proof fn assign_reproduces(records: [Record], scheme: Scheme, i: Size) {
@@ -53,7 +53,8 @@ pub proof fn limits_are_never_waived(
   }
 }
 
-// A later record is only refused for want of a cutoff if no classified record was in its group.
+// A later record is only refused for want of a cutoff if no classified record was in its group,
+// and either that grouping never borrows or `classify` would have refused the group as too small.
 pub proof fn only_new_groups_lack_cutoffs(records: [Record], scheme: Scheme, later: Record) {
   claim if classify(records, scheme) returns found
       and scheme.assign(later, found.cutoffs) fails :no_cutoff(group) {
@@ -61,10 +62,38 @@ pub proof fn only_new_groups_lack_cutoffs(records: [Record], scheme: Scheme, lat
       any condition in rule.conditions {
         condition.criterion is :relative(_, grouping)
           and is_in(later, group, grouping)
-          and every record in records { not is_in(record, group, grouping) }
+          and (every record in records { not is_in(record, group, grouping) })
+          and (grouping.min_size == 0 or lacks_peers(later, records, condition))
       }
     }
   }
+}
+
+// Where small groups borrow, a later record fares just as it would have if the batch had held one
+// more record, with its labels and no known value.
+pub proof fn new_groups_borrow_like_small_ones(
+  records: [Record],
+  padded: [Record],
+  blank: Record,
+  scheme: Scheme,
+  later: Record,
+) {
+  require adds_blank(padded, records, blank), identical(blank.labels, later.labels)
+  require every rule in scheme.rules {
+    every condition in rule.conditions {
+      if condition.criterion is :relative(_, grouping) { grouping.min_size >= 1 }
+    }
+  }
+
+  claim if classify(records, scheme) returns found
+      and classify(padded, scheme) returns again
+      and scheme.assign(later, again.cutoffs) returns assignment {
+    scheme.assign(later, found.cutoffs) == assignment
+  }
+}
+
+spec fn adds_blank(padded: [Record], records: [Record], blank: Record) -> Bool {
+  identical(padded, records + [blank]) and every _, value in blank.values { value is none }
 }
 
 // Reordering the records changes nobody's category and no cutoff, and can't get them refused.

@@ -45,6 +45,16 @@ fn draw_flawed_record(edit rng: Rng) -> Record {
   record
 }
 
+// Gives the record some labels that no classified record has.
+fn move_away(edit rng: Rng, take record: Record) -> Record {
+  var moved = take record
+  for name in label_names {
+    if moved.labels.has(name) and rng.below(4) == 0 { moved.labels[name] = "new" }
+  }
+
+  moved
+}
+
 fn draw_grouping(edit rng: Rng) -> Grouping {
   var names = copy label_names
   rng.shuffle(edit names)
@@ -140,8 +150,9 @@ test "a later record's rule or refusal agrees with the model" (seed: u64) {
   var rng = random.new(seed)
   (records, scheme) = draw_case(edit rng)
   found = classify(records, scheme) catch _ { return }
-  for _ in 0..10 {
-    later = draw_flawed_record(edit rng)
+  for round in 0..20 {
+    drawn = draw_flawed_record(edit rng)
+    later = if round < 10 { drawn } else { move_away(edit rng, drawn) }
     rule = model.rule_for_later(later, records, scheme) catch flaw {
       expect scheme.assign(later, found.cutoffs) fails flaw
       continue

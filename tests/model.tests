@@ -1,7 +1,7 @@
 // A slow model, which judges one record at a time against its peers. It never applies a cutoff, and
 // works out what the report should say from who got in.
 import peerrank {
-  BadRecord, Condition, Cutoff, CutoffKey, Flaw, Fraction, Grouping, Record, Rounding, Scheme,
+  BadRecord, Condition, Cutoff, CutoffKey, Flaw, Fraction, Grouping, Record, Rounding, Rule, Scheme,
   Selection, Threshold, TooFewPeers,
 }
 
@@ -25,14 +25,26 @@ fn passes_later(later: Record, records: [Record], condition: Condition) -> Bool 
   value = later.values[condition.measure] else return false
   names = grouping.within + grouping.by
   if names.first_where(name => not later.labels.has(name)) is some(name) { fail :no_label(name) }
-  group = labels_of(later, names)
-  if not records.any(record => labels_of(record, names) == group) { fail :no_cutoff(group) }
+  if not has_cutoff(later, records, condition) { fail :no_cutoff(labels_of(later, names)) }
 
   peers = peers_of(later, records, condition.measure, grouping)
   can_compare(peers, grouping) and peers.values.any(peer => {
     is_as_good = if selection.end is :top { value >= peer } else { value <= peer }
     is_as_good and is_selected(peer, peers.values, selection)
   })
+}
+
+// A new group has a cutoff if groups borrow, and a batch with one more record in it, whose value is
+// unknown, wouldn't be refused.
+fn has_cutoff(later: Record, records: [Record], condition: Condition) -> Bool {
+  :relative(_, grouping) = condition.criterion else return false
+  names = grouping.within + grouping.by
+  if records.any(record => labels_of(record, names) == labels_of(later, names)) { return true }
+
+  padded = records + [later.with_value(condition.measure, none)]
+  alone = Scheme { rules: [Rule { category: "", conditions: [condition] }], otherwise: "" }
+  check_input(padded, alone) catch _ { return false }
+  grouping.min_size >= 1
 }
 
 // Lists the cutoffs by rule, then by condition, then in the order that their groups first appear.
