@@ -6,8 +6,6 @@ Each has the answer that the package gives today.
 - **Who is in the bottom 5% of sales, in a group that sold nothing?** Nobody, since a total of zero
   admits nobody from either end. Yet of 0, 0 and 1, both zeros are. A bottom share could instead
   always take the zeros.
-- **Should a later record in a new group borrow a wider one?** It doesn't: `Scheme.assign` fails with
-  `:no_cutoff`. To borrow, the report would have to hold the wider groups' cutoffs too.
 
 ## Rules that must always hold
 1. Records with equal values in the same groups get the same category.
@@ -20,6 +18,7 @@ Each has the answer that the package gives today.
    a group that's large enough is compared with itself.
 7. The order of the records changes nobody's category and no cutoff.
 8. `Scheme.assign` never gives a category from cutoffs that other conditions made.
+9. A later record in a new group borrows just as a small classified group does.
 
 ## Other rules
 - Percentiles aren't interpolated, so a cutoff is always a value that some peer has.
@@ -36,3 +35,5 @@ Each has the answer that the package gives today.
 - Labels are compared exactly, so "North" and "north" are different groups.
 - Cutoffs are listed by rule, then by condition, then in the order that their groups first appear.
 - `Scheme.assign` only reads what it needs to decide.
+- So a new group borrows for each condition by itself. It only gets `:no_cutoff` from a condition
+  that its record reaches, though `classify` would refuse the batch for any condition.

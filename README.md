@@ -94,17 +94,22 @@ and `grouping.group_of(record)` gives the third.
 | `places` | How many of them the quota took before ties were settled. It's 0 if `:admit_nobody` applied |
 | `is_too_small` | Whether `if_still_too_small` applied |
 
-`scheme.assign(record, found.cutoffs)` applies that scheme's cutoffs to one record, even a new one.
-It fails with a `Flaw` if it needs a label or a measure that the record lacks, or a cutoff for a
-group that had no classified record.
+`classify` fails with `BadRecord` if a record lacks a label or a measure that a rule names, or has a
+negative value where a share is taken. It fails with `TooFewPeers` where a grouping says to refuse.
+
+## Later records
+`scheme.assign(record, found.cutoffs)` applies the cutoffs to one record, even a new one. It fails
+with a `Flaw` if it needs a label or a measure that the record lacks.
+
+A group that had no classified record borrows. It gets the cutoff that it would have got if the batch
+had held one record of it, with an unknown value. `assign` fails with `:no_cutoff` if that group would
+have been refused as too small, or if the grouping has no `min_size`. A borrowed cutoff isn't listed,
+but `cutoffs.get(key)` returns any group's cutoff, or none if it has none.
 
 The cutoffs remember the conditions that made them. Unless the scheme has just those conditions, in
 the same rules and order, `assign` refuses every record with `:other_rules`, and you have to classify
 again. Floors and ceilings count too, and conditions are compared as written, so 1 of 2 isn't
 `percent(50)`. The categories' names and `otherwise` may differ.
-
-`classify` fails with `BadRecord` if a record lacks a label or a measure that a rule names, or has a
-negative value where a share is taken. It fails with `TooFewPeers` where a grouping says to refuse.
 
 ## What's proved
 `classify` returns a result unless one of the failures above applies, and then it always fails. It

@@ -1,5 +1,5 @@
 // Turns a relative test into a concrete cutoff for each group.
-import ./peers { Group, Grouping, Member, pool_values, values_in }
+import ./peers { Group, Grouping, Member, Pools, are_pooled, values_in }
 import ./quota { Quota, count_places, fills }
 import ./ranking { End, Ties, ends_at_a_peer, has_place, is_ranked, rank, threshold_for }
 import ./threshold { Threshold }
@@ -38,9 +38,12 @@ TooFewPeers is Shown {
 // Returns a cutoff for each member's group, in the order that the groups first appear.
 pub fn cutoffs_by_group(
   members: [Member],
+  pools: Pools,
+  wider: Map<Group, Cutoff>,
   selection: Selection,
   grouping: Grouping,
 ) -> Map<Group, Cutoff> {
+  proved require are_pooled(pools, members), are_wider(wider, members, selection, grouping)
   claim every member in members { result.has(member.group) }
   claim every group, _ in result {
     any member in members { member.group == group }
@@ -50,11 +53,7 @@ pub fn cutoffs_by_group(
 
   claim are_in_order(result.keys(), members)
 
-  pools = pool_values(members)
   var cutoffs = Map<Group, Cutoff>()
-
-  // Many small groups may borrow the same large one, which should only be sorted once.
-  var by_comparison = Map<Group, Cutoff>()
   for at, member in members {
     invariant every done in members[..at] { cutoffs.has(done.group) }
     invariant are_in_order(cutoffs.keys(), members)
@@ -62,19 +61,46 @@ pub fn cutoffs_by_group(
       is_cutoff_for(cutoff, group, members, selection, grouping)
     }
 
-    invariant every group, cutoff in by_comparison {
-      cutoff.compared_with == group
-        and is_cutoff_among(cutoff, values_in(members, group), selection, grouping)
-    }
-
     if cutoffs.has(member.group) { continue }
+
+    // Many small groups may borrow the same large one, which should only be sorted once.
     compared_with = grouping.comparison_group(member.group, pools)
-    cutoffs[member.group] = by_comparison.get_or_insert_by(compared_with, () => {
-      cutoff_among(compared_with, pools.get(compared_with) else [], selection, grouping)
-    })
+    cutoffs[member.group] = wider.get(compared_with)
+      else cutoff_among(compared_with, pools.get(compared_with) else [], selection, grouping)
   }
 
   cutoffs
+}
+
+// Returns a cutoff for each wider group that a small or a new group could end up borrowing.
+pub fn wider_cutoffs(pools: Pools, selection: Selection, grouping: Grouping) -> Map<Group, Cutoff> {
+  var wider = Map<Group, Cutoff>()
+  if grouping.min_size == 0 { return wider }
+  for group, values in pools {
+    kept = group.size - grouping.within.size  // How many of the labels for `by` it still has.
+    if 0 <= kept < grouping.by.size and (kept == 0 or values.size >= grouping.min_size) {
+      wider[group] = cutoff_among(group, values, selection, grouping)
+    }
+  }
+
+  wider
+}
+
+// Returns the cutoff for a group that had no member, or none if the grouping doesn't give it one.
+pub fn borrow_cutoff(
+  group: Group,
+  wider: Map<Group, Cutoff>,
+  selection: Selection,
+  grouping: Grouping,
+) -> Cutoff? {
+  if grouping.min_size == 0 or group.size != grouping.within.size + grouping.by.size { return none }
+
+  var depth = group.size
+  while depth > grouping.within.size and not wider.has(group[..depth]) { depth -= 1 }
+
+  // The widest group is only missing if it had no known value.
+  cutoff = wider.get(group[..depth]) else cutoff_among(group[..depth], [], selection, grouping)
+  if cutoff.is_too_small and grouping.if_still_too_small is :refuse { none } else { cutoff }
 }
 
 fn cutoff_among(
@@ -92,6 +118,29 @@ fn cutoff_among(
   places = if can_compare { count_places(ranked, selection.quota) } else { 0 }
   threshold = threshold_for(ranked, selection.end, places, selection.ties)
   Cutoff { threshold, compared_with, is_too_small, peer_count: values.size, places }
+}
+
+// Each cutoff is right for its group, and a group has one if widening would stop there. The widest
+// needn't if it has no known value.
+pub spec fn are_wider(
+  wider: Map<Group, Cutoff>,
+  members: [Member],
+  selection: Selection,
+  grouping: Grouping,
+) -> Bool {
+  widest = grouping.within.size
+  are_right = every group, cutoff in wider {
+    cutoff.compared_with == group
+      and (not cutoff.is_too_small or group.size == widest)
+      and is_cutoff_among(cutoff, values_in(members, group), selection, grouping)
+  }
+
+  are_right and every group: Group {
+    if grouping.min_size > 0 and widest <= group.size < widest + grouping.by.size {
+      wider.has(group)
+        or values_in(members, group).size < if group.size == widest { 1 } else { grouping.min_size }
+    }
+  }
 }
 
 // The groups are in the order that they first appear among the members.

@@ -37,7 +37,7 @@ pub type Pools = Map<Group, List<Int>>
 
 // Pools the values for each member's group, and for every group that's wider.
 pub fn pool_values(members: [Member]) -> Pools {
-  claim every group: Group { pool_of(result, group) == values_in(members, group) }
+  claim are_pooled(result, members)
 
   var pools: Pools = Map()
   for at, member in members {
@@ -74,6 +74,10 @@ internal fn Grouping.comparison_group(self, group: Group, pools: Pools) -> Group
   var depth = group.size
   while depth > @within.size and (pools.get(group[..depth])?.size else 0) < @min_size { depth -= 1 }
   group[..depth]
+}
+
+pub spec fn are_pooled(pools: Pools, members: [Member]) -> Bool {
+  every group: Group { pool_of(pools, group) == values_in(members, group) }
 }
 
 // The group is the record's own, and not a wider one.

@@ -7,7 +7,7 @@ pub data Record { labels: Map<Text, Text> = Map(), values: Map<Text, Int?> = Map
 // Why a record can't be classified.
 // - `no_measure` and `no_label` hold a name that a rule uses and the record lacks.
 // - `negative_share` holds a measure that a rule takes a share of, and that's below zero.
-// - `no_cutoff` holds the group of a later record, when no classified record was in that group.
+// - `no_cutoff` holds the group of a later record, when it's a new one and can't borrow.
 // - `other_rules` says that the cutoffs were made by other conditions than the scheme's.
 pub type Flaw =
   | no_measure(Text)

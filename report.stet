@@ -1,10 +1,14 @@
 // Finds the cutoffs for a whole scheme.
 part proofs/report
 
-import ./cutoff { Cutoff, CutoffKey, Listing, TooFewPeers, cutoffs_by_group, is_cutoff_for }
-import ./peers { Group, Grouping, Member, is_in, values_in }
+import ./cutoff {
+  Cutoff, CutoffKey, Listing, TooFewPeers, borrow_cutoff, cutoffs_by_group, is_cutoff_for,
+  wider_cutoffs,
+}
+import ./peers { Group, Grouping, Member, is_in, pool_values, values_in }
 import ./record { BadRecord, Record, known_value }
 import ./scheme { Condition, Scheme }
+import ./threshold { Threshold }
 import ./validity {
   all_apply, are_readable, have_enough_peers, is_first_bad_record, is_first_small_group,
   is_first_unreadable, is_valid, lacks_peers, shares_labels, widest_count,
@@ -14,18 +18,40 @@ import ./validity {
 pub type Cutoffs {
   // One for each relative condition and each group that had a record, in the rules' order.
   pub readonly listed: Listing,
-  // Each rule's conditions. A key is only a position, so it means nothing without them.
-  internal readonly conditions: List<List<Condition>>,
+  // One for each condition of each rule. A key is only a position, so it means nothing without
+  // them.
+  origins: List<List<Origin>>,
 }
 
 pub Cutoffs is Equal
 
+// A condition, and the cutoffs of the wider groups that a new group may borrow for it.
+data Origin { condition: Condition, wider: Map<Group, Cutoff> }
+
+// Returns the cutoff that applies to a group, which is a borrowed one if the group had no record.
+pub fn Cutoffs.get(self, key: CutoffKey) -> Cutoff? { @listed.get(key) else @borrow(key) }
+
+// The same for just the threshold, which doesn't copy a listed cutoff's labels.
+internal fn Cutoffs.threshold(self, key: CutoffKey) -> Threshold? {
+  @listed.get(key)?.threshold else @borrow(key)?.threshold
+}
+
+fn Cutoffs.borrow(self, key: CutoffKey) -> Cutoff? {
+  origin = try (try @origins.get(key.rule)).get(key.condition)
+  :relative(selection, grouping) = origin.condition.criterion else return none
+  borrow_cutoff(key.group, origin.wider, selection, grouping)
+}
+
 internal fn Cutoffs.are_made_by(self, scheme: Scheme) -> Bool {
   claim result == come_from(self, scheme)
 
-  if @conditions.size != scheme.rules.size { return false }
-  for index, rule in scheme.rules {
-    if rule.conditions != @conditions[index] { return false }
+  if @origins.size != scheme.rules.size { return false }
+  for rule_index, rule in scheme.rules {
+    origins = @origins[rule_index]
+    if origins.size != rule.conditions.size { return false }
+    for index, condition in rule.conditions {
+      if origins[index].condition != condition { return false }
+    }
   }
 
   true
@@ -49,10 +75,11 @@ pub fn find_cutoffs(records: [Record], scheme: Scheme) -> Cutoffs {
   claim if fails BadRecord(bad) { is_first_bad_record(bad, records, scheme.rules) }
   claim if fails TooFewPeers(small) { is_first_small_group(small, records, scheme.rules) }
 
-  var cutoffs: Listing = Map()
+  var cutoffs: Listing = Map(), origins = List<List<Origin>>()
   for rule_index, rule in scheme.rules {
     invariant is_valid(records, scheme.rules[..rule_index])
 
+    var of_rule = List<Origin>()
     for index, condition in rule.conditions {
       invariant every done in 0..rule_index {
         covers(cutoffs, records, done, scheme.rules[done].conditions)
@@ -62,8 +89,15 @@ pub fn find_cutoffs(records: [Record], scheme: Scheme) -> Cutoffs {
       invariant all_apply(records, rule.conditions[..index])
 
       members = read_members(records, condition)
-      :relative(selection, grouping) = condition.criterion else continue
-      by_group = cutoffs_by_group(members, selection, grouping)
+      :relative(selection, grouping) = condition.criterion else {
+        of_rule.push(Origin { condition, wider: Map() })
+        continue
+      }
+
+      pools = pool_values(members)
+      wider = wider_cutoffs(pools, selection, grouping)
+      by_group = cutoffs_by_group(members, pools, wider, selection, grouping)
+      of_rule.push(Origin { condition, wider })
       proof too_small_when_widest_is(by_group, members, records, condition)
       spec before = cutoffs
       spec var seen: [Group] = []
@@ -108,9 +142,11 @@ pub fn find_cutoffs(records: [Record], scheme: Scheme) -> Cutoffs {
 
       prove have_enough_peers(records, condition)
     }
+
+    origins.push(of_rule)
   }
 
-  Cutoffs { listed: cutoffs, conditions: scheme.rules.map(rule => rule.conditions) }
+  Cutoffs { listed: cutoffs, origins }
 }
 
 fn read_members(records: [Record], condition: Condition) -> List<Member> {
@@ -128,8 +164,11 @@ fn read_members(records: [Record], condition: Condition) -> List<Member> {
 
 // The scheme has just the conditions that made the cutoffs, in the same rules and order.
 pub spec fn come_from(cutoffs: Cutoffs, scheme: Scheme) -> Bool {
-  cutoffs.conditions.size == scheme.rules.size
-    and every index, rule in scheme.rules { rule.conditions == cutoffs.conditions[index] }
+  cutoffs.origins.size == scheme.rules.size and every rule_index, rule in scheme.rules {
+    origins = cutoffs.origins[rule_index]
+    origins.size == rule.conditions.size
+      and every index, condition in rule.conditions { origins[index].condition == condition }
+  }
 }
 
 // The key names a relative condition and some record's group, and the cutoff is what the condition

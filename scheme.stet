@@ -68,7 +68,7 @@ fn Rule.is_met(self, rule_index: Size, record: Record, cutoffs: Cutoffs) -> Bool
       :absolute(fixed) => fixed
       :relative(_, grouping) => {
         key = CutoffKey { rule: rule_index, condition: index, group: grouping.group_of(record) }
-        cutoffs.listed.get(key)?.threshold else fail Flaw.no_cutoff(key.group)
+        cutoffs.threshold(key) else fail Flaw.no_cutoff(key.group)
       }
     }
 
@@ -129,10 +129,11 @@ spec fn passes(
   value = known_value(record, condition.measure) else return false
   match condition.criterion {
     :absolute(threshold) => threshold.admits(value)
-    :relative(_, grouping) => any key, cutoff in cutoffs.listed {
+    :relative(_, grouping) => any key: CutoffKey {
       key.rule == rule_index
         and key.condition == index
         and is_in(record, key.group, grouping)
+        and cutoffs.get(key) is some(cutoff)
         and cutoff.threshold.admits(value)
     }
   }
@@ -186,8 +187,11 @@ spec fn can_test(
   if not record.values.has(condition.measure) { return false }
   if known_value(record, condition.measure) is none { return true }
   :relative(_, grouping) = condition.criterion else return true
-  any key, _ in cutoffs.listed {
-    key.rule == rule_index and key.condition == index and is_in(record, key.group, grouping)
+  any key: CutoffKey {
+    key.rule == rule_index
+      and key.condition == index
+      and is_in(record, key.group, grouping)
+      and cutoffs.get(key) is not none
   }
 }
 
@@ -231,7 +235,7 @@ spec fn blocks_condition(
   match flaw {
     :no_label(name) => is_first_missing(name, record, grouping)
     :no_cutoff(group) => is_in(record, group, grouping)
-      and not cutoffs.listed.has(CutoffKey { rule: rule_index, condition: index, group })
+      and cutoffs.get(CutoffKey { rule: rule_index, condition: index, group }) is none
     :no_measure(_) | :negative_share(_) | :other_rules => false
   }
 }

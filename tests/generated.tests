@@ -5,6 +5,7 @@ import peerrank {
   Rounding, Rule, Scheme, Selection, Ties, TooFewPeers, at_least, at_most, classify,
 }
 import random { Rng }
+import ./helpers { one_rule }
 import ./model
 
 const measures: List<Text> = ["sales", "growth"]
@@ -159,6 +160,28 @@ test "a later record's rule or refusal agrees with the model" (seed: u64) {
     }
 
     expect scheme.assign(later, found.cutoffs).rule == rule
+  }
+}
+
+test "a new group's cutoff is the one that it gets with a blank record in the batch" (seed: u64) {
+  var rng = random.new(seed)
+  (records, scheme) = draw_case(edit rng)
+  found = classify(records, scheme) catch _ { return }
+  blank =
+    move_away(edit rng, draw_record(edit rng)).with_value("sales", none).with_value("growth", none)
+  for rule_index, rule in scheme.rules {
+    for index, condition in rule.conditions {
+      :relative(_, grouping) = condition.criterion else continue
+      if grouping.min_size == 0 { continue }  // The test above covers groupings that don't borrow.
+      key = CutoffKey { rule: rule_index, condition: index, group: grouping.group_of(blank) }
+      padded = classify(records + [blank], one_rule([condition])) catch TooFewPeers(_) {
+        expect found.cutoffs.get(key) is none
+        continue
+      }
+
+      expect found.cutoffs.get(key)
+        == padded.cutoffs.listed[CutoffKey { ..key, rule: 0, condition: 0 }]
+    }
   }
 }
 

@@ -1,5 +1,5 @@
 // `Scheme.assign`, on records in a group that no classified record was in.
-import peerrank { Grouping, LastResort, Record, Scheme, classify, top }
+import peerrank { Cutoff, CutoffKey, Grouping, LastResort, Record, Scheme, at_least, classify, top }
 import ./helpers { one_rule, store, stores }
 
 const regions = Grouping { by: ["country", "region"], min_size: 3 }
@@ -45,4 +45,52 @@ test "a new group never leaves `within`, and gets the last resort there" {
   expect categories([east], at_home(2, :refuse)) fails :no_cutoff(["DE", "East"])
   expect categories([paris, east], at_home(3, :admit_nobody)) == "--"
   expect categories([paris, east], at_home(3, :compare_anyway)) == "A-"
+}
+
+fn cutoff_for(group: [Text], grouping: Grouping, records: [Record] = chain()) -> Cutoff? {
+  classify(records, best_of(grouping)).cutoffs.get(CutoffKey { rule: 0, condition: 0, group })
+}
+
+test "a borrowed cutoff can be looked up, but isn't listed" {
+  expect classify(chain(), best_of(regions)).cutoffs.listed.map((key, _) => key.group)
+    == [["UK", "North"], ["FR", "South"]]
+  expect cutoff_for(["UK", "West"], regions) == Cutoff {
+    threshold: :at_least(900),
+    compared_with: ["UK"],
+    is_too_small: false,
+    peer_count: 3,
+    places: 1,
+  }
+
+  expect cutoff_for(each(["FR", "Paris"], ["DE", "East"]), regions) == Cutoff {
+    threshold: :at_least(2000),
+    compared_with: [],
+    is_too_small: false,
+    peer_count: 5,
+    places: 1,
+  }
+}
+
+test "a new group whose widest group had no records is compared with nobody" {
+  records = each(chain(), [])
+  expect cutoff_for(["DE", "East"], at_home(3, :compare_anyway), records) == Cutoff {
+    threshold: :nobody,
+    compared_with: ["DE"],
+    is_too_small: true,
+    peer_count: 0,
+    places: 0,
+  }
+}
+
+test "a key has no cutoff unless it names a relative condition and a whole group" {
+  scheme = one_rule([top("sales", :rank(1), regions, ties: :include), at_least("sales", 0)])
+  key = each(
+    CutoffKey { rule: 1, condition: 0, group: ["UK", "West"] },
+    CutoffKey { rule: 0, condition: 1, group: ["UK", "West"] },
+    CutoffKey { rule: 0, condition: 2, group: ["UK", "West"] },
+    CutoffKey { rule: 0, condition: 0, group: ["UK"] },
+    CutoffKey { rule: 0, condition: 0, group: ["UK", "West", "Bath"] },
+  )
+
+  expect classify(chain(), scheme).cutoffs.get(key) is none
 }
