@@ -86,6 +86,12 @@ pub spec fn is_in(record: Record, group: [Text], grouping: Grouping) -> Bool {
   group.size == names.size and every at, name in names { record.labels.get(name) == group[at] }
 }
 
+// The group is the record's own, or a wider one around it.
+pub spec fn is_under(record: Record, group: [Text], grouping: Grouping) -> Bool {
+  names = grouping.within + grouping.by
+  group.size <= names.size and every at, label in group { record.labels.get(names[at]) == label }
+}
+
 // Of the labels that the grouping names, this is the first that the record lacks.
 pub spec fn is_first_missing(name: Text, record: Record, grouping: Grouping) -> Bool {
   names = grouping.within + grouping.by

@@ -1,6 +1,7 @@
 // Laws that span several calls or records. This file is only here for its proofs.
+import ./cutoff { CutoffKey }
 import ./peerrank { at_least, at_most, classify }
-import ./peers { is_in }
+import ./peers { is_in, is_under }
 import ./proofs/order { assignments_agree, reports_agree }
 import ./record { Record, known_value }
 import ./report { Cutoffs }
@@ -94,6 +95,24 @@ pub proof fn new_groups_borrow_like_small_ones(
 
 spec fn adds_blank(padded: [Record], records: [Record], blank: Record) -> Bool {
   identical(padded, records + [blank]) and every _, value in blank.values { value is none }
+}
+
+// A bottom share above 0% takes every peer that sold nothing, whatever the rounding and the ties,
+// unless its group is too small to compare.
+pub proof fn bottom_shares_take_zeros(records: [Record], scheme: Scheme, key: CutoffKey, i: Size) {
+  require i < records.size
+  claim if classify(records, scheme) returns found and found.cutoffs.get(key) is some(cutoff) {
+    condition = scheme.rules[key.rule].conditions[key.condition]
+    if condition.criterion is :relative(selection, grouping)
+        and selection.end is :bottom
+        and selection.quota is :share(fraction, _)
+        and fraction.part > 0
+        and (not cutoff.is_too_small or grouping.if_still_too_small is :compare_anyway)
+        and is_under(records[i], cutoff.compared_with, grouping)
+        and known_value(records[i], condition.measure) == 0 {
+      cutoff.threshold.admits(0)
+    }
+  }
 }
 
 // Reordering the records changes nobody's category and no cutoff, and can't get them refused.

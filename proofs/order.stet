@@ -1,7 +1,7 @@
 // Shows that only one cutoff is right for a group, whatever order the records are in. So the claims
 // of `classify` leave no field of a cutoff open.
 import /cutoff { Cutoff, CutoffKey, Selection, is_cutoff_among, is_cutoff_for }
-import /peers { Grouping, Member, is_in, values_in }
+import /peers { Grouping, Member, is_in, is_under, values_in }
 import /quota { Quota, fills }
 import /ranking { End, has_place, is_ranked }
 import /record { Record, known_value }
@@ -151,12 +151,6 @@ proof fn count_in_pool(
     last = records.size - 1
     count_in_pool(value, group, members[..last], records[..last], measure, grouping)
   }
-}
-
-// The group is the record's own, or a wider one around it.
-spec fn is_under(record: Record, group: [Text], grouping: Grouping) -> Bool {
-  names = grouping.within + grouping.by
-  group.size <= names.size and every at, label in group { record.labels.get(names[at]) == label }
 }
 
 proof fn cutoffs_among_agree(

@@ -174,6 +174,7 @@ fn is_inside(at: Int, line: [Int], selection: Selection) -> Bool {
   match selection.quota {
     :rank(places) => at < places
     :percentile(fraction, rounding) => is_in_fraction(at, line.map(_ => 1), fraction, rounding)
+    :share(fraction, _) if selection.end is :bottom and fraction.part > 0 and line[at] == 0 => true
     :share(fraction, rounding) => is_in_fraction(at, line, fraction, rounding)
   }
 }
