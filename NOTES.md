@@ -1,11 +1,7 @@
 # Notes
 
 ## Open questions about the spec
-Each has the answer that the package gives today.
-
-- **Who is in the bottom 5% of sales, in a group that sold nothing?** Nobody, since a total of zero
-  admits nobody from either end. Yet of 0, 0 and 1, both zeros are. A bottom share could instead
-  always take the zeros.
+None.
 
 ## Rules that must always hold
 1. Records with equal values in the same groups get the same category.
@@ -19,6 +15,8 @@ Each has the answer that the package gives today.
 7. The order of the records changes nobody's category and no cutoff.
 8. `Scheme.assign` never gives a category from cutoffs that other conditions made.
 9. A later record in a new group borrows just as a small classified group does.
+10. A bottom share above 0% takes every peer whose value is zero, unless the group is too small to
+    compare. Those places count as allowed under rule 4.
 
 ## Other rules
 - Percentiles aren't interpolated, so a cutoff is always a value that some peer has.
@@ -26,7 +24,8 @@ Each has the answer that the package gives today.
 - `classify` refuses a negative value in a share, even if an earlier rule takes that record.
   `Scheme.assign` applies the plain threshold to one, so it passes a bottom share's ceiling.
 - A share stops as soon as it's reached. So the top 100% of sales leaves out the items that sold
-  nothing.
+  nothing, and a top share of a group that sold nothing takes nobody.
+- A small group under `:compare_anyway` is compared, so a bottom share takes its zeros.
 - Records are checked against every condition, even one that none of them reaches. The failure
   that's reported is that of the earliest condition.
 - A condition reports its first flawed record, or if there's none, its first group that's too small.

@@ -55,6 +55,9 @@ For "either of these", write two rules with one category. A condition is `at_lea
 `rounding` says whether the record that straddles the boundary gets a place (`:round_up`) or not
 (`:round_down`). For a third, write `Fraction { part: 1, whole: 3 }`.
 
+A `bottom` share above 0% takes every peer whose value is zero, whatever the rounding and the ties.
+So it takes all of a group that sold nothing.
+
 **Ties** are settled once the places are counted. If only some of the records with one value have a
 place, `:include` takes them all and `:exclude` takes none. So the top two of 10, 8, 8 and 5 are
 either three records or one. A tie that fits is always in.

@@ -7,6 +7,12 @@ import ./threshold { Threshold }
 // Which of its peers a relative test takes.
 pub data Selection { end: End, quota: Quota, ties: Ties }
 
+// A bottom share takes the peers that sold nothing, even when a total of zero leaves nothing to
+// share.
+fn Selection.takes_zeros(self) -> Bool {
+  @end is :bottom and @quota is :share(fraction, _) and fraction.part > 0
+}
+
 // What a relative test came to for one group. Only `threshold` is needed to apply it, and the
 // other fields explain it.
 pub data Cutoff {
@@ -115,7 +121,8 @@ fn cutoff_among(
   is_too_small = values.size < grouping.min_size
   can_compare = not is_too_small or grouping.if_still_too_small is :compare_anyway
   ranked = rank(values, selection.end)
-  places = if can_compare { count_places(ranked, selection.quota) } else { 0 }
+  zeros = if selection.takes_zeros() { ranked.count(value => value == 0) } else { 0 }
+  places = if can_compare { max(count_places(ranked, selection.quota), zeros) } else { 0 }
   threshold = threshold_for(ranked, selection.end, places, selection.ties)
   Cutoff { threshold, compared_with, is_too_small, peer_count: values.size, places }
 }
@@ -187,7 +194,7 @@ pub spec fn is_cutoff_among(
     any ranked: List<Int> {
       is_permutation(ranked, values)
         and is_ranked(ranked, selection.end)
-        and fills(cutoff.places, ranked, selection.quota)
+        and gives_places(cutoff.places, ranked, selection)
     }
   }
 
@@ -201,4 +208,12 @@ pub spec fn is_cutoff_among(
           == has_place(value, values, selection.end, cutoff.places, selection.ties)
       }
     }
+}
+
+// There are the places that the quota asks for, and at least one for each zero if it takes those.
+pub spec fn gives_places(places: Int, ranked: [Int], selection: Selection) -> Bool {
+  zeros = if selection.takes_zeros() { ranked.count(value => value == 0) } else { 0 }
+  any asked: Size {
+    fills(asked, ranked, selection.quota) and places == max(asked, zeros)
+  }
 }

@@ -1,8 +1,8 @@
 // Shows that only one cutoff is right for a group, whatever order the records are in. So the claims
 // of `classify` leave no field of a cutoff open.
-import /cutoff { Cutoff, CutoffKey, Selection, is_cutoff_among, is_cutoff_for }
+import /cutoff { Cutoff, CutoffKey, Selection, gives_places, is_cutoff_among, is_cutoff_for }
 import /peers { Grouping, Member, is_in, is_under, values_in }
-import /quota { Quota, fills }
+import /quota { Quota }
 import /ranking { End, has_place, is_ranked }
 import /record { Record, known_value }
 import /report { Cutoffs, are_read_from, come_from, covers, is_right }
@@ -171,16 +171,16 @@ proof fn cutoffs_among_agree(
     every second: List<Int> {
       if is_permutation(first, values)
           and is_ranked(first, selection.end)
-          and fills(a.places, first, selection.quota)
+          and gives_places(a.places, first, selection)
           and is_permutation(second, others)
           and is_ranked(second, selection.end)
-          and fills(b.places, second, selection.quota) {
+          and gives_places(b.places, second, selection) {
         a.places == b.places
       }
     }
   } by {
     rankings_agree(first, second, selection.end)
-    places_agree(a.places, b.places, first, selection.quota)
+    places_agree(a.places, b.places, first, selection)
   }
 
   prove every value in values {
@@ -204,7 +204,8 @@ spec fn can_count(values: [Int], quota: Quota) -> Bool {
   quota is not :share(_, _) or every value in values { value >= 0 }
 }
 
-proof fn places_agree(a: Int, b: Int, ranked: [Int], quota: Quota) {
-  require fills(a, ranked, quota), fills(b, ranked, quota), can_count(ranked, quota)
+proof fn places_agree(a: Int, b: Int, ranked: [Int], selection: Selection) {
+  require gives_places(a, ranked, selection), gives_places(b, ranked, selection)
+  require can_count(ranked, selection.quota)
   claim a == b
 }
