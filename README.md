@@ -24,14 +24,14 @@ fn main() {
   found = classify(stores, Scheme { rules: [star], otherwise: "regular" })
   Console.print(found.assignments.map(assignment => assignment.category).join(" "))
   for key, cutoff in found.cutoffs.listed {
-    Console.print("{key.group[0]}: {cutoff.threshold}, among {cutoff.peer_count} stores")
+    Console.print("{key.group[0]}: {cutoff}")
   }
 }
 ```
 ```text
 star star regular regular
-North: at least 900, among 3 stores
-Isles: at least 900, among 4 stores
+North: at least 900, for 1 place among 3 peers in ["North"]
+Isles: at least 900, for 1 place among 4 peers in all
 ```
 
 demo/main.stet is a fuller example, which `stet build demo/main.stet -o tmp/demo` builds.

@@ -27,6 +27,15 @@ pub data Cutoff {
   places: Size,
 }
 
+Cutoff is Shown {
+  fn text(self) -> Text {
+    group: Text = if @compared_with.is_empty() { "all" } else { "{@compared_with}" }
+    caveat = if @is_too_small { ", which is too few" } else { "" }
+    "{@threshold}, for {@places.with_noun("place", "places")} "
+      + "among {@peer_count.with_noun("peer", "peers")} in {group}{caveat}"
+  }
+}
+
 // Names a cutoff by the indexes of its rule and of its condition in that rule, and by its group.
 pub data CutoffKey { rule: Size, condition: Size, group: Group }
 pub type Listing = Map<CutoffKey, Cutoff>

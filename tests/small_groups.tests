@@ -57,6 +57,15 @@ test "a group that can't widen enough may admit nobody, or compare anyway" {
   expect cutoffs.listed.map((_, cutoff) => cutoff.is_too_small) == [false, false, true]
 }
 
+test "a cutoff's text says who was compared, and whether they were too few" {
+  closed = Grouping { ..regions_at_home, if_still_too_small: :admit_nobody }
+  expect classify(chain(), best_of(closed)).cutoffs.listed.map((_, cutoff) => "{cutoff}") == [
+    `at least 30, for 1 place among 3 peers in ["UK", "North"]`,
+    `at least 40, for 1 place among 4 peers in ["UK"]`,
+    `nobody, for 0 places among 2 peers in ["FR"], which is too few`,
+  ]
+}
+
 test "the worst of a small group is also found without leaving `within`" {
   at_home = Grouping { ..regions_at_home, if_still_too_small: :compare_anyway }
   records = stores("UK", "North", [10, 20, 30]) + stores("JP", "North", [2000, 4000])
