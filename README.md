@@ -114,6 +114,38 @@ the same rules and order, `assign` refuses every record with `:other_rules`, and
 again. Floors and ceilings count too, and conditions are compared as written, so 1 of 2 isn't
 `percent(50)`. The categories' names and `otherwise` may differ.
 
+## Saving and loading
+A `Scheme`, a `Classification` and its `Cutoffs` can each be written as JSON. What's read back gives
+the same assignments and refusals.
+
+```stet
+import json
+import local/peerrank { Classification, Grouping, Record, Rule, Scheme, classify, top }
+
+data Saved is json.Json { scheme: Scheme, found: Classification }
+
+fn store(region: Str, sales: Int) -> Record {
+  Record {}.with_label("region", region).with_value("sales", sales)
+}
+
+fn main() {
+  best = top("sales", :rank(1), Grouping { by: ["region"], min_size: 3 }, ties: :include)
+  scheme = Scheme { rules: [Rule { category: "star", conditions: [best] }], otherwise: "keep" }
+  found = classify([store("North", 900), store("North", 400), store("North", 100)], scheme)
+  text = json.encode(Saved { scheme, found })  // Keep this in a file or a database.
+
+  // Later, a store opens in a new region.
+  saved = json.decode<Saved>(text)
+  Console.print(saved.scheme.assign(store("Isles", 950), saved.found.cutoffs).category)
+}
+```
+```text
+star
+```
+
+`json.decode` fails on a fraction, a rank or a size that's out of range. It can't tell that a
+threshold was edited to another number, so keep the text where only you can change it.
+
 ## What's proved
 `classify` returns a result unless one of the failures above applies, and then it always fails. It
 reports the earliest condition that can't be applied. For that condition it names the first flawed

@@ -1,4 +1,5 @@
 // Turns a relative test into a concrete cutoff for each group.
+import json { Json }
 import ./peers { Group, Grouping, Member, Pools, are_pooled, values_in }
 import ./quota { Quota, count_places, fills }
 import ./ranking { End, Ties, ends_at_a_peer, has_place, is_ranked, rank, threshold_for }
@@ -15,7 +16,7 @@ fn Selection.takes_zeros(self) -> Bool {
 
 // What a relative test came to for one group. Only `threshold` is needed to apply it, and the
 // other fields explain it.
-pub data Cutoff {
+pub data Cutoff is Json {
   threshold: Threshold,
   // The group whose values were ranked, which is a wider one if this group was too small.
   compared_with: Group,

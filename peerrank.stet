@@ -3,6 +3,7 @@
 
 pub module
 
+import json { Json }
 import ./cutoff
 import ./peers
 import ./quota
@@ -35,7 +36,7 @@ pub type CutoffKey = cutoff.CutoffKey
 pub type Cutoff = cutoff.Cutoff
 pub type TooFewPeers = cutoff.TooFewPeers
 
-pub data Classification {
+pub data Classification is Json {
   // One for each record, in the records' order.
   assignments: List<Assignment>,
   // What each relative condition came to, for `Scheme.assign` to apply to later records.

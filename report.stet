@@ -1,6 +1,7 @@
 // Finds the cutoffs for a whole scheme.
 part proofs/report
 
+import json { Json }
 import ./cutoff {
   Cutoff, CutoffKey, Listing, TooFewPeers, borrow_cutoff, cutoffs_by_group, is_cutoff_for,
   wider_cutoffs,
@@ -23,7 +24,7 @@ pub type Cutoffs {
   origins: List<List<Origin>>,
 }
 
-pub Cutoffs is Equal
+pub Cutoffs is Equal, Json
 
 // A condition, and the cutoffs of the wider groups that a new group may borrow for it.
 data Origin { condition: Condition, wider: Map<Group, Cutoff> }

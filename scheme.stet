@@ -1,4 +1,5 @@
 // Ordered rules, and how they give one record its category.
+import json { Json }
 import ./cutoff { CutoffKey, Selection }
 import ./peers { Grouping, Member, is_first_missing, is_in }
 import ./record { Flaw, Record, known_value }
@@ -7,7 +8,7 @@ import ./threshold { Threshold }
 import ./validity { is_first_flaw, is_readable }
 
 // A record gets the category of the first rule that it meets, or else `otherwise`.
-pub data Scheme { rules: List<Rule>, otherwise: Text }
+pub data Scheme is Json { rules: List<Rule>, otherwise: Text }
 
 // A record meets a rule by passing all of its conditions. Several rules may share a category.
 pub data Rule { category: Text, conditions: List<Condition> }

@@ -1,5 +1,7 @@
 // A plain test of one value. An absolute condition is one, and a relative one turns into one.
-pub type Threshold = at_least(Int) | at_most(Int) | nobody
+import json { Json }
+
+pub type Threshold is Json = at_least(Int) | at_most(Int) | nobody
 
 pub fn Threshold.admits(self, value: Int) -> Bool {
   // Most other claims are worded with this function, so a slip here would change them too.

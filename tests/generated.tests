@@ -1,8 +1,9 @@
 // Tries the whole package on random records and schemes. They're drawn from a few labels and
 // values, so that ties and small groups are common.
+import json
 import peerrank {
-  BadRecord, Condition, Cutoff, CutoffKey, End, Fraction, Grouping, LastResort, Quota, Record,
-  Rounding, Rule, Scheme, Selection, Ties, TooFewPeers, at_least, at_most, classify,
+  BadRecord, Classification, Condition, Cutoff, CutoffKey, End, Fraction, Grouping, LastResort,
+  Quota, Record, Rounding, Rule, Scheme, Selection, Ties, TooFewPeers, at_least, at_most, classify,
 }
 import random { Rng }
 import ./helpers { one_rule }
@@ -223,6 +224,18 @@ test "the reported cutoffs reproduce every assignment" (seed: u64) {
     )
     expect found.assignments[index].rule == met.find(true)
   }
+}
+
+test "a scheme and its result are read back from JSON as they were" (seed: u64) {
+  var rng = random.new(seed)
+  (records, scheme) = draw_case(edit rng)
+  expect json.decode<Scheme>(json.encode(scheme)) == scheme
+
+  found = classify(records, scheme) catch _ { return }
+  loaded = json.decode<Classification>(json.encode(found))
+  expect loaded == found
+  expect loaded.cutoffs.listed.keys() == found.cutoffs.listed.keys()
+  expect records.map(record => scheme.assign(record, loaded.cutoffs)) == found.assignments
 }
 
 test "records that are alike get the same category" (seed: u64) {
