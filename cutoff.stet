@@ -89,10 +89,24 @@ pub fn cutoffs_by_group(
 }
 
 // Returns a cutoff for each wider group that a small or a new group could end up borrowing.
-pub fn wider_cutoffs(pools: Pools, selection: Selection, grouping: Grouping) -> Map<Group, Cutoff> {
+pub fn wider_cutoffs(
+  members: [Member],
+  pools: Pools,
+  selection: Selection,
+  grouping: Grouping,
+) -> Map<Group, Cutoff> {
+  proved require are_pooled(pools, members)
+  claim are_wider(result, members, selection, grouping)
+
   var wider = Map<Group, Cutoff>()
   if grouping.min_size == 0 { return wider }
   for group, values in pools {
+    invariant every done, cutoff in wider { is_wider(cutoff, done, members, selection, grouping) }
+    invariant every done, _ in pools {
+      _rest.has(done) or wider.has(done) or not stops_at(done, members, grouping)
+    }
+
+    prove values == values_in(members, group)
     kept = group.size - grouping.within.size  // How many of the labels for `by` it still has.
     if 0 <= kept < grouping.by.size and (kept == 0 or values.size >= grouping.min_size) {
       wider[group] = cutoff_among(group, values, selection, grouping)
@@ -109,13 +123,45 @@ pub fn borrow_cutoff(
   selection: Selection,
   grouping: Grouping,
 ) -> Cutoff? {
+  claim if group.size != grouping.within.size + grouping.by.size { result is none }
+  claim every members: List<Member> {
+    if are_wider(wider, members, selection, grouping) and values_in(members, group).size == 0 {
+      is_borrowed(result, group, members, selection, grouping)
+    }
+  }
+
   if grouping.min_size == 0 or group.size != grouping.within.size + grouping.by.size { return none }
 
   var depth = group.size
-  while depth > grouping.within.size and not wider.has(group[..depth]) { depth -= 1 }
+  while depth > grouping.within.size and not wider.has(group[..depth]) {
+    invariant grouping.within.size <= depth <= group.size
+    invariant every passed in depth + 1..group.size + 1 { not wider.has(group[..passed]) }
+
+    depth -= 1
+  }
 
   // The widest group is only missing if it had no known value.
   cutoff = wider.get(group[..depth]) else cutoff_among(group[..depth], [], selection, grouping)
+  prove every members: List<Member> {
+    if are_wider(wider, members, selection, grouping) and values_in(members, group).size == 0 {
+      is_cutoff_for(cutoff, group, members, selection, grouping)
+    }
+  } by {
+    prove group[..group.size] == group
+    prove every passed in depth + 1..group.size + 1 {
+      values_in(members, group[..passed]).size < grouping.min_size
+    } by {
+      prove not stops_at(group[..passed], members, grouping)
+    }
+
+    if not wider.has(group[..depth]) {
+      prove not stops_at(group[..depth], members, grouping)
+      prove values_in(members, group[..depth]) == []
+    }
+
+    prove is_wider(cutoff, group[..depth], members, selection, grouping)
+  }
+
   if cutoff.is_too_small and grouping.if_still_too_small is :refuse { none } else { cutoff }
 }
 
@@ -137,26 +183,56 @@ fn cutoff_among(
   Cutoff { threshold, compared_with, is_too_small, peer_count: values.size, places }
 }
 
-// Each cutoff is right for its group, and a group has one if widening would stop there. The widest
-// needn't if it has no known value.
+// Each cutoff is right for its group, and a group has one if widening could stop there.
 pub spec fn are_wider(
   wider: Map<Group, Cutoff>,
   members: [Member],
   selection: Selection,
   grouping: Grouping,
 ) -> Bool {
+  (every group, cutoff in wider { is_wider(cutoff, group, members, selection, grouping) })
+    and every group: Group {
+      if stops_at(group, members, grouping) { wider.has(group) }
+    }
+}
+
+spec fn is_wider(
+  cutoff: Cutoff,
+  group: [Text],
+  members: [Member],
+  selection: Selection,
+  grouping: Grouping,
+) -> Bool {
+  cutoff.compared_with == group
+    and (not cutoff.is_too_small or group.size == grouping.within.size)
+    and is_cutoff_among(cutoff, values_in(members, group), selection, grouping)
+}
+
+// The group is a wider one that's large enough, or it's the widest and has some known value.
+spec fn stops_at(group: [Text], members: [Member], grouping: Grouping) -> Bool {
   widest = grouping.within.size
-  are_right = every group, cutoff in wider {
-    cutoff.compared_with == group
-      and (not cutoff.is_too_small or group.size == widest)
-      and is_cutoff_among(cutoff, values_in(members, group), selection, grouping)
+  grouping.min_size > 0
+    and widest <= group.size < widest + grouping.by.size
+    and values_in(members, group).size >= if group.size == widest { 1 } else { grouping.min_size }
+}
+
+// A new group gets what any small group would, and none where `classify` would refuse one.
+pub spec fn is_borrowed(
+  found: Cutoff?,
+  group: [Text],
+  members: [Member],
+  selection: Selection,
+  grouping: Grouping,
+) -> Bool {
+  if grouping.min_size == 0 or group.size != grouping.within.size + grouping.by.size {
+    return found is none
   }
 
-  are_right and every group: Group {
-    if grouping.min_size > 0 and widest <= group.size < widest + grouping.by.size {
-      wider.has(group)
-        or values_in(members, group).size < if group.size == widest { 1 } else { grouping.min_size }
-    }
+  refuses = grouping.if_still_too_small is :refuse
+  match found {
+    none => refuses and values_in(members, group[..grouping.within.size]).size < grouping.min_size
+    some(cutoff) => not (refuses and cutoff.is_too_small)
+      and is_cutoff_for(cutoff, group, members, selection, grouping)
   }
 }
 

@@ -9,7 +9,7 @@ import ./peers
 import ./quota
 import ./ranking
 import ./record as record_types
-import ./report { come_from, covers, find_cutoffs, is_right }
+import ./report { come_from, covers, find_cutoffs, is_right, is_right_lookup, lookup_is_right }
 import ./scheme as scheme_types { follows_from }
 import ./threshold
 import ./validity { is_first_bad_record, is_first_small_group, is_valid }
@@ -66,6 +66,14 @@ pub fn classify(records: [Record], scheme: Scheme) -> Classification fails BadRe
     }
   }
 
+  // A group that had no record has a cutoff just when it may borrow, and gets it from the right
+  // peers.
+  claim if succeeds {
+    every key: CutoffKey {
+      is_right_lookup(key, result.cutoffs.get(key), records, scheme)
+    }
+  }
+
   // The cutoffs remember the conditions that made them.
   claim if succeeds { come_from(result.cutoffs, scheme) }
 
@@ -79,6 +87,10 @@ pub fn classify(records: [Record], scheme: Scheme) -> Classification fails BadRe
   claim terminates
 
   cutoffs = find_cutoffs(records, scheme)
+  prove every key: CutoffKey { is_right_lookup(key, cutoffs.get(key), records, scheme) } by {
+    lookup_is_right(cutoffs, key, records, scheme)
+  }
+
   assignments = records.map(record => {
     scheme.apply_own(record, cutoffs) catch _ { panic("finding the cutoffs checked every record") }
   })

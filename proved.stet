@@ -1,12 +1,17 @@
 // Laws that span several calls or records. This file is only here for its proofs.
+import json
 import ./cutoff { CutoffKey }
-import ./peerrank { at_least, at_most, classify }
-import ./peers { is_in, is_under }
-import ./proofs/order { assignments_agree, reports_agree }
+import ./peerrank { Classification, at_least, at_most, classify }
+import ./peers { Group, Grouping, is_in, is_under }
+import ./proofs/order {
+  assign_agrees, assignments_agree, padded_lookups_agree, reordered_lookups_agree, reports_agree,
+  widest_is_under,
+}
+import ./proofs/zeros { zero_gets_in }
 import ./record { Record, known_value }
-import ./report { Cutoffs }
-import ./scheme { Assignment, Condition, Scheme, follows_from }
-import ./validity { is_valid, lacks_peers }
+import ./report { Cutoffs, count_under, is_right_for }
+import ./scheme { Assignment, Condition, Scheme, follows_from, passes }
+import ./validity { is_valid, lacks_peers, widest_count }
 
 // Given the reported cutoffs, `assign` accepts every classified record and agrees with `classify`.
 pub proof fn assign_reproduces(records: [Record], scheme: Scheme, i: Size) {
@@ -14,6 +19,18 @@ pub proof fn assign_reproduces(records: [Record], scheme: Scheme, i: Size) {
   claim if classify(records, scheme) returns found {
     scheme.assign(records[i], found.cutoffs) == found.assignments[i]
   }
+}
+
+// Any scheme and any result are read back from JSON exactly, down to the order of the cutoffs. So
+// whatever holds of fresh ones holds of loaded ones.
+pub proof fn saving_loses_nothing(scheme: Scheme, found: Classification) {
+  claim json.try_decode<Scheme>(json.encode(scheme)) == scheme
+  claim if json.encode(found) returns text
+      and json.try_decode<Classification>(text) returns loaded {
+    identical(loaded, found)
+  }
+
+  maps_go_by_entries()
 }
 
 // Cutoffs only give a category under the conditions that made them. Under any others every record
@@ -68,33 +85,64 @@ pub proof fn only_new_groups_lack_cutoffs(records: [Record], scheme: Scheme, lat
       }
     }
   }
+
+  prove every group: Group {
+    every measure: Text {
+      every grouping: Grouping {
+        if is_in(later, group, grouping) {
+          widest_count(later, records, measure, grouping)
+            == count_under(group[..grouping.within.size], records, measure, grouping)
+        }
+      }
+    }
+  } by {
+    widest_is_under(later, group, records, measure, grouping)
+  }
 }
 
-// Where small groups borrow, a later record fares just as it would have if the batch had held one
-// more record, with its labels and no known value.
+// Where small groups borrow, one more record with no known value changes no group's cutoff, even if
+// it's the first of its group. So a new group gets just what a small classified group does.
 pub proof fn new_groups_borrow_like_small_ones(
   records: [Record],
   padded: [Record],
-  blank: Record,
   scheme: Scheme,
   later: Record,
 ) {
-  require adds_blank(padded, records, blank), identical(blank.labels, later.labels)
-  require every rule in scheme.rules {
+  require adds_blank(padded, records), always_borrows(scheme)
+  claim if classify(records, scheme) returns found and classify(padded, scheme) returns again {
+    (every key: CutoffKey { found.cutoffs.get(key) == again.cutoffs.get(key) })
+      and if scheme.assign(later, again.cutoffs) returns assignment {
+        scheme.assign(later, found.cutoffs) == assignment
+      }
+  }
+
+  if classify(records, scheme) returns found and classify(padded, scheme) returns again {
+    prove every key: CutoffKey { found.cutoffs.get(key) == again.cutoffs.get(key) } by {
+      padded_lookups_agree(
+        key,
+        found.cutoffs.get(key),
+        again.cutoffs.get(key),
+        records,
+        padded,
+        scheme,
+      )
+    }
+
+    assign_agrees(again.cutoffs, found.cutoffs, later, scheme)
+  }
+}
+
+pub spec fn adds_blank(padded: [Record], records: [Record]) -> Bool {
+  blank = padded.last() else return false
+  identical(padded, records + [blank]) and every _, value in blank.values { value is none }
+}
+
+pub spec fn always_borrows(scheme: Scheme) -> Bool {
+  every rule in scheme.rules {
     every condition in rule.conditions {
       if condition.criterion is :relative(_, grouping) { grouping.min_size >= 1 }
     }
   }
-
-  claim if classify(records, scheme) returns found
-      and classify(padded, scheme) returns again
-      and scheme.assign(later, again.cutoffs) returns assignment {
-    scheme.assign(later, found.cutoffs) == assignment
-  }
-}
-
-spec fn adds_blank(padded: [Record], records: [Record], blank: Record) -> Bool {
-  identical(padded, records + [blank]) and every _, value in blank.values { value is none }
 }
 
 // A bottom share above 0% takes every peer that sold nothing, whatever the rounding and the ties,
@@ -113,6 +161,11 @@ pub proof fn bottom_shares_take_zeros(records: [Record], scheme: Scheme, key: Cu
       cutoff.threshold.admits(0)
     }
   }
+
+  if classify(records, scheme) returns found and found.cutoffs.get(key) is some(cutoff) {
+    prove is_right_for(key, cutoff, records, scheme)
+    zero_gets_in(key, cutoff, records, scheme, i)
+  }
 }
 
 // Reordering the records changes nobody's category and no cutoff, and can't get them refused.
@@ -120,7 +173,8 @@ pub proof fn order_is_ignored(records: [Record], reordered: [Record], scheme: Sc
   require is_permutation(records, reordered)
   claim if classify(records, scheme) returns found {
     classify(reordered, scheme) returns again
-      and again.cutoffs == found.cutoffs
+      and again.cutoffs.listed == found.cutoffs.listed
+      and (every key: CutoffKey { found.cutoffs.get(key) == again.cutoffs.get(key) })
       and every i, record in records {
         every j, moved in reordered {
           if identical(record, moved) { found.assignments[i] == again.assignments[j] }
@@ -132,6 +186,17 @@ pub proof fn order_is_ignored(records: [Record], reordered: [Record], scheme: Sc
 
   if classify(records, scheme) returns found and classify(reordered, scheme) returns again {
     reports_agree(found.cutoffs, again.cutoffs, records, reordered, scheme)
+    prove every key: CutoffKey { found.cutoffs.get(key) == again.cutoffs.get(key) } by {
+      reordered_lookups_agree(
+        key,
+        found.cutoffs.get(key),
+        again.cutoffs.get(key),
+        records,
+        reordered,
+        scheme,
+      )
+    }
+
     prove every i, record in records {
       every j, moved in reordered {
         if identical(record, moved) { found.assignments[i] == again.assignments[j] }
@@ -201,6 +266,38 @@ pub proof fn nobody_is_passed_over(records: [Record], scheme: Scheme, ahead: Siz
         does_as_well(records[ahead], records[behind], condition)
       } {
     found.assignments[ahead].rule is some(rule) and rule <= chosen
+  }
+
+  if classify(records, scheme) returns found and found.assignments[behind].rule is some(chosen) {
+    prove every index, condition in scheme.rules[chosen].conditions {
+      if does_as_well(records[ahead], records[behind], condition) {
+        passes(records[ahead], condition, chosen, index, found.cutoffs)
+      }
+    } by {
+      prove passes(records[behind], condition, chosen, index, found.cutoffs)
+      better_passes(records[ahead], records[behind], chosen, index, found.cutoffs, records, scheme)
+    }
+  }
+}
+
+proof fn better_passes(
+  record: Record,
+  rival: Record,
+  rule: Size,
+  index: Size,
+  cutoffs: Cutoffs,
+  records: [Record],
+  scheme: Scheme,
+) {
+  require rule < scheme.rules.size, index < scheme.rules[rule].conditions.size
+  require every key: CutoffKey {
+    if cutoffs.get(key) is some(cutoff) { is_right_for(key, cutoff, records, scheme) }
+  }
+
+  spec condition = scheme.rules[rule].conditions[index]
+  claim if does_as_well(record, rival, condition)
+      and passes(rival, condition, rule, index, cutoffs) {
+    passes(record, condition, rule, index, cutoffs)
   }
 }
 

@@ -3,10 +3,10 @@ part proofs/report
 
 import json { Json }
 import ./cutoff {
-  Cutoff, CutoffKey, Listing, TooFewPeers, borrow_cutoff, cutoffs_by_group, is_cutoff_for,
-  wider_cutoffs,
+  Cutoff, CutoffKey, Listing, TooFewPeers, are_wider, borrow_cutoff, is_borrowed, cutoffs_by_group,
+  is_cutoff_for, wider_cutoffs,
 }
-import ./peers { Group, Grouping, Member, is_in, pool_values, values_in }
+import ./peers { Group, Grouping, Member, is_in, is_under, pool_values, values_in }
 import ./record { BadRecord, Record, known_value }
 import ./scheme { Condition, Scheme }
 import ./threshold { Threshold }
@@ -30,7 +30,12 @@ pub Cutoffs is Equal, Json
 data Origin { condition: Condition, wider: Map<Group, Cutoff> }
 
 // Returns the cutoff that applies to a group, which is a borrowed one if the group had no record.
-pub fn Cutoffs.get(self, key: CutoffKey) -> Cutoff? { @listed.get(key) else @borrow(key) }
+pub fn Cutoffs.get(self, key: CutoffKey) -> Cutoff? {
+  claim never panics
+  claim terminates
+
+  @listed.get(key) else @borrow(key)
+}
 
 // The same for just the threshold, which doesn't copy a listed cutoff's labels.
 internal fn Cutoffs.threshold(self, key: CutoffKey) -> Threshold? {
@@ -61,7 +66,7 @@ internal fn Cutoffs.are_made_by(self, scheme: Scheme) -> Bool {
 // This checks the records against every condition, even one that none of them would reach, so that
 // a mistake in a rule shows at once.
 pub fn find_cutoffs(records: [Record], scheme: Scheme) -> Cutoffs {
-  claim if succeeds { come_from(result, scheme) }
+  claim if succeeds { come_from(result, scheme) and can_lend(result, records) }
   claim if succeeds {
     every key, cutoff in result.listed { is_right(key, cutoff, records, scheme) }
   }
@@ -75,10 +80,15 @@ pub fn find_cutoffs(records: [Record], scheme: Scheme) -> Cutoffs {
   claim succeeds == is_valid(records, scheme.rules)
   claim if fails BadRecord(bad) { is_first_bad_record(bad, records, scheme.rules) }
   claim if fails TooFewPeers(small) { is_first_small_group(small, records, scheme.rules) }
+  claim never panics
+  claim terminates
 
   var cutoffs: Listing = Map(), origins = List<List<Origin>>()
   for rule_index, rule in scheme.rules {
     invariant is_valid(records, scheme.rules[..rule_index])
+    invariant every done in origins {
+      every origin in done { is_ranked_from(origin, records) }
+    }
 
     var of_rule = List<Origin>()
     for index, condition in rule.conditions {
@@ -88,6 +98,7 @@ pub fn find_cutoffs(records: [Record], scheme: Scheme) -> Cutoffs {
 
       invariant covers(cutoffs, records, rule_index, rule.conditions[..index])
       invariant all_apply(records, rule.conditions[..index])
+      invariant every origin in of_rule { is_ranked_from(origin, records) }
 
       members = read_members(records, condition)
       :relative(selection, grouping) = condition.criterion else {
@@ -96,7 +107,7 @@ pub fn find_cutoffs(records: [Record], scheme: Scheme) -> Cutoffs {
       }
 
       pools = pool_values(members)
-      wider = wider_cutoffs(pools, selection, grouping)
+      wider = wider_cutoffs(members, pools, selection, grouping)
       by_group = cutoffs_by_group(members, pools, wider, selection, grouping)
       of_rule.push(Origin { condition, wider })
       proof too_small_when_widest_is(by_group, members, records, condition)
@@ -172,17 +183,88 @@ pub spec fn come_from(cutoffs: Cutoffs, scheme: Scheme) -> Bool {
   }
 }
 
-// The key names a relative condition and some record's group, and the cutoff is what the condition
-// comes to for that group.
+// The wider groups' cutoffs are all there, and are right for these records.
+pub spec fn can_lend(cutoffs: Cutoffs, records: [Record]) -> Bool {
+  every of_rule in cutoffs.origins {
+    every origin in of_rule { is_ranked_from(origin, records) }
+  }
+}
+
+spec fn is_ranked_from(origin: Origin, records: [Record]) -> Bool {
+  opaque
+  :relative(selection, grouping) = origin.condition.criterion else return true
+  any members: List<Member> {
+    are_read_from(members, records, origin.condition.measure, grouping)
+      and are_wider(origin.wider, members, selection, grouping)
+  }
+}
+
+// The key names a relative condition and some record's group, and the cutoff is right for those.
 pub spec fn is_right(key: CutoffKey, cutoff: Cutoff, records: [Record], scheme: Scheme) -> Bool {
-  rule = scheme.rules.get(key.rule) else return false
-  condition = rule.conditions.get(key.condition) else return false
+  is_classified(key, records, scheme) and is_right_for(key, cutoff, records, scheme)
+}
+
+// Just the classified groups and those that may borrow have a cutoff, and it's the right one.
+pub spec fn is_right_lookup(
+  key: CutoffKey,
+  found: Cutoff?,
+  records: [Record],
+  scheme: Scheme,
+) -> Bool {
+  has_one = is_classified(key, records, scheme) or may_borrow(key, records, scheme)
+  match found {
+    none => not has_one
+    some(cutoff) => has_one and is_right_for(key, cutoff, records, scheme)
+  }
+}
+
+pub spec fn is_classified(key: CutoffKey, records: [Record], scheme: Scheme) -> Bool {
+  condition = condition_of(key, scheme) else return false
+  :relative(_, grouping) = condition.criterion else return false
+  any record in records { is_in(record, key.group, grouping) }
+}
+
+// The grouping has small groups borrow, and wouldn't refuse this one as too small.
+pub spec fn may_borrow(key: CutoffKey, records: [Record], scheme: Scheme) -> Bool {
+  condition = condition_of(key, scheme) else return false
+  :relative(_, grouping) = condition.criterion else return false
+  grouping.min_size >= 1
+    and key.group.size == grouping.within.size + grouping.by.size
+    and if grouping.if_still_too_small is :refuse {
+      count_under(key.group[..grouping.within.size], records, condition.measure, grouping)
+        >= grouping.min_size
+    }
+}
+
+// How many of the group's records have a known value.
+pub spec fn count_under(
+  group: [Text],
+  records: [Record],
+  measure: Text,
+  grouping: Grouping,
+) -> Int {
+  records.count(
+    record => known_value(record, measure) is not none and is_under(record, group, grouping)
+  )
+}
+
+// The cutoff is what the key's condition comes to for the key's group.
+pub spec fn is_right_for(
+  key: CutoffKey,
+  cutoff: Cutoff,
+  records: [Record],
+  scheme: Scheme,
+) -> Bool {
+  condition = condition_of(key, scheme) else return false
   :relative(selection, grouping) = condition.criterion else return false
-  if not any record in records { is_in(record, key.group, grouping) } { return false }
   any members: List<Member> {
     are_read_from(members, records, condition.measure, grouping)
       and is_cutoff_for(cutoff, key.group, members, selection, grouping)
   }
+}
+
+spec fn condition_of(key: CutoffKey, scheme: Scheme) -> Condition? {
+  (try scheme.rules.get(key.rule)).conditions.get(key.condition)
 }
 
 // Each relative condition among these has a cutoff for every record's group.

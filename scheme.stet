@@ -120,7 +120,7 @@ spec fn meets(record: Record, rule: Rule, rule_index: Size, cutoffs: Cutoffs) ->
   }
 }
 
-spec fn passes(
+pub spec fn passes(
   record: Record,
   condition: Condition,
   rule_index: Size,
@@ -161,7 +161,7 @@ spec fn reaches_condition(
 }
 
 // Nothing is missing for those of the first `count` rules that the record reaches.
-spec fn can_decide_rules(record: Record, scheme: Scheme, count: Int, cutoffs: Cutoffs) -> Bool {
+pub spec fn can_decide_rules(record: Record, scheme: Scheme, count: Int, cutoffs: Cutoffs) -> Bool {
   every index, rule in scheme.rules {
     if index < count and reaches_rule(record, scheme, index, cutoffs) {
       can_decide(record, rule, index, cutoffs)

@@ -1,13 +1,17 @@
-// Shows that only one cutoff is right for a group, whatever order the records are in. So the claims
-// of `classify` leave no field of a cutoff open.
+// Shows that only one cutoff is right for a group, whatever order the records are in, and whether
+// or not there's one more with no known value. So the claims of `classify` leave no field open.
 import /cutoff { Cutoff, CutoffKey, Selection, gives_places, is_cutoff_among, is_cutoff_for }
 import /peers { Grouping, Member, is_in, is_under, values_in }
+import /proved { adds_blank, always_borrows }
 import /quota { Quota }
 import /ranking { End, has_place, is_ranked }
 import /record { Record, known_value }
-import /report { Cutoffs, are_read_from, come_from, covers, is_right }
-import /scheme { Assignment, Scheme, follows_from }
-import /validity { is_valid }
+import /report {
+  Cutoffs, are_read_from, come_from, count_under, covers, is_classified, is_right, is_right_for,
+  is_right_lookup, may_borrow,
+}
+import /scheme { Assignment, Scheme, can_decide_rules, follows_from }
+import /validity { is_valid, lacks_peers, shares_labels, widest_count }
 
 pub proof fn reports_agree(
   a: Cutoffs,
@@ -18,7 +22,7 @@ pub proof fn reports_agree(
 ) {
   require is_permutation(records, reordered), is_valid(records, scheme.rules)
   require is_report(a, records, scheme), is_report(b, reordered, scheme)
-  claim a == b
+  claim a.listed == b.listed
 
   prove every key, _ in b.listed { a.listed.has(key) } by {
     key_is_reported(key, b.listed[key], a, reordered, records, scheme)
@@ -30,7 +34,91 @@ pub proof fn reports_agree(
   }
 }
 
-// Equal Maps may list their entries in different orders, which no assignment depends on.
+pub proof fn reordered_lookups_agree(
+  key: CutoffKey,
+  a: Cutoff?,
+  b: Cutoff?,
+  records: [Record],
+  reordered: [Record],
+  scheme: Scheme,
+) {
+  require is_permutation(records, reordered), is_valid(records, scheme.rules)
+  require is_right_lookup(key, a, records, scheme), is_right_lookup(key, b, reordered, scheme)
+  claim a == b
+
+  permutation_has_same_items(records, reordered)
+  prove is_classified(key, records, scheme) == is_classified(key, reordered, scheme)
+  prove may_borrow(key, records, scheme) == may_borrow(key, reordered, scheme)
+  if a is some(first) and b is some(second) {
+    right_cutoffs_agree(key, first, second, records, reordered, scheme)
+  }
+}
+
+pub proof fn padded_lookups_agree(
+  key: CutoffKey,
+  a: Cutoff?,
+  b: Cutoff?,
+  records: [Record],
+  padded: [Record],
+  scheme: Scheme,
+) {
+  require adds_blank(padded, records), always_borrows(scheme)
+  require is_valid(records, scheme.rules), is_valid(padded, scheme.rules)
+  require is_right_lookup(key, a, records, scheme), is_right_lookup(key, b, padded, scheme)
+  claim a == b
+
+  prove if is_classified(key, records, scheme) { is_classified(key, padded, scheme) }
+  prove may_borrow(key, records, scheme) == may_borrow(key, padded, scheme)
+
+  if is_classified(key, padded, scheme) {
+    condition = scheme.rules[key.rule].conditions[key.condition]
+    if condition.criterion is :relative(_, grouping) {
+      prove every record in padded {
+        if is_in(record, key.group, grouping) { may_borrow(key, padded, scheme) }
+      } by {
+        prove not lacks_peers(record, padded, condition)
+        widest_is_under(record, key.group, padded, condition.measure, grouping)
+      }
+    }
+  }
+
+  if a is some(first) and b is some(second) {
+    right_cutoffs_agree(key, first, second, records, padded, scheme)
+  }
+}
+
+// A group's labels start with those for `within`, so both sides count the same records.
+pub proof fn widest_is_under(
+  record: Record,
+  group: [Text],
+  records: [Record],
+  measure: Text,
+  grouping: Grouping,
+) {
+  require is_in(record, group, grouping)
+  claim widest_count(record, records, measure, grouping)
+    == count_under(group[..grouping.within.size], records, measure, grouping)
+
+  prove every other in records {
+    is_under(other, group[..grouping.within.size], grouping)
+      == shares_labels(other, record, grouping.within)
+  }
+}
+
+pub proof fn assign_agrees(a: Cutoffs, b: Cutoffs, record: Record, scheme: Scheme) {
+  require come_from(a, scheme),
+    come_from(b, scheme),
+    every key: CutoffKey { a.get(key) == b.get(key) }
+  claim if scheme.assign(record, a) returns first { scheme.assign(record, b) == first }
+
+  prove can_decide_rules(record, scheme, scheme.rules.size, a)
+    == can_decide_rules(record, scheme, scheme.rules.size, b)
+
+  if scheme.assign(record, a) returns first and scheme.assign(record, b) returns second {
+    assignments_agree(first, second, a, b, record, scheme)
+  }
+}
+
 pub proof fn assignments_agree(
   first: Assignment,
   second: Assignment,
@@ -39,13 +127,13 @@ pub proof fn assignments_agree(
   record: Record,
   scheme: Scheme,
 ) {
-  require a == b, follows_from(first, record, scheme, a), follows_from(second, record, scheme, b)
+  require every key: CutoffKey { a.get(key) == b.get(key) }
+  require follows_from(first, record, scheme, a), follows_from(second, record, scheme, b)
   claim first == second
 }
 
 spec fn is_report(cutoffs: Cutoffs, records: [Record], scheme: Scheme) -> Bool {
-  come_from(cutoffs, scheme)
-    and (every key, cutoff in cutoffs.listed { is_right(key, cutoff, records, scheme) })
+  (every key, cutoff in cutoffs.listed { is_right(key, cutoff, records, scheme) })
     and every index, rule in scheme.rules {
       covers(cutoffs.listed, records, index, rule.conditions)
     }
@@ -76,11 +164,12 @@ proof fn right_cutoffs_agree(
   a: Cutoff,
   b: Cutoff,
   records: [Record],
-  reordered: [Record],
+  changed: [Record],
   scheme: Scheme,
 ) {
-  require is_permutation(records, reordered), is_valid(records, scheme.rules)
-  require is_right(key, a, records, scheme), is_right(key, b, reordered, scheme)
+  require is_permutation(records, changed) or adds_blank(changed, records)
+  require is_valid(records, scheme.rules)
+  require is_right_for(key, a, records, scheme), is_right_for(key, b, changed, scheme)
   claim a == b
 
   condition = scheme.rules[key.rule].conditions[key.condition]
@@ -88,15 +177,15 @@ proof fn right_cutoffs_agree(
     prove every members: List<Member> {
       every others: List<Member> {
         if are_read_from(members, records, condition.measure, grouping)
-            and are_read_from(others, reordered, condition.measure, grouping)
+            and are_read_from(others, changed, condition.measure, grouping)
             and is_cutoff_for(a, key.group, members, selection, grouping)
             and is_cutoff_for(b, key.group, others, selection, grouping) {
           a == b
         }
       }
     } by {
-      pools_agree(a.compared_with, members, others, records, reordered, condition.measure, grouping)
-      pools_agree(b.compared_with, members, others, records, reordered, condition.measure, grouping)
+      pools_agree(a.compared_with, members, others, records, changed, condition.measure, grouping)
+      pools_agree(b.compared_with, members, others, records, changed, condition.measure, grouping)
 
       // The pools have the same sizes, so widening stops at the same one.
       prove a.compared_with == b.compared_with
@@ -117,20 +206,20 @@ proof fn pools_agree(
   members: [Member],
   others: [Member],
   records: [Record],
-  reordered: [Record],
+  changed: [Record],
   measure: Text,
   grouping: Grouping,
 ) {
-  require is_permutation(records, reordered)
+  require is_permutation(records, changed) or adds_blank(changed, records)
   require are_read_from(members, records, measure, grouping)
-  require are_read_from(others, reordered, measure, grouping)
+  require are_read_from(others, changed, measure, grouping)
   claim is_permutation(values_in(members, group), values_in(others, group))
 
   prove every value in values_in(members, group) + values_in(others, group) {
     values_in(members, group).count_of(value) == values_in(others, group).count_of(value)
   } by {
     count_in_pool(value, group, members, records, measure, grouping)
-    count_in_pool(value, group, others, reordered, measure, grouping)
+    count_in_pool(value, group, others, changed, measure, grouping)
   }
 }
 

@@ -76,3 +76,56 @@ proof fn wider_is_no_smaller(members: [Member], wide: [Text], narrow: [Text]) {
     wider_is_no_smaller(members[..members.size - 1], wide, narrow)
   }
 }
+
+// Whichever group is looked up, `get` gives what's right for it.
+pub proof fn lookup_is_right(cutoffs: Cutoffs, key: CutoffKey, records: [Record], scheme: Scheme) {
+  require come_from(cutoffs, scheme), can_lend(cutoffs, records)
+  require every listed, cutoff in cutoffs.listed { is_right(listed, cutoff, records, scheme) }
+  require every index, rule in scheme.rules {
+    covers(cutoffs.listed, records, index, rule.conditions)
+  }
+
+  claim is_right_lookup(key, cutoffs.get(key), records, scheme)
+
+  if not cutoffs.listed.has(key)
+      and condition_of(key, scheme) is some(condition)
+      and condition.criterion is :relative(selection, grouping) {
+    origin = cutoffs.origins[key.rule][key.condition]
+    prove origin.condition == condition and is_ranked_from(origin, records)
+    prove covers(cutoffs.listed, records, key.rule, scheme.rules[key.rule].conditions)
+    prove not is_classified(key, records, scheme)
+    if key.group.size == grouping.within.size + grouping.by.size {
+      prove every members: List<Member> {
+        if are_read_from(members, records, condition.measure, grouping)
+            and are_wider(origin.wider, members, selection, grouping) {
+          is_right_lookup(key, cutoffs.get(key), records, scheme)
+        }
+      } by {
+        widest = key.group[..grouping.within.size]
+        pool_size(key.group, members, records, condition.measure, grouping)
+        pool_size(widest, members, records, condition.measure, grouping)
+        prove values_in(members, key.group).size == 0
+        prove is_borrowed(cutoffs.get(key), key.group, members, selection, grouping)
+        if cutoffs.get(key) is some(cutoff) {
+          wider_is_no_smaller(members, widest, cutoff.compared_with)
+        }
+      }
+    }
+  }
+}
+
+proof fn pool_size(
+  group: [Text],
+  members: [Member],
+  records: [Record],
+  measure: Text,
+  grouping: Grouping,
+) {
+  require are_read_from(members, records, measure, grouping)
+  claim values_in(members, group).size == count_under(group, records, measure, grouping)
+
+  if records.size > 0 {
+    last = records.size - 1
+    pool_size(group, members[..last], records[..last], measure, grouping)
+  }
+}
