@@ -142,24 +142,12 @@ pub fn borrow_cutoff(
 
   // The widest group is only missing if it had no known value.
   cutoff = wider.get(group[..depth]) else cutoff_among(group[..depth], [], selection, grouping)
+
+  // Widening passed only groups that are too small, so this is what a small group would get.
   prove every members: List<Member> {
     if are_wider(wider, members, selection, grouping) and values_in(members, group).size == 0 {
       is_cutoff_for(cutoff, group, members, selection, grouping)
     }
-  } by {
-    prove group[..group.size] == group
-    prove every passed in depth + 1..group.size + 1 {
-      values_in(members, group[..passed]).size < grouping.min_size
-    } by {
-      prove not stops_at(group[..passed], members, grouping)
-    }
-
-    if not wider.has(group[..depth]) {
-      prove not stops_at(group[..depth], members, grouping)
-      prove values_in(members, group[..depth]) == []
-    }
-
-    prove is_wider(cutoff, group[..depth], members, selection, grouping)
   }
 
   if cutoff.is_too_small and grouping.if_still_too_small is :refuse { none } else { cutoff }

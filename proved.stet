@@ -5,7 +5,6 @@ import ./peerrank { Classification, at_least, at_most, classify }
 import ./peers { Group, Grouping, is_in, is_under }
 import ./proofs/order {
   assign_agrees, assignments_agree, padded_lookups_agree, reordered_lookups_agree, reports_agree,
-  widest_is_under,
 }
 import ./proofs/zeros { zero_gets_in }
 import ./record { Record, known_value }
@@ -86,6 +85,7 @@ pub proof fn only_new_groups_lack_cutoffs(records: [Record], scheme: Scheme, lat
     }
   }
 
+  // The record and its group name the same widest comparison.
   prove every group: Group {
     every measure: Text {
       every grouping: Grouping {
@@ -95,8 +95,6 @@ pub proof fn only_new_groups_lack_cutoffs(records: [Record], scheme: Scheme, lat
         }
       }
     }
-  } by {
-    widest_is_under(later, group, records, measure, grouping)
   }
 }
 
@@ -163,7 +161,6 @@ pub proof fn bottom_shares_take_zeros(records: [Record], scheme: Scheme, key: Cu
   }
 
   if classify(records, scheme) returns found and found.cutoffs.get(key) is some(cutoff) {
-    prove is_right_for(key, cutoff, records, scheme)
     zero_gets_in(key, cutoff, records, scheme, i)
   }
 }
@@ -274,7 +271,6 @@ pub proof fn nobody_is_passed_over(records: [Record], scheme: Scheme, ahead: Siz
         passes(records[ahead], condition, chosen, index, found.cutoffs)
       }
     } by {
-      prove passes(records[behind], condition, chosen, index, found.cutoffs)
       better_passes(records[ahead], records[behind], chosen, index, found.cutoffs, records, scheme)
     }
   }

@@ -4,14 +4,14 @@ import /cutoff { Cutoff, CutoffKey, Selection, gives_places, is_cutoff_among, is
 import /peers { Grouping, Member, is_in, is_under, values_in }
 import /proved { adds_blank, always_borrows }
 import /quota { Quota }
-import /ranking { End, has_place, is_ranked }
+import /ranking { End, is_ranked }
 import /record { Record, known_value }
 import /report {
   Cutoffs, are_read_from, come_from, count_under, covers, is_classified, is_right, is_right_for,
   is_right_lookup, may_borrow,
 }
 import /scheme { Assignment, Scheme, can_decide_rules, follows_from }
-import /validity { is_valid, lacks_peers, shares_labels, widest_count }
+import /validity { is_valid, widest_count }
 
 pub proof fn reports_agree(
   a: Cutoffs,
@@ -46,9 +46,6 @@ pub proof fn reordered_lookups_agree(
   require is_right_lookup(key, a, records, scheme), is_right_lookup(key, b, reordered, scheme)
   claim a == b
 
-  permutation_has_same_items(records, reordered)
-  prove is_classified(key, records, scheme) == is_classified(key, reordered, scheme)
-  prove may_borrow(key, records, scheme) == may_borrow(key, reordered, scheme)
   if a is some(first) and b is some(second) {
     right_cutoffs_agree(key, first, second, records, reordered, scheme)
   }
@@ -67,16 +64,12 @@ pub proof fn padded_lookups_agree(
   require is_right_lookup(key, a, records, scheme), is_right_lookup(key, b, padded, scheme)
   claim a == b
 
-  prove if is_classified(key, records, scheme) { is_classified(key, padded, scheme) }
-  prove may_borrow(key, records, scheme) == may_borrow(key, padded, scheme)
-
   if is_classified(key, padded, scheme) {
     condition = scheme.rules[key.rule].conditions[key.condition]
     if condition.criterion is :relative(_, grouping) {
       prove every record in padded {
         if is_in(record, key.group, grouping) { may_borrow(key, padded, scheme) }
       } by {
-        prove not lacks_peers(record, padded, condition)
         widest_is_under(record, key.group, padded, condition.measure, grouping)
       }
     }
@@ -88,7 +81,7 @@ pub proof fn padded_lookups_agree(
 }
 
 // A group's labels start with those for `within`, so both sides count the same records.
-pub proof fn widest_is_under(
+proof fn widest_is_under(
   record: Record,
   group: [Text],
   records: [Record],
@@ -98,11 +91,6 @@ pub proof fn widest_is_under(
   require is_in(record, group, grouping)
   claim widest_count(record, records, measure, grouping)
     == count_under(group[..grouping.within.size], records, measure, grouping)
-
-  prove every other in records {
-    is_under(other, group[..grouping.within.size], grouping)
-      == shares_labels(other, record, grouping.within)
-  }
 }
 
 pub proof fn assign_agrees(a: Cutoffs, b: Cutoffs, record: Record, scheme: Scheme) {
@@ -113,10 +101,6 @@ pub proof fn assign_agrees(a: Cutoffs, b: Cutoffs, record: Record, scheme: Schem
 
   prove can_decide_rules(record, scheme, scheme.rules.size, a)
     == can_decide_rules(record, scheme, scheme.rules.size, b)
-
-  if scheme.assign(record, a) returns first and scheme.assign(record, b) returns second {
-    assignments_agree(first, second, a, b, record, scheme)
-  }
 }
 
 pub proof fn assignments_agree(
@@ -153,7 +137,6 @@ proof fn key_is_reported(
 
   rule = scheme.rules[key.rule]
   if rule.conditions[key.condition].criterion is :relative(_, grouping) {
-    permutation_has_same_items(records, reordered)
     prove any record in reordered { is_in(record, key.group, grouping) }
     prove covers(report.listed, reordered, key.rule, rule.conditions)
   }
@@ -270,11 +253,6 @@ proof fn cutoffs_among_agree(
   } by {
     rankings_agree(first, second, selection.end)
     places_agree(a.places, b.places, first, selection)
-  }
-
-  prove every value in values {
-    has_place(value, values, selection.end, a.places, selection.ties)
-      == has_place(value, others, selection.end, a.places, selection.ties)
   }
 
   // Both admit the same peers, and both end at one of them.

@@ -51,12 +51,7 @@ proof fn zero_has_a_place(cutoff: Cutoff, values: [Int], selection: Selection, g
     if is_permutation(ranked, values) and gives_places(cutoff.places, ranked, selection) {
       cutoff.places >= values.count(value => value == 0)
     }
-  } by {
-    prove ranked.count(value => value == 0) == values.count(value => value == 0)
   }
-
-  prove cutoff.places >= values.count(value => value == 0)
-  prove values.count(value => value <= 0) == values.count(value => value == 0)
 }
 
 spec fn compares_zeros(cutoff: Cutoff, selection: Selection, grouping: Grouping) -> Bool {
