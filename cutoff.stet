@@ -284,9 +284,13 @@ pub spec fn is_cutoff_among(
     }
 }
 
-// There are the places that the quota asks for, and at least one for each zero if it takes those.
+// There are the places that the quota asks for, and in a bottom share above 0%, one for each zero.
 pub spec fn gives_places(places: Int, ranked: [Int], selection: Selection) -> Bool {
-  zeros = if selection.takes_zeros() { ranked.count(value => value == 0) } else { 0 }
+  zeros = match (selection.end, selection.quota) {
+    (:bottom, :share(fraction, _)) if fraction.part > 0 => ranked.count(value => value == 0)
+    else => 0
+  }
+
   any asked: Size {
     fills(asked, ranked, selection.quota) and places == max(asked, zeros)
   }
