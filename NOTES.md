@@ -6,7 +6,8 @@ None.
 ## Rules that must always hold
 1. Records with equal values in the same groups get the same category.
 2. A tie across a boundary is all in or all out, as the rule declares.
-3. Applying the reported cutoffs as plain thresholds reproduces every assignment.
+3. Applying the reported cutoffs as plain thresholds, fresh or saved and loaded, reproduces every
+   assignment.
 4. A relative test takes just the places that its rank, percentile or share allows, and never
    passes over a record to take one that's behind it.
 5. A record gets the first rule that it meets, and no rank gets it past an absolute floor.
@@ -33,6 +34,5 @@ None.
   unknown.
 - Labels are compared exactly, so "North" and "north" are different groups.
 - Cutoffs are listed by rule, then by condition, then in the order that their groups first appear.
-- `Scheme.assign` only reads what it needs to decide.
-- So a new group borrows for each condition by itself. It only gets `:no_cutoff` from a condition
-  that its record reaches, though `classify` would refuse the batch for any condition.
+- `Scheme.assign` only reads what it needs to decide. So a new group only gets `:no_cutoff` from a
+  condition that its record reaches, though `classify` would refuse the batch for any condition.

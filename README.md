@@ -86,8 +86,8 @@ keep their own cutoffs. Without a `min_size`, no group borrows.
 ## Results
 `assignments` has each record's `category`, and the index of the `rule` that gave it.
 
-`cutoffs.listed` is a Map whose keys are `CutoffKey { rule, condition, group }`. The first two are indexes,
-and `grouping.group_of(record)` gives the third.
+`cutoffs.listed` is a Map whose keys are `CutoffKey { rule, condition, group }`. The first two are
+indexes, and `grouping.group_of(record)` gives the third.
 
 | A cutoff's field | Meaning |
 |-|-|
@@ -157,28 +157,38 @@ Whenever it returns a result:
   thresholds, and `scheme.assign` gives it that same assignment.
 - If a record gets a rule, any record in the same groups that does at least as well on each of that
   rule's conditions gets that rule or an earlier one.
-- Every relative condition has a cutoff for every record's group, and for no other. It comes from
-  the narrowest group that's large enough, or from the widest allowed if none is.
+- Every relative condition lists a cutoff for every record's group, and for no other. `cutoffs.get`
+  also gives one for a new group, just when the grouping has a `min_size` and wouldn't refuse that
+  group as too small.
+- Each of those comes from the narrowest group that's large enough, or from the widest allowed if
+  none is.
 - Of those peers, a cutoff admits just the ones that its rank, percentile or share calls for, with a
-  tie all in or all out as declared. It admits none if they're too few, unless the grouping says to
-  compare anyway.
+  tie all in or all out as declared. A bottom share above 0% admits every zero among them. It admits
+  none if they're too few, unless the grouping says to compare anyway.
 - A threshold's number is the last peer's value that got in. It's a floor for `top` and a ceiling
   for `bottom`, or `:nobody` if no peer got in.
 - The same records in another order are accepted too, and get the same categories and cutoffs.
+- If every grouping has a `min_size`, and the batch is also accepted with one more record whose values
+  are all unknown, every group gets the same cutoff either way, and a later record the same category.
 
-`scheme.assign` gives a later record the first rule that it passes. It fails just when a measure, a
+`scheme.assign` refuses every record with `:other_rules` just when other conditions made the cutoffs.
+Otherwise it gives a later record the first rule that it passes. It fails just when a measure, a
 label or a cutoff is missing for a condition that the record reaches, and names the first of those.
 An unknown value needs no label and no cutoff, and no value is refused for being negative.
 
-Both calls always end, and neither panics. The proofs don't cover running out of memory, or how
-long a call takes.
+A scheme or a classification that's written as JSON is read back as the same value, with its cutoffs
+in the same order. So all of this holds of loaded ones too.
+
+`classify`, `assign` and `cutoffs.get` always end, and never panic, even on cutoffs that were edited
+before they were loaded. The proofs don't cover running out of memory, or how long a call takes.
 
 `with_label` and `with_value` set the entry that they name, and change no other. `top`, `bottom`,
 `at_least`, `at_most` and `percent` build just what their arguments ask for.
 
-**Only tested:** the order in which cutoffs are listed, the wording of thresholds and failures, and
-that `percent` accepts 0 and 100. Random schemes also compare categories, cutoffs, refusals and later
-records with a slow model, in case a claim says the wrong thing.
+**Only tested:** the order in which cutoffs are listed, the wording of cutoffs and failures, that
+`percent` accepts 0 and 100, the JSON's layout, and that loading a number that's out of range fails.
+Random schemes also compare categories, cutoffs, refusals and later records with a slow model, in case
+a claim says the wrong thing. test/importer.sh runs this page's examples in another project.
 
 **Checked at run time:** a fraction outside 0 to 1, or a rank or size outside 0 to 2^56, panics
-where it's built.
+where your code builds it.
