@@ -1,6 +1,8 @@
 // Saving a scheme and its result as JSON, and reading them back.
 import json
-import peerrank { Classification, Cutoffs, Grouping, Quota, Record, Scheme, classify, percent, top }
+import peerrank {
+  Classification, Cutoffs, Grouping, Quota, Record, Scheme, at_least, classify, percent, top,
+}
 import ./helpers { one_rule, store, stores }
 
 data Saved is json.Json { scheme: Scheme, found: Classification }
@@ -72,4 +74,31 @@ test "cutoffs that were saved earlier still load" {
   )
 
   expect cutoffs == classify(stores("UK", "North", [900, 400, 100]), best(:rank(1))).cutoffs
+}
+
+// The package wrote this before a condition could say who its peers are.
+const saved_earlier = `{"scheme":{"rules":[{"category":"A","conditions":[`
+  + `{"measure":"sales","criterion":{"relative":[{"end":"top","quota":{"rank":1},"ties":"include"},`
+  + `{"by":["region"],"min_size":2,"within":[],"if_still_too_small":"refuse"}]}},`
+  + `{"measure":"sales","criterion":{"absolute":{"at_least":500}}}]}],"otherwise":"-"},`
+  + `"found":{"assignments":[{"category":"A","rule":0},{"category":"-"}],"cutoffs":{`
+  + `"listed":[[{"rule":0,"condition":0,"group":["North"]},{"threshold":{"at_least":900},`
+  + `"compared_with":["North"],"is_too_small":false,"peer_count":2,"places":1}]],`
+  + `"origins":[[{"condition":{"measure":"sales","criterion":{"relative":[`
+  + `{"end":"top","quota":{"rank":1},"ties":"include"},`
+  + `{"by":["region"],"min_size":2,"within":[],"if_still_too_small":"refuse"}]}},`
+  + `"wider":[[[],{"threshold":{"at_least":900},`
+  + `"compared_with":[],"is_too_small":false,"peer_count":2,"places":1}]]},`
+  + `{"condition":{"measure":"sales","criterion":{"absolute":{"at_least":500}}},"wider":[]}]]}}}`
+
+test "a scheme and a result that were saved earlier load, and are still written the same way" {
+  first = top("sales", :rank(1), Grouping { by: ["region"], min_size: 2 }, ties: :include)
+  scheme = one_rule([first, at_least("sales", 500)])
+  records = stores("UK", "North", [900, 400])
+  fresh = Saved { scheme, found: classify(records, scheme) }
+  loaded = json.decode<Saved>(saved_earlier)
+  expect loaded == fresh
+  expect records.map(record => loaded.scheme.assign(record, loaded.found.cutoffs))
+    == loaded.found.assignments
+  expect json.encode(fresh) == saved_earlier
 }
