@@ -1,12 +1,22 @@
 // Turns a relative test into a concrete cutoff for each group.
 import json { Json }
+import ./eligibility { Limit }
 import ./peers { Group, Grouping, Member, Pools, are_pooled, values_in }
 import ./quota { Quota, count_places, fills }
 import ./ranking { End, Ties, ends_at_a_peer, has_place, is_ranked, rank, threshold_for }
 import ./threshold { Threshold }
 
-// Which of its peers a relative test takes.
-pub data Selection { end: End, quota: Quota, ties: Ties }
+// Who counts as a peer for a relative test, and which of those peers it takes.
+pub data Selection {
+  end: End,
+  quota: Quota,
+  ties: Ties,
+  // A record is only a peer if it passes all of these.
+  eligibility: List<Limit> = [],
+}
+
+// A selection that leaves nobody out is written as it was before one could.
+pub Selection is Json { omits_defaults = true }
 
 // A bottom share takes the peers that sold nothing, even when a total of zero leaves nothing to
 // share.
@@ -22,7 +32,7 @@ pub data Cutoff is Json {
   compared_with: Group,
   // Whether even that one was too small, so that the grouping's last resort applied.
   is_too_small: Bool,
-  // How many records were ranked. Those whose value is unknown aren't.
+  // How many records were ranked. Only peers are.
   peer_count: Size,
   // How many of them the quota took. A tie can make the threshold admit more or fewer.
   places: Size,

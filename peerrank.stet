@@ -5,6 +5,7 @@ pub module
 
 import json { Json }
 import ./cutoff
+import ./eligibility as eligibility_types
 import ./peers
 import ./quota
 import ./ranking
@@ -26,6 +27,7 @@ pub type Threshold = threshold.Threshold
 pub type Grouping = peers.Grouping
 pub type LastResort = peers.LastResort
 pub type Selection = cutoff.Selection
+pub type Limit = eligibility_types.Limit
 pub type End = ranking.End
 pub type Ties = ranking.Ties
 pub type Quota = quota.Quota
@@ -116,18 +118,33 @@ pub fn at_most(measure: Str, ceiling: Int) -> Condition {
   Condition { measure, criterion: :absolute(:at_most(ceiling)) }
 }
 
-// The value is among the highest of its peers.
-pub fn top(measure: Str, quota: Quota, grouping: Grouping, ties: Ties) -> Condition {
-  claim asks_for(result, :top, measure, quota, grouping, ties)
+// The value is among the highest of its peers. Only records that pass all of `eligibility` are
+// peers.
+pub fn top(
+  measure: Str,
+  quota: Quota,
+  grouping: Grouping,
+  ties: Ties,
+  eligibility: [Limit] = [],
+) -> Condition {
+  claim asks_for(result, :top, measure, quota, grouping, ties, eligibility)
 
-  Condition { measure, criterion: :relative(Selection { end: :top, quota, ties }, grouping) }
+  selection = Selection { end: :top, quota, ties, eligibility }
+  Condition { measure, criterion: :relative(selection, grouping) }
 }
 
-// The value is among the lowest of its peers.
-pub fn bottom(measure: Str, quota: Quota, grouping: Grouping, ties: Ties) -> Condition {
-  claim asks_for(result, :bottom, measure, quota, grouping, ties)
+// The value is among the lowest of its peers, who are chosen as for `top`.
+pub fn bottom(
+  measure: Str,
+  quota: Quota,
+  grouping: Grouping,
+  ties: Ties,
+  eligibility: [Limit] = [],
+) -> Condition {
+  claim asks_for(result, :bottom, measure, quota, grouping, ties, eligibility)
 
-  Condition { measure, criterion: :relative(Selection { end: :bottom, quota, ties }, grouping) }
+  selection = Selection { end: :bottom, quota, ties, eligibility }
+  Condition { measure, criterion: :relative(selection, grouping) }
 }
 
 pub fn percent(part: Int) -> Fraction {
@@ -145,7 +162,10 @@ spec fn asks_for(
   quota: Quota,
   grouping: Grouping,
   ties: Ties,
+  eligibility: [Limit],
 ) -> Bool {
   :relative(selection, among) = condition.criterion else return false
-  condition.measure == measure and among == grouping and selection == Selection { end, quota, ties }
+  condition.measure == measure
+    and among == grouping
+    and selection == Selection { end, quota, ties, eligibility }
 }

@@ -6,20 +6,20 @@ import ./record { Flaw, Record }
 pub data Grouping {
   // Widest first, as in ["country", "region"]. A small group widens by dropping the last of them.
   by: List<Text>,
-  // The fewest known values that a comparison needs.
+  // The fewest peers that a comparison needs.
   min_size: Size = 0,
   // Names that are never dropped, such as a currency.
   within: List<Text> = [],
   if_still_too_small: LastResort = :refuse,
 }
 
-// What happens when even the widest group has fewer than `min_size` values.
+// What happens when even the widest group has fewer than `min_size` peers.
 pub type LastResort = refuse | admit_nobody | compare_anyway
 
 // A group's labels: those for `within`, and then those for `by`. A wider group's are a prefix.
 pub type Group = List<Text>
 
-// A record, as one condition sees it.
+// A record, as one condition sees it. It only has a value if it's a peer.
 pub data Member { group: Group, value: Int? }
 
 // Returns the record's own group, which is the one that its cutoffs are reported under.
@@ -32,7 +32,7 @@ pub fn Grouping.group_of(self, record: Record) -> Group fails Flaw {
   (@within + @by).map(name => record.label(name))
 }
 
-// The known values in each group.
+// The peers' values in each group.
 pub type Pools = Map<Group, List<Int>>
 
 // Pools the values for each member's group, and for every group that's wider.

@@ -67,7 +67,8 @@ fn Rule.is_met(self, rule_index: Size, record: Record, cutoffs: Cutoffs) -> Bool
     value = record.value(condition.measure) else return false
     threshold = match condition.criterion {
       :absolute(fixed) => fixed
-      :relative(_, grouping) => {
+      :relative(selection, grouping) => {
+        if not selection.eligibility.all(limit => limit.admits(record)) { return false }
         key = CutoffKey { rule: rule_index, condition: index, group: grouping.group_of(record) }
         cutoffs.threshold(key) else fail Flaw.no_cutoff(key.group)
       }
@@ -84,8 +85,13 @@ internal fn Condition.read_member(self, record: Record) -> Member fails Flaw {
   claim succeeds == is_readable(record, self)
   claim if fails flaw { is_first_flaw(flaw, record, self) }
 
-  value = record.value(@measure)
+  var value = record.value(@measure)
   :relative(selection, grouping) = @criterion else return Member { group: [], value }
+
+  // This goes on after a miss, since even a record that isn't a peer has to have every measure.
+  for limit in selection.eligibility {
+    if not limit.admits(record) { value = none }
+  }
 
   // With negative parts, a running total can cross the same share more than once.
   if selection.quota is :share(_, _) and value is some(amount) and amount < 0 {

@@ -3,13 +3,14 @@
 import json
 import peerrank {
   BadRecord, Classification, Condition, Cutoff, CutoffKey, End, Fraction, Grouping, LastResort,
-  Quota, Record, Rounding, Rule, Scheme, Selection, Ties, TooFewPeers, at_least, at_most, classify,
+  Limit, Threshold, Quota, Record, Rounding, Rule, Scheme, Selection, Ties, TooFewPeers, at_least,
+  at_most, classify,
 }
 import random { Rng }
 import ./helpers { one_rule }
 import ./model
 
-const measures: List<Text> = ["sales", "growth"]
+const measures: List<Text> = ["sales", "growth", "months"]
 const label_names: List<Text> = ["country", "region", "format"]
 
 fn pick<T: Copy + Owned>(edit rng: Rng, choices: [T]) -> T { choices[rng.below(choices.size)] }
@@ -81,6 +82,18 @@ fn draw_quota(edit rng: Rng) -> Quota {
   }
 }
 
+// Half of the conditions have no test of eligibility.
+fn draw_eligibility(edit rng: Rng) -> List<Limit> {
+  List.filled_by(pick(edit rng, [0, 0, 1, 2]), _ => {
+    measure = pick(edit rng, measures)
+    if rng.below(2) == 0 {
+      Limit.at_least(measure, rng.below(5) - 1)
+    } else {
+      Limit.at_most(measure, 2 + rng.below(4))
+    }
+  })
+}
+
 fn draw_condition(edit rng: Rng) -> Condition {
   measure = pick(edit rng, measures)
   match rng.below(6) {
@@ -91,6 +104,7 @@ fn draw_condition(edit rng: Rng) -> Condition {
         end: pick(edit rng, End.all),
         quota: draw_quota(edit rng),
         ties: pick(edit rng, Ties.all),
+        eligibility: draw_eligibility(edit rng),
       }
 
       Condition { measure, criterion: :relative(selection, draw_grouping(edit rng)) }
@@ -168,8 +182,8 @@ test "a new group's cutoff is the one that it gets with a blank record in the ba
   var rng = random.new(seed)
   (records, scheme) = draw_case(edit rng)
   found = classify(records, scheme) catch _ { return }
-  blank =
-    move_away(edit rng, draw_record(edit rng)).with_value("sales", none).with_value("growth", none)
+  var blank = move_away(edit rng, draw_record(edit rng))
+  for measure in measures { blank.values[measure] = none }
   for rule_index, rule in scheme.rules {
     for index, condition in rule.conditions {
       :relative(_, grouping) = condition.criterion else continue
@@ -194,23 +208,30 @@ fn passes_by_hand(
   cutoffs: Map<CutoffKey, Cutoff>,
 ) -> Bool {
   for index, condition in rule.conditions {
-    value = record.values[condition.measure] else return false
     threshold = match condition.criterion {
       :absolute(fixed) => fixed
-      :relative(_, grouping) => {
+      :relative(selection, grouping) => {
+        for limit in selection.eligibility {
+          if not is_in_by_hand(record.values[limit.measure], limit.threshold) { return false }
+        }
+
         group = (grouping.within + grouping.by).map(name => record.labels[name])
         cutoffs[CutoffKey { rule: rule_index, condition: index, group }].threshold
       }
     }
 
-    match threshold {
-      :at_least(floor) if value >= floor => {}
-      :at_most(ceiling) if value <= ceiling => {}
-      else => return false
-    }
+    if not is_in_by_hand(record.values[condition.measure], threshold) { return false }
   }
 
   true
+}
+
+fn is_in_by_hand(found: Int?, threshold: Threshold) -> Bool {
+  match (found, threshold) {
+    (some(value), :at_least(floor)) => value >= floor
+    (some(value), :at_most(ceiling)) => value <= ceiling
+    else => false
+  }
 }
 
 test "the reported cutoffs reproduce every assignment" (seed: u64) {

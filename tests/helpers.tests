@@ -1,4 +1,4 @@
-import peerrank { Condition, Record, Rule, Scheme, classify }
+import peerrank { Condition, Limit, Record, Rule, Scheme, classify }
 
 pub fn store(country: Str, region: Str, sales: Int?) -> Record {
   Record {}.with_label("country", country).with_label("region", region).with_value("sales", sales)
@@ -6,6 +6,29 @@ pub fn store(country: Str, region: Str, sales: Int?) -> Record {
 
 pub fn stores(country: Str, region: Str, sales: [Int]) -> List<Record> {
   sales.map(amount => store(country, region, amount))
+}
+
+pub const full_year: List<Limit> = [Limit.at_least("months", 12)]
+
+pub fn rep(region: Str, sales: Int?, months: Int? = 12) -> Record {
+  Record {}.with_label("region", region).with_value("sales", sales).with_value("months", months)
+}
+
+pub fn reps(region: Str, sales: [Int]) -> List<Record> { sales.map(amount => rep(region, amount)) }
+
+// Describes the listed cutoffs of one rule, each after its group.
+pub fn cutoffs_of(rule: Size, records: [Record], scheme: Scheme) -> List<Text> {
+  classify(records, scheme).cutoffs.listed.filter_map((key, cutoff) => if key.rule == rule {
+    "{key.group.join("/")}: {cutoff}"
+  } else {
+    none
+  })
+}
+
+// Joins the categories that the later records get from the cutoffs of `records`.
+pub fn later_categories(later: [Record], records: [Record], scheme: Scheme) -> Text {
+  cutoffs = classify(records, scheme).cutoffs
+  later.map(record => scheme.assign(record, cutoffs).category).join("")
 }
 
 // Joins the records' categories, which are one character each in these tests.

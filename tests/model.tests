@@ -23,11 +23,16 @@ fn passes_later(later: Record, records: [Record], condition: Condition) -> Bool 
   if not later.values.has(condition.measure) { fail :no_measure(condition.measure) }
   :relative(selection, grouping) = condition.criterion else return passes(later, records, condition)
   value = later.values[condition.measure] else return false
+  for limit in selection.eligibility {
+    if not later.values.has(limit.measure) { fail :no_measure(limit.measure) }
+    if not is_within(later.values[limit.measure], limit.threshold) { return false }
+  }
+
   names = grouping.within + grouping.by
   if names.first_where(name => not later.labels.has(name)) is some(name) { fail :no_label(name) }
   if not has_cutoff(later, records, condition) { fail :no_cutoff(labels_of(later, names)) }
 
-  peers = peers_of(later, records, condition.measure, grouping)
+  peers = peers_of(later, records, condition, grouping)
   can_compare(peers, grouping) and peers.values.any(peer => {
     is_as_good = if selection.end is :top { value >= peer } else { value <= peer }
     is_as_good and is_selected(peer, peers.values, selection)
@@ -56,7 +61,7 @@ pub fn cutoffs(records: [Record], scheme: Scheme) -> List<(CutoffKey, Cutoff)> {
       for record in records {
         group = labels_of(record, grouping.within + grouping.by)
         key = CutoffKey { rule: rule_index, condition: index, group }
-        cutoff = cutoff_for(record, records, condition.measure, selection, grouping)
+        cutoff = cutoff_for(record, records, condition, selection, grouping)
         listed.push_unique((key, cutoff))
       }
     }
@@ -68,11 +73,11 @@ pub fn cutoffs(records: [Record], scheme: Scheme) -> List<(CutoffKey, Cutoff)> {
 fn cutoff_for(
   record: Record,
   records: [Record],
-  measure: Str,
+  condition: Condition,
   selection: Selection,
   grouping: Grouping,
 ) -> Cutoff {
-  peers = peers_of(record, records, measure, grouping)
+  peers = peers_of(record, records, condition, grouping)
   line: List<Int> = if can_compare(peers, grouping) { line_up(peers.values, selection) } else { [] }
   threshold: Threshold = match line.filter(value => is_selected(value, line, selection)).last() {
     none => :nobody
@@ -98,7 +103,7 @@ pub fn check_input(records: [Record], scheme: Scheme) fails BadRecord | TooFewPe
     :relative(_, grouping) = condition.criterion else continue
     if grouping.if_still_too_small is not :refuse { continue }
     for record in records {
-      peer_count = peers_of(record, records, condition.measure, grouping).values.size
+      peer_count = peers_of(record, records, condition, grouping).values.size
       if peer_count < grouping.min_size {
         group = labels_of(record, grouping.within + grouping.by)
         fail TooFewPeers {
@@ -115,8 +120,15 @@ pub fn check_input(records: [Record], scheme: Scheme) fails BadRecord | TooFewPe
 fn flaw_in(record: Record, condition: Condition) -> Flaw? {
   if not record.values.has(condition.measure) { return :no_measure(condition.measure) }
   :relative(selection, grouping) = condition.criterion else return none
+  for limit in selection.eligibility {
+    if not record.values.has(limit.measure) { return :no_measure(limit.measure) }
+  }
+
   is_negative = record.values[condition.measure] is some(value) and value < 0
-  if is_negative and selection.quota is :share(_, _) { return :negative_share(condition.measure) }
+  if is_negative and selection.quota is :share(_, _) and is_peer(record, condition) {
+    return :negative_share(condition.measure)
+  }
+
   names = grouping.within + grouping.by
   :no_label(try names.first_where(name => not record.labels.has(name)))
 }
@@ -129,12 +141,13 @@ fn can_compare(peers: Peers, grouping: Grouping) -> Bool {
   peers.values.size >= grouping.min_size or grouping.if_still_too_small is :compare_anyway
 }
 
-fn peers_of(record: Record, records: [Record], measure: Str, grouping: Grouping) -> Peers {
+fn peers_of(record: Record, records: [Record], condition: Condition, grouping: Grouping) -> Peers {
   var names = grouping.within + grouping.by
   loop {
     values = records
       .filter(other => names.all(name => other.labels[name] == record.labels[name]))
-      .filter_map(other => other.values[measure])
+      .filter(other => is_peer(other, condition))
+      .filter_map(other => other.values[condition.measure])
     if values.size >= grouping.min_size or names.size == grouping.within.size {
       return Peers { group: labels_of(record, names), values }
     }
@@ -146,13 +159,27 @@ fn peers_of(record: Record, records: [Record], measure: Str, grouping: Grouping)
 fn passes(record: Record, records: [Record], condition: Condition) -> Bool {
   value = record.values[condition.measure] else return false
   match condition.criterion {
-    :absolute(:at_least(floor)) => value >= floor
-    :absolute(:at_most(ceiling)) => value <= ceiling
-    :absolute(:nobody) => false
+    :absolute(threshold) => is_within(value, threshold)
     :relative(selection, grouping) => {
-      peers = peers_of(record, records, condition.measure, grouping)
+      if not is_peer(record, condition) { return false }
+      peers = peers_of(record, records, condition, grouping)
       can_compare(peers, grouping) and is_selected(value, peers.values, selection)
     }
+  }
+}
+
+fn is_peer(record: Record, condition: Condition) -> Bool {
+  :relative(selection, _) = condition.criterion else return false
+  record.values[condition.measure] is not none
+    and selection.eligibility.all(limit => is_within(record.values[limit.measure], limit.threshold))
+}
+
+fn is_within(found: Int?, threshold: Threshold) -> Bool {
+  value = found else return false
+  match threshold {
+    :at_least(floor) => value >= floor
+    :at_most(ceiling) => value <= ceiling
+    :nobody => false
   }
 }
 
