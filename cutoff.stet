@@ -13,6 +13,8 @@ pub data Selection {
   ties: Ties,
   // A record is only a peer if it passes all of these.
   eligibility: List<Limit> = [],
+  // Whether the records that an earlier rule took are left out.
+  only_remaining: Bool = false,
 }
 
 // A selection that leaves nobody out is written as it was before one could.

@@ -119,17 +119,18 @@ pub fn at_most(measure: Str, ceiling: Int) -> Condition {
 }
 
 // The value is among the highest of its peers. Only records that pass all of `eligibility` are
-// peers.
+// peers, and with `only_remaining`, only those that no earlier rule took.
 pub fn top(
   measure: Str,
   quota: Quota,
   grouping: Grouping,
   ties: Ties,
   eligibility: [Limit] = [],
+  only_remaining: Bool = false,
 ) -> Condition {
-  claim asks_for(result, :top, measure, quota, grouping, ties, eligibility)
+  claim asks_for(result, :top, measure, quota, grouping, ties, eligibility, only_remaining)
 
-  selection = Selection { end: :top, quota, ties, eligibility }
+  selection = Selection { end: :top, quota, ties, eligibility, only_remaining }
   Condition { measure, criterion: :relative(selection, grouping) }
 }
 
@@ -140,10 +141,11 @@ pub fn bottom(
   grouping: Grouping,
   ties: Ties,
   eligibility: [Limit] = [],
+  only_remaining: Bool = false,
 ) -> Condition {
-  claim asks_for(result, :bottom, measure, quota, grouping, ties, eligibility)
+  claim asks_for(result, :bottom, measure, quota, grouping, ties, eligibility, only_remaining)
 
-  selection = Selection { end: :bottom, quota, ties, eligibility }
+  selection = Selection { end: :bottom, quota, ties, eligibility, only_remaining }
   Condition { measure, criterion: :relative(selection, grouping) }
 }
 
@@ -163,9 +165,10 @@ spec fn asks_for(
   grouping: Grouping,
   ties: Ties,
   eligibility: [Limit],
+  only_remaining: Bool,
 ) -> Bool {
   :relative(selection, among) = condition.criterion else return false
   condition.measure == measure
     and among == grouping
-    and selection == Selection { end, quota, ties, eligibility }
+    and selection == Selection { end, quota, ties, eligibility, only_remaining }
 }

@@ -83,24 +83,35 @@ pub fn find_cutoffs(records: [Record], scheme: Scheme) -> Cutoffs {
   claim never panics
   claim terminates
 
-  var cutoffs: Listing = Map(), origins = List<List<Origin>>()
+  var cutoffs = Cutoffs { listed: Map(), origins: [] }
+
+  // Which records the first `applied` rules took. Only a rule that ranks the remaining catches up.
+  var taken = List.filled(records.size, false), applied: Size = 0
   for rule_index, rule in scheme.rules {
     invariant is_valid(records, scheme.rules[..rule_index])
-    invariant every done in origins {
+    invariant every done in cutoffs.origins {
       every origin in done { is_ranked_from(origin, records) }
+    }
+
+    if rule.conditions.any(condition => condition.ranks_remaining()) {
+      for earlier in applied..rule_index {
+        mark_taken(edit taken, records, scheme, earlier, cutoffs)
+      }
+
+      applied = rule_index
     }
 
     var of_rule = List<Origin>()
     for index, condition in rule.conditions {
       invariant every done in 0..rule_index {
-        covers(cutoffs, records, done, scheme.rules[done].conditions)
+        covers(cutoffs.listed, records, done, scheme.rules[done].conditions)
       }
 
-      invariant covers(cutoffs, records, rule_index, rule.conditions[..index])
+      invariant covers(cutoffs.listed, records, rule_index, rule.conditions[..index])
       invariant all_apply(records, rule.conditions[..index])
       invariant every origin in of_rule { is_ranked_from(origin, records) }
 
-      members = read_members(records, condition)
+      members = read_members(records, condition, taken)
       :relative(selection, grouping) = condition.criterion else {
         of_rule.push(Origin { condition, wider: Map() })
         continue
@@ -111,13 +122,13 @@ pub fn find_cutoffs(records: [Record], scheme: Scheme) -> Cutoffs {
       by_group = cutoffs_by_group(members, pools, wider, selection, grouping)
       of_rule.push(Origin { condition, wider })
       proof too_small_when_widest_is(by_group, members, records, condition)
-      spec before = cutoffs
+      spec before = cutoffs.listed
       spec var seen: [Group] = []
       for group, found in by_group {
-        invariant every key, _ in before { cutoffs.has(key) }
+        invariant every key, _ in before { cutoffs.listed.has(key) }
         invariant every done, _ in by_group {
           _rest.has(done)
-            or cutoffs.has(CutoffKey { rule: rule_index, condition: index, group: done })
+            or cutoffs.listed.has(CutoffKey { rule: rule_index, condition: index, group: done })
         }
 
         invariant every done, cutoff in by_group {
@@ -148,20 +159,36 @@ pub fn find_cutoffs(records: [Record], scheme: Scheme) -> Cutoffs {
           }
         }
 
-        cutoffs[CutoffKey { rule: rule_index, condition: index, group }] = found
+        cutoffs.listed[CutoffKey { rule: rule_index, condition: index, group }] = found
         spec seen = seen + [group]
       }
 
       prove have_enough_peers(records, condition)
     }
 
-    origins.push(of_rule)
+    cutoffs.origins.push(of_rule)
   }
 
-  Cutoffs { listed: cutoffs, origins }
+  cutoffs
 }
 
-fn read_members(records: [Record], condition: Condition) -> List<Member> {
+// Adds the records that this rule takes to those that the rules before it took.
+fn mark_taken(
+  edit taken: [Bool],
+  records: [Record],
+  scheme: Scheme,
+  rule_index: Size,
+  cutoffs: Cutoffs,
+) {
+  for at, record in records {
+    if taken[at] { continue }
+    taken[at] = scheme.rules[rule_index].is_met(rule_index, record, cutoffs) catch _ {
+      panic("finding the rule's cutoffs checked every record")
+    }
+  }
+}
+
+fn read_members(records: [Record], condition: Condition, taken: [Bool]) -> List<Member> {
   claim if succeeds and condition.criterion is :relative(_, grouping) {
     are_read_from(result, records, condition.measure, grouping)
   }
@@ -170,7 +197,9 @@ fn read_members(records: [Record], condition: Condition) -> List<Member> {
   claim if fails bad { is_first_unreadable(bad, records, condition) }
 
   List.filled_by(records.size, index => {
-    condition.read_member(records[index]) catch flaw { fail BadRecord { index, flaw } }
+    condition.read_member(records[index], taken[index]) catch flaw {
+      fail BadRecord { index, flaw }
+    }
   })
 }
 

@@ -58,7 +58,7 @@ internal fn Scheme.apply_own(self, record: Record, cutoffs: Cutoffs) -> Assignme
   Assignment { category: @otherwise, rule: none }
 }
 
-fn Rule.is_met(self, rule_index: Size, record: Record, cutoffs: Cutoffs) -> Bool {
+internal fn Rule.is_met(self, rule_index: Size, record: Record, cutoffs: Cutoffs) -> Bool {
   claim if succeeds { result == meets(record, self, rule_index, cutoffs) }
   claim succeeds == can_decide(record, self, rule_index, cutoffs)
   claim if fails flaw { blocks_rule(flaw, record, self, rule_index, cutoffs) }
@@ -80,13 +80,19 @@ fn Rule.is_met(self, rule_index: Size, record: Record, cutoffs: Cutoffs) -> Bool
   true
 }
 
-// Reads what this condition needs from a record.
-internal fn Condition.read_member(self, record: Record) -> Member fails Flaw {
+internal fn Condition.ranks_remaining(self) -> Bool {
+  @criterion is :relative(selection, _) and selection.only_remaining
+}
+
+// Reads what this condition needs from a record, which an earlier rule may have taken.
+internal fn Condition.read_member(self, record: Record, is_taken: Bool) -> Member fails Flaw {
   claim succeeds == is_readable(record, self)
   claim if fails flaw { is_first_flaw(flaw, record, self) }
 
   var value = record.value(@measure)
   :relative(selection, grouping) = @criterion else return Member { group: [], value }
+
+  if selection.only_remaining and is_taken { value = none }
 
   // This goes on after a miss, since even a record that isn't a peer has to have every measure.
   for limit in selection.eligibility {

@@ -105,6 +105,7 @@ fn draw_condition(edit rng: Rng) -> Condition {
         quota: draw_quota(edit rng),
         ties: pick(edit rng, Ties.all),
         eligibility: draw_eligibility(edit rng),
+        only_remaining: rng.below(2) == 0,
       }
 
       Condition { measure, criterion: :relative(selection, draw_grouping(edit rng)) }
@@ -114,7 +115,7 @@ fn draw_condition(edit rng: Rng) -> Condition {
 
 fn draw_case(edit rng: Rng) -> (List<Record>, Scheme) {
   records = List.filled_by(rng.below(25), _ => draw_record(edit rng))
-  rules = List.filled_by(1 + rng.below(3), index => {
+  rules = List.filled_by(1 + rng.below(4), index => {
     conditions = List.filled_by(1 + rng.below(2), _ => draw_condition(edit rng))
     Rule { category: "rule {index}", conditions }
   })
@@ -178,6 +179,15 @@ test "a later record's rule or refusal agrees with the model" (seed: u64) {
   }
 }
 
+fn not_taken_before(rule_index: Int, records: [Record], found: Classification) -> List<Record> {
+  var remaining = List<Record>()
+  for index, record in records {
+    if (found.assignments[index].rule else rule_index) >= rule_index { remaining.push(record) }
+  }
+
+  remaining
+}
+
 test "a new group's cutoff is the one that it gets with a blank record in the batch" (seed: u64) {
   var rng = random.new(seed)
   (records, scheme) = draw_case(edit rng)
@@ -185,11 +195,13 @@ test "a new group's cutoff is the one that it gets with a blank record in the ba
   var blank = move_away(edit rng, draw_record(edit rng))
   for measure in measures { blank.values[measure] = none }
   for rule_index, rule in scheme.rules {
+    remaining = not_taken_before(rule_index, records, found)
     for index, condition in rule.conditions {
-      :relative(_, grouping) = condition.criterion else continue
+      :relative(selection, grouping) = condition.criterion else continue
       if grouping.min_size == 0 { continue }  // The test above covers groupings that don't borrow.
       key = CutoffKey { rule: rule_index, condition: index, group: grouping.group_of(blank) }
-      padded = classify(records + [blank], one_rule([condition])) catch TooFewPeers(_) {
+      rivals = if selection.only_remaining { remaining } else { records }
+      padded = classify(rivals + [blank], one_rule([condition])) catch TooFewPeers(_) {
         expect found.cutoffs.get(key) is none
         continue
       }
@@ -231,6 +243,37 @@ fn is_in_by_hand(found: Int?, threshold: Threshold) -> Bool {
     (some(value), :at_least(floor)) => value >= floor
     (some(value), :at_most(ceiling)) => value <= ceiling
     else => false
+  }
+}
+
+test "each cutoff is the one that the peers alone give, with nobody left out" (seed: u64) {
+  var rng = random.new(seed)
+  (records, scheme) = draw_case(edit rng)
+  found = classify(records, scheme) catch _ { return }
+  for key, cutoff in found.cutoffs.listed {
+    condition = scheme.rules[key.rule].conditions[key.condition]
+    :relative(selection, grouping) = condition.criterion else panic("it has a cutoff")
+    rivals = if selection.only_remaining {
+      not_taken_before(key.rule, records, found)
+    } else {
+      records
+    }
+
+    peers = rivals.filter(record => {
+      selection.eligibility.all(
+        limit => is_in_by_hand(record.values[limit.measure], limit.threshold)
+      )
+    })
+
+    // The group may have no peers, so a record with no value stands in for it.
+    member = records.first_where(record => grouping.group_of(record) == key.group)
+      else panic("it's listed")
+    plain = Selection { ..selection, eligibility: [], only_remaining: false }
+    alone = classify(peers + [member.with_value(condition.measure, none)], one_rule([
+      Condition { ..condition, criterion: :relative(plain, grouping) },
+    ]))
+
+    expect alone.cutoffs.listed[CutoffKey { ..key, rule: 0, condition: 0 }] == cutoff
   }
 }
 

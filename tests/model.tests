@@ -5,23 +5,44 @@ import peerrank {
   Selection, Threshold, TooFewPeers,
 }
 
+// All the records, and those that the rules before some rule didn't take.
+data Batch { records: List<Record>, remaining: List<Record> }
+
+fn batch_before(rule_index: Int, records: [Record], scheme: Scheme) -> Batch {
+  var batch = Batch { records, remaining: records }
+  for rule in scheme.rules[..rule_index] {
+    batch.remaining = batch.remaining.filter(record => not meets(record, batch, rule))
+  }
+
+  batch
+}
+
+fn meets(record: Record, batch: Batch, rule: Rule) -> Bool {
+  rule.conditions.all(condition => passes(record, batch, condition))
+}
+
 pub fn rule_for(record: Record, records: [Record], scheme: Scheme) -> Int? {
-  scheme.rules.find_where(
-    rule => rule.conditions.all(condition => passes(record, records, condition))
-  )
+  for index, rule in scheme.rules {
+    if meets(record, batch_before(index, records, scheme), rule) { return index }
+  }
+
+  none
 }
 
 // The same for a record that isn't one of `records`, and so isn't anyone's peer.
 pub fn rule_for_later(later: Record, records: [Record], scheme: Scheme) -> Int? fails Flaw {
-  scheme.rules.find_where(
-    rule => rule.conditions.all(condition => passes_later(later, records, condition))
-  )
+  for index, rule in scheme.rules {
+    batch = batch_before(index, records, scheme)
+    if rule.conditions.all(condition => passes_later(later, batch, condition)) { return index }
+  }
+
+  none
 }
 
 // A later record passes a relative test by doing at least as well as some peer that got in.
-fn passes_later(later: Record, records: [Record], condition: Condition) -> Bool fails Flaw {
+fn passes_later(later: Record, batch: Batch, condition: Condition) -> Bool fails Flaw {
   if not later.values.has(condition.measure) { fail :no_measure(condition.measure) }
-  :relative(selection, grouping) = condition.criterion else return passes(later, records, condition)
+  :relative(selection, grouping) = condition.criterion else return passes(later, batch, condition)
   value = later.values[condition.measure] else return false
   for limit in selection.eligibility {
     if not later.values.has(limit.measure) { fail :no_measure(limit.measure) }
@@ -30,9 +51,9 @@ fn passes_later(later: Record, records: [Record], condition: Condition) -> Bool 
 
   names = grouping.within + grouping.by
   if names.first_where(name => not later.labels.has(name)) is some(name) { fail :no_label(name) }
-  if not has_cutoff(later, records, condition) { fail :no_cutoff(labels_of(later, names)) }
+  if not has_cutoff(later, batch, condition) { fail :no_cutoff(labels_of(later, names)) }
 
-  peers = peers_of(later, records, condition, grouping)
+  peers = peers_of(later, batch, condition, grouping)
   can_compare(peers, grouping) and peers.values.any(peer => {
     is_as_good = if selection.end is :top { value >= peer } else { value <= peer }
     is_as_good and is_selected(peer, peers.values, selection)
@@ -41,14 +62,16 @@ fn passes_later(later: Record, records: [Record], condition: Condition) -> Bool 
 
 // A new group has a cutoff if groups borrow, and a batch with one more record in it, whose value is
 // unknown, wouldn't be refused.
-fn has_cutoff(later: Record, records: [Record], condition: Condition) -> Bool {
+fn has_cutoff(later: Record, batch: Batch, condition: Condition) -> Bool {
   :relative(_, grouping) = condition.criterion else return false
   names = grouping.within + grouping.by
-  if records.any(record => labels_of(record, names) == labels_of(later, names)) { return true }
+  if batch.records.any(record => labels_of(record, names) == labels_of(later, names)) {
+    return true
+  }
 
-  padded = records + [later.with_value(condition.measure, none)]
-  alone = Scheme { rules: [Rule { category: "", conditions: [condition] }], otherwise: "" }
-  check_input(padded, alone) catch _ { return false }
+  blank = later.with_value(condition.measure, none)
+  padded = Batch { records: batch.records + [blank], remaining: batch.remaining + [blank] }
+  check_condition(padded, condition) catch _ { return false }
   grouping.min_size >= 1
 }
 
@@ -56,12 +79,13 @@ fn has_cutoff(later: Record, records: [Record], condition: Condition) -> Bool {
 pub fn cutoffs(records: [Record], scheme: Scheme) -> List<(CutoffKey, Cutoff)> {
   var listed = List<(CutoffKey, Cutoff)>()
   for rule_index, rule in scheme.rules {
+    batch = batch_before(rule_index, records, scheme)
     for index, condition in rule.conditions {
       :relative(selection, grouping) = condition.criterion else continue
       for record in records {
         group = labels_of(record, grouping.within + grouping.by)
         key = CutoffKey { rule: rule_index, condition: index, group }
-        cutoff = cutoff_for(record, records, condition, selection, grouping)
+        cutoff = cutoff_for(record, batch, condition, selection, grouping)
         listed.push_unique((key, cutoff))
       }
     }
@@ -72,12 +96,12 @@ pub fn cutoffs(records: [Record], scheme: Scheme) -> List<(CutoffKey, Cutoff)> {
 
 fn cutoff_for(
   record: Record,
-  records: [Record],
+  batch: Batch,
   condition: Condition,
   selection: Selection,
   grouping: Grouping,
 ) -> Cutoff {
-  peers = peers_of(record, records, condition, grouping)
+  peers = peers_of(record, batch, condition, grouping)
   line: List<Int> = if can_compare(peers, grouping) { line_up(peers.values, selection) } else { [] }
   threshold: Threshold = match line.filter(value => is_selected(value, line, selection)).last() {
     none => :nobody
@@ -95,29 +119,34 @@ fn cutoff_for(
 
 // Fails as `classify` should, if it should.
 pub fn check_input(records: [Record], scheme: Scheme) fails BadRecord | TooFewPeers {
-  for condition in scheme.rules.flat_map(rule => rule.conditions) {
-    for index, record in records {
-      if flaw_in(record, condition) is some(flaw) { fail BadRecord { index, flaw } }
-    }
+  for rule_index, rule in scheme.rules {
+    batch = batch_before(rule_index, records, scheme)
+    for condition in rule.conditions { check_condition(batch, condition) }
+  }
+}
 
-    :relative(_, grouping) = condition.criterion else continue
-    if grouping.if_still_too_small is not :refuse { continue }
-    for record in records {
-      peer_count = peers_of(record, records, condition, grouping).values.size
-      if peer_count < grouping.min_size {
-        group = labels_of(record, grouping.within + grouping.by)
-        fail TooFewPeers {
-          measure: condition.measure,
-          group,
-          peer_count,
-          min_size: grouping.min_size,
-        }
+fn check_condition(batch: Batch, condition: Condition) fails BadRecord | TooFewPeers {
+  for index, record in batch.records {
+    if flaw_in(record, batch, condition) is some(flaw) { fail BadRecord { index, flaw } }
+  }
+
+  :relative(_, grouping) = condition.criterion else return
+  if grouping.if_still_too_small is not :refuse { return }
+  for record in batch.records {
+    peer_count = peers_of(record, batch, condition, grouping).values.size
+    if peer_count < grouping.min_size {
+      group = labels_of(record, grouping.within + grouping.by)
+      fail TooFewPeers {
+        measure: condition.measure,
+        group,
+        peer_count,
+        min_size: grouping.min_size,
       }
     }
   }
 }
 
-fn flaw_in(record: Record, condition: Condition) -> Flaw? {
+fn flaw_in(record: Record, batch: Batch, condition: Condition) -> Flaw? {
   if not record.values.has(condition.measure) { return :no_measure(condition.measure) }
   :relative(selection, grouping) = condition.criterion else return none
   for limit in selection.eligibility {
@@ -125,7 +154,7 @@ fn flaw_in(record: Record, condition: Condition) -> Flaw? {
   }
 
   is_negative = record.values[condition.measure] is some(value) and value < 0
-  if is_negative and selection.quota is :share(_, _) and is_peer(record, condition) {
+  if is_negative and selection.quota is :share(_, _) and is_peer(record, batch, condition) {
     return :negative_share(condition.measure)
   }
 
@@ -141,12 +170,12 @@ fn can_compare(peers: Peers, grouping: Grouping) -> Bool {
   peers.values.size >= grouping.min_size or grouping.if_still_too_small is :compare_anyway
 }
 
-fn peers_of(record: Record, records: [Record], condition: Condition, grouping: Grouping) -> Peers {
+fn peers_of(record: Record, batch: Batch, condition: Condition, grouping: Grouping) -> Peers {
   var names = grouping.within + grouping.by
   loop {
-    values = records
+    values = batch.records
       .filter(other => names.all(name => other.labels[name] == record.labels[name]))
-      .filter(other => is_peer(other, condition))
+      .filter(other => is_peer(other, batch, condition))
       .filter_map(other => other.values[condition.measure])
     if values.size >= grouping.min_size or names.size == grouping.within.size {
       return Peers { group: labels_of(record, names), values }
@@ -156,21 +185,22 @@ fn peers_of(record: Record, records: [Record], condition: Condition, grouping: G
   }
 }
 
-fn passes(record: Record, records: [Record], condition: Condition) -> Bool {
+fn passes(record: Record, batch: Batch, condition: Condition) -> Bool {
   value = record.values[condition.measure] else return false
   match condition.criterion {
     :absolute(threshold) => is_within(value, threshold)
     :relative(selection, grouping) => {
-      if not is_peer(record, condition) { return false }
-      peers = peers_of(record, records, condition, grouping)
+      if not is_peer(record, batch, condition) { return false }
+      peers = peers_of(record, batch, condition, grouping)
       can_compare(peers, grouping) and is_selected(value, peers.values, selection)
     }
   }
 }
 
-fn is_peer(record: Record, condition: Condition) -> Bool {
+fn is_peer(record: Record, batch: Batch, condition: Condition) -> Bool {
   :relative(selection, _) = condition.criterion else return false
   record.values[condition.measure] is not none
+    and (not selection.only_remaining or batch.remaining.has(record))
     and selection.eligibility.all(limit => is_within(record.values[limit.measure], limit.threshold))
 }
 

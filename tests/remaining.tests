@@ -1,0 +1,130 @@
+// Conditions that only rank the records that no earlier rule took.
+import peerrank {
+  BadRecord, Condition, Grouping, Limit, Record, Rule, Scheme, Ties, TooFewPeers, at_least, at_most,
+  classify, percent, top,
+}
+import ./helpers { categories, cutoffs_of, full_year, later_categories, rep, reps }
+
+const everyone = Grouping { by: [] }
+const by_region = Grouping { by: ["region"] }
+const top_two = top("sales", :rank(2), everyone, :include)
+const next_two = top("sales", :rank(2), everyone, :include, only_remaining: true)
+
+// Names the rules A, B, C and so on.
+fn scheme_of(rules: [List<Condition>]) -> Scheme {
+  Scheme {
+    rules: List.filled_by(rules.size, at => Rule {
+      category: "ABCD"[at..at + 1],
+      conditions: rules[at],
+    }),
+    otherwise: "-",
+  }
+}
+
+fn field() -> List<Record> { reps("North", [900, 800, 800, 700, 600, 600, 100]) }
+
+fn medals(ties: Ties) -> Scheme {
+  scheme_of([[top("sales", :rank(2), everyone, ties)], [next_two]])
+}
+
+test "the next places start after a tie that was included" {
+  expect categories(field(), medals(:include)) == "AAABBB-"
+  expect cutoffs_of(1, field(), medals(:include))
+    == [": at least 600, for 2 places among 4 peers in all"]
+  expect later_categories([rep("North", 850)], field(), medals(:include)) == "A"
+}
+
+test "they start with a tie that was excluded" {
+  expect categories(field(), medals(:exclude)) == "ABB----"
+  expect cutoffs_of(1, field(), medals(:exclude))
+    == [": at least 800, for 2 places among 6 peers in all"]
+  expect later_categories([rep("North", 850)], field(), medals(:exclude)) == "B"
+}
+
+test "earlier conditions of the same rule leave nobody out" {
+  expect categories(field(), scheme_of([[at_most("sales", 700), next_two]])) == "-------"
+  expect categories(field(), scheme_of([[top_two, next_two]])) == "AAA----"
+}
+
+test "other conditions keep their own peers" {
+  top_four = top("sales", :rank(4), everyone, :include)
+  expect categories(field(), scheme_of([[top_two], [next_two, top_four]])) == "AAAB---"
+  expect categories(field(), scheme_of([[top_two], [next_two], [top_four]])) == "AAABBB-"
+}
+
+test "every earlier rule takes its records, whatever their category" {
+  var scheme =
+    scheme_of([[at_least("sales", 900)], [at_least("sales", 800)], [next_two], [next_two]])
+  expect categories(field(), scheme) == "ABBCCCD"
+  scheme.rules[0].category = "-"
+  scheme.rules[1].category = "C"
+  expect categories(field(), scheme) == "-CCCCCD"
+}
+
+test "a group that has nobody left still has its cutoff listed" {
+  expect cutoffs_of(1, field(), scheme_of([[], [next_two]]))
+    == [": nobody, for 0 places among 0 peers in all"]
+}
+
+fn share(part: Int, only_remaining: Bool = true) -> Condition {
+  top("sales", :share(percent(part), :round_up), everyone, :include, only_remaining: only_remaining)
+}
+
+test "a negative value that an earlier rule took only refuses a share of everyone" {
+  items = reps("North", [600, 250, 100, 50, -40])
+  returns = at_most("sales", -1)
+  abc = scheme_of([[returns], [share(80)], [share(50)]])
+  expect categories(items, abc) == "BBC-A"
+  expect cutoffs_of(2, items, abc) == [": at least 100, for 1 place among 2 peers in all"]
+
+  refused = each(
+    scheme_of([[returns], [share(80, only_remaining: false)]]),
+    scheme_of([[at_most("sales", -41)], [share(80)]]),
+  )
+
+  expect classify(items, refused) fails BadRecord { index: 4, flaw: :negative_share("sales") }
+}
+
+test "a record that was taken still needs each measure and label" {
+  next = top("sales", :rank(1), by_region, :include, only_remaining: true)
+  records = field() + [Record {}.with_value("sales", 1000)]
+  expect classify(records, scheme_of([[top_two], [next]])) fails BadRecord {
+    index: 7,
+    flaw: :no_label("region"),
+  }
+}
+
+fn two_regions(months_of_700: Int) -> List<Record> {
+  reps("North", [900, 400, 100])
+    + [rep("South", 800), rep("South", 700, months_of_700), rep("South", 600), rep("South", 50)]
+}
+
+fn regional_medals(eligibility: [Limit], min_size: Size = 3) -> Scheme {
+  gold = top("sales", :rank(1), by_region, :include)
+  widening = Grouping { ..by_region, min_size }
+  silver = top("sales", :rank(1), widening, :include, eligibility, only_remaining: true)
+  scheme_of([[gold], [silver]])
+}
+
+test "a borrower competes with those whose own groups' cutoffs left them" {
+  expect categories(two_regions(12), regional_medals([])) == "A--AB--"
+  expect cutoffs_of(1, two_regions(12), regional_medals([])) == [
+    "North: at least 700, for 1 place among 5 peers in all",
+    `South: at least 700, for 1 place among 3 peers in ["South"]`,
+  ]
+
+  expect classify(two_regions(12), regional_medals([], min_size: 6)) fails TooFewPeers {
+    measure: "sales",
+    group: ["North"],
+    peer_count: 5,
+    min_size: 6,
+  }
+}
+
+test "a condition can rank only the remaining that are eligible" {
+  expect categories(two_regions(3), regional_medals(full_year)) == "A--A-B-"
+  expect cutoffs_of(1, two_regions(3), regional_medals(full_year)) == [
+    "North: at least 600, for 1 place among 4 peers in all",
+    "South: at least 600, for 1 place among 4 peers in all",
+  ]
+}
