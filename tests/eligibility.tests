@@ -3,7 +3,9 @@ import peerrank {
   BadRecord, Condition, Flaw, Grouping, Limit, Record, Scheme, TooFewPeers, at_least, bottom,
   classify, percent, top,
 }
-import ./helpers { categories, cutoffs_of, full_year, later_categories, one_rule, rep, reps }
+import ./helpers {
+  categories, cutoffs_of, full_year, later_categories, one_rule, rep, reps, three_regions,
+}
 
 const by_region = Grouping { by: ["region"] }
 
@@ -73,11 +75,6 @@ test "a bottom share takes only the zeros that are peers" {
   expect categories(records, slowest(full_year)) == "A-A"
   expect cutoffs_of(0, records, slowest(full_year))
     == [`North: at most 0, for 2 places among 2 peers in ["North"]`]
-}
-
-fn three_regions() -> List<Record> {
-  reps("North", [900, 400, 100])
-    + [rep("Isles", 950), rep("Isles", 990, 3), rep("Isles", 500, 3), rep("West", 2000, 1)]
 }
 
 fn star(min_size: Size) -> Scheme {

@@ -16,6 +16,16 @@ pub fn rep(region: Str, sales: Int?, months: Int? = 12) -> Record {
 
 pub fn reps(region: Str, sales: [Int]) -> List<Record> { sales.map(amount => rep(region, amount)) }
 
+pub fn three_regions() -> List<Record> {
+  reps("North", [900, 400, 100])
+    + [rep("Isles", 950), rep("Isles", 990, 3), rep("Isles", 500, 3), rep("West", 2000, 1)]
+}
+
+pub fn two_regions(months_of_700: Int) -> List<Record> {
+  reps("North", [900, 400, 100])
+    + [rep("South", 800), rep("South", 700, months_of_700), rep("South", 600), rep("South", 50)]
+}
+
 // Describes the listed cutoffs of one rule, each after its group.
 pub fn cutoffs_of(rule: Size, records: [Record], scheme: Scheme) -> List<Text> {
   classify(records, scheme).cutoffs.listed.filter_map((key, cutoff) => if key.rule == rule {

@@ -3,7 +3,7 @@ import peerrank {
   BadRecord, Condition, Grouping, Limit, Record, Rule, Scheme, Ties, TooFewPeers, at_least, at_most,
   classify, percent, top,
 }
-import ./helpers { categories, cutoffs_of, full_year, later_categories, rep, reps }
+import ./helpers { categories, cutoffs_of, full_year, later_categories, rep, reps, two_regions }
 
 const everyone = Grouping { by: [] }
 const by_region = Grouping { by: ["region"] }
@@ -92,11 +92,6 @@ test "a record that was taken still needs each measure and label" {
     index: 7,
     flaw: :no_label("region"),
   }
-}
-
-fn two_regions(months_of_700: Int) -> List<Record> {
-  reps("North", [900, 400, 100])
-    + [rep("South", 800), rep("South", 700, months_of_700), rep("South", 600), rep("South", 50)]
 }
 
 fn regional_medals(eligibility: [Limit], min_size: Size = 3) -> Scheme {
