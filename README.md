@@ -71,12 +71,76 @@ So rounding comes before ties. Of sales of 50 and 50:
 | 60%, `:round_down` | 1 | Both | Neither |
 | 60%, `:round_up` | 2 | Both | Both |
 
-Peers are the whole group, including records that an earlier rule took or that miss a floor.
+## Peers
+Every record with a known value is a peer, even one that an earlier rule took or that misses a floor
+in the rule. `top` and `bottom` can narrow that in either or both of two ways, for that condition
+alone.
+
+**`eligibility`** is a list of `Limit.at_least(measure, n)` and `Limit.at_most(measure, n)`, on any
+measures. A peer has to pass them all, and an unknown value passes none. Here the new starter doesn't
+fill the one place:
+
+```stet
+import local/peerrank { Grouping, Limit, Record, Rule, Scheme, bottom, classify, percent }
+
+fn rep(sales: Int, months: Int) -> Record {
+  Record {}.with_label("region", "North").with_value("sales", sales).with_value("months", months)
+}
+
+fn main() {
+  reps = [rep(900, 12), rep(700, 12), rep(500, 12), rep(300, 12), rep(40, 2)]
+  bottom_tenth = bottom(
+    "sales",
+    :percentile(percent(10), :round_up),
+    Grouping { by: ["region"] },
+    ties: :include,
+    eligibility: [Limit.at_least("months", 12)],
+  )
+
+  coach = Rule { category: "coach", conditions: [bottom_tenth] }
+  found = classify(reps, Scheme { rules: [coach], otherwise: "keep" })
+  Console.print(found.assignments.map(assignment => assignment.category).join(" "))
+  for _, cutoff in found.cutoffs.listed { Console.print("{cutoff}") }
+}
+```
+```text
+keep keep keep coach keep
+at most 300, for 1 place among 4 peers in ["North"]
+```
+
+To keep net returns out of a share, use its own measure, as in `Limit.at_least("sales", 0)`.
+
+**`only_remaining: true`** leaves out the records that an earlier rule took, whatever their category.
+Earlier conditions of the same rule leave nobody out. Here a tie makes the top three four, and the
+next three start after it:
+
+```stet
+import local/peerrank { Grouping, Record, Rule, Scheme, classify, top }
+
+fn main() {
+  reps = [900, 850, 800, 800, 700, 600, 500, 100].map(n => Record {}.with_value("sales", n))
+  everyone = Grouping { by: [] }
+  top_three = top("sales", :rank(3), everyone, ties: :include)
+  next_three = top("sales", :rank(3), everyone, ties: :include, only_remaining: true)
+  gold = Rule { category: "gold", conditions: [top_three] }
+  silver = Rule { category: "silver", conditions: [next_three] }
+
+  found = classify(reps, Scheme { rules: [gold, silver], otherwise: "keep" })
+  Console.print(found.assignments.map(assignment => assignment.category).join(" "))
+}
+```
+```text
+gold gold gold gold silver silver silver keep
+```
+
+A record that isn't a peer doesn't pass the condition, however good its value, and goes on to the
+later rules. It takes no place, is part of no tie, and adds nothing to a share's total or to any
+group's size. Its group's cutoff is still listed.
 
 ## Small groups
 `Grouping { by: ["country", "region"], min_size: 5 }` compares a record with its region. If that has
-fewer than five known values, it borrows the whole country, and then everyone. A borrower competes
-with the whole wider group, so "top three" becomes the country's top three. Its larger neighbors
+fewer than five peers, it borrows the whole country, and then everyone. A borrower competes
+with all the wider group's peers, so "top three" becomes the country's top three. Its larger neighbors
 keep their own cutoffs. Without a `min_size`, no group borrows.
 
 - `within: ["currency"]` names labels that are never dropped.
@@ -93,16 +157,18 @@ indexes, and `grouping.group_of(record)` gives the third.
 |-|-|
 | `threshold` | `:at_least(n)` or `:at_most(n)`, where n is the last value that got in, or `:nobody` |
 | `compared_with` | The labels of the group that was ranked. They're fewer if it was borrowed, and `[]` for everyone |
-| `peer_count` | How many known values that group has |
+| `peer_count` | How many peers that group has |
 | `places` | How many of them the quota took before ties were settled. It's 0 if `:admit_nobody` applied |
 | `is_too_small` | Whether `if_still_too_small` applied |
 
-`classify` fails with `BadRecord` if a record lacks a label or a measure that a rule names, or has a
-negative value where a share is taken. It fails with `TooFewPeers` where a grouping says to refuse.
+`classify` fails with `BadRecord` if any record, peer or not, lacks a label or a measure that a rule
+names, those for eligibility included, or if a peer has a negative value where a share is taken. It
+fails with `TooFewPeers` where a grouping says to refuse.
 
 ## Later records
-`scheme.assign(record, found.cutoffs)` applies the cutoffs to one record, even a new one. It fails
-with a `Flaw` if it needs a label or a measure that the record lacks.
+`scheme.assign(record, found.cutoffs)` applies the cutoffs to one record, even a new one. The record
+passes a relative condition if it's eligible and the cutoff admits it. `assign` fails with a `Flaw` if
+it needs a label or a measure that the record lacks.
 
 A group that had no classified record borrows. It gets the cutoff that it would have got if the batch
 had held one record of it, with an unknown value. `assign` fails with `:no_cutoff` if that group would
@@ -111,12 +177,14 @@ but `cutoffs.get(key)` returns any group's cutoff, or none if it has none.
 
 The cutoffs remember the conditions that made them. Unless the scheme has just those conditions, in
 the same rules and order, `assign` refuses every record with `:other_rules`, and you have to classify
-again. Floors and ceilings count too, and conditions are compared as written, so 1 of 2 isn't
-`percent(50)`. The categories' names and `otherwise` may differ.
+again. Floors, ceilings, `eligibility` and `only_remaining` count too. Conditions are compared as
+written, so 1 of 2 isn't `percent(50)`, and the order of the eligibility tests matters. The
+categories' names and `otherwise` may differ.
 
 ## Saving and loading
 A `Scheme`, a `Classification` and its `Cutoffs` can each be written as JSON. What's read back gives
-the same assignments and refusals.
+the same assignments and refusals. One that was saved before `eligibility` and `only_remaining`
+existed loads as declaring neither.
 
 ```stet
 import json
