@@ -1,6 +1,7 @@
 // Ordered rules, and how they give one record its category.
 import json { Json }
 import ./cutoff { CutoffKey, Selection }
+import ./eligibility { blocks_limits, can_test_limits, is_eligible, passes_limits }
 import ./peers { Grouping, Member, is_first_missing, is_in }
 import ./record { Flaw, Record, known_value }
 import ./report { Cutoffs, come_from }
@@ -68,7 +69,7 @@ internal fn Rule.is_met(self, rule_index: Size, record: Record, cutoffs: Cutoffs
     threshold = match condition.criterion {
       :absolute(fixed) => fixed
       :relative(selection, grouping) => {
-        if not selection.eligibility.all(limit => limit.admits(record)) { return false }
+        if not passes_limits(record, selection.eligibility) { return false }
         key = CutoffKey { rule: rule_index, condition: index, group: grouping.group_of(record) }
         cutoffs.threshold(key) else fail Flaw.no_cutoff(key.group)
       }
@@ -142,13 +143,14 @@ pub spec fn passes(
   value = known_value(record, condition.measure) else return false
   match condition.criterion {
     :absolute(threshold) => threshold.admits(value)
-    :relative(_, grouping) => any key: CutoffKey {
-      key.rule == rule_index
-        and key.condition == index
-        and is_in(record, key.group, grouping)
-        and cutoffs.get(key) is some(cutoff)
-        and cutoff.threshold.admits(value)
-    }
+    :relative(selection, grouping) => is_eligible(record, selection.eligibility)
+      and any key: CutoffKey {
+        key.rule == rule_index
+          and key.condition == index
+          and is_in(record, key.group, grouping)
+          and cutoffs.get(key) is some(cutoff)
+          and cutoff.threshold.admits(value)
+      }
   }
 }
 
@@ -189,7 +191,7 @@ spec fn can_decide(record: Record, rule: Rule, rule_index: Size, cutoffs: Cutoff
   }
 }
 
-// An unknown value passes nothing, so it needs no labels and no cutoff.
+// An unknown value or a missed limit settles the answer, so nothing after it is needed.
 spec fn can_test(
   record: Record,
   condition: Condition,
@@ -199,7 +201,9 @@ spec fn can_test(
 ) -> Bool {
   if not record.values.has(condition.measure) { return false }
   if known_value(record, condition.measure) is none { return true }
-  :relative(_, grouping) = condition.criterion else return true
+  :relative(selection, grouping) = condition.criterion else return true
+  if not can_test_limits(record, selection.eligibility) { return false }
+  if not is_eligible(record, selection.eligibility) { return true }
   any key: CutoffKey {
     key.rule == rule_index
       and key.condition == index
@@ -244,7 +248,11 @@ spec fn blocks_condition(
   }
 
   if known_value(record, condition.measure) is none { return false }
-  :relative(_, grouping) = condition.criterion else return false
+  :relative(selection, grouping) = condition.criterion else return false
+  if not is_eligible(record, selection.eligibility) {
+    return flaw is :no_measure(measure) and blocks_limits(measure, record, selection.eligibility)
+  }
+
   match flaw {
     :no_label(name) => is_first_missing(name, record, grouping)
     :no_cutoff(group) => is_in(record, group, grouping)
