@@ -68,3 +68,15 @@ spec fn reaches_limit(record: Record, limits: [Limit], at: Int) -> Bool {
     if earlier < at { is_within(record, limit) }
   }
 }
+
+pub spec fn has_measures(record: Record, limits: [Limit]) -> Bool {
+  every limit in limits { record.values.has(limit.measure) }
+}
+
+// Of the measures that the limits name, this is the first that the record lacks.
+pub spec fn is_first_lacking(measure: Text, record: Record, limits: [Limit]) -> Bool {
+  not record.values.has(measure) and any at, limit in limits {
+    limit.measure == measure
+      and every earlier in 0..at { record.values.has(limits[earlier].measure) }
+  }
+}

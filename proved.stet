@@ -1,15 +1,19 @@
 // Laws that span several calls or records. This file is only here for its proofs.
 import json
 import ./cutoff { CutoffKey }
+import ./eligibility { is_eligible }
 import ./peerrank { Classification, at_least, at_most, classify }
 import ./peers { Group, Grouping, is_in, is_under }
 import ./proofs/order {
-  assign_agrees, assignments_agree, padded_lookups_agree, reordered_lookups_agree, reports_agree,
+  assign_agrees, assignments_agree, padded_lookups_agree, reordered_lookups_agree,
+  reordering_is_valid, reports_agree,
 }
+import ./proofs/unique { widest_is_under }
 import ./proofs/zeros { zero_gets_in }
 import ./record { Record, known_value }
-import ./report { Cutoffs, count_under, is_right_for }
+import ./report { Cutoffs, is_right_for }
 import ./scheme { Assignment, Condition, Scheme, follows_from, passes }
+import ./standing { is_peer, is_taken, peers_of, values_under }
 import ./validity { is_valid, lacks_peers, widest_count }
 
 // Given the reported cutoffs, `assign` accepts every classified record and agrees with `classify`.
@@ -75,25 +79,41 @@ pub proof fn limits_are_never_waived(
 pub proof fn only_new_groups_lack_cutoffs(records: [Record], scheme: Scheme, later: Record) {
   claim if classify(records, scheme) returns found
       and scheme.assign(later, found.cutoffs) fails :no_cutoff(group) {
-    any rule in scheme.rules {
+    any rule_index, rule in scheme.rules {
       any condition in rule.conditions {
         condition.criterion is :relative(_, grouping)
           and is_in(later, group, grouping)
           and (every record in records { not is_in(record, group, grouping) })
-          and (grouping.min_size == 0 or lacks_peers(later, records, condition))
+          and (grouping.min_size == 0
+            or lacks_peers(
+              later,
+              peers_of(condition, records, scheme.rules, rule_index),
+              condition,
+            ))
       }
     }
   }
 
   // The record and its group name the same widest comparison.
-  prove every group: Group {
-    every measure: Text {
-      every grouping: Grouping {
-        if is_in(later, group, grouping) {
-          widest_count(later, records, measure, grouping)
-            == count_under(group[..grouping.within.size], records, measure, grouping)
+  prove every rule_index, rule in scheme.rules {
+    every condition in rule.conditions {
+      every group: Group {
+        if condition.criterion is :relative(_, grouping) and is_in(later, group, grouping) {
+          peers = peers_of(condition, records, scheme.rules, rule_index)
+          widest_count(later, peers, condition.measure, grouping)
+            == values_under(group[..grouping.within.size], peers, condition.measure, grouping).size
         }
       }
+    }
+  } by {
+    if condition.criterion is :relative(_, grouping) {
+      widest_is_under(
+        later,
+        group,
+        peers_of(condition, records, scheme.rules, rule_index),
+        condition.measure,
+        grouping,
+      )
     }
   }
 }
@@ -154,6 +174,7 @@ pub proof fn bottom_shares_take_zeros(records: [Record], scheme: Scheme, key: Cu
         and selection.quota is :share(fraction, _)
         and fraction.part > 0
         and (not cutoff.is_too_small or grouping.if_still_too_small is :compare_anyway)
+        and is_peer(records[i], condition, is_taken(records[i], records, scheme.rules, key.rule))
         and is_under(records[i], cutoff.compared_with, grouping)
         and known_value(records[i], condition.measure) == 0 {
       cutoff.threshold.admits(0)
@@ -179,7 +200,7 @@ pub proof fn order_is_ignored(records: [Record], reordered: [Record], scheme: Sc
       }
   }
 
-  prove is_valid(records, scheme.rules) == is_valid(reordered, scheme.rules)
+  if is_valid(records, scheme.rules) { reordering_is_valid(records, reordered, scheme.rules) }
 
   if classify(records, scheme) returns found and classify(reordered, scheme) returns again {
     reports_agree(found.cutoffs, again.cutoffs, records, reordered, scheme)
@@ -233,8 +254,13 @@ spec fn are_alike(a: Record, b: Record, scheme: Scheme) -> Bool {
   every rule in scheme.rules {
     every condition in rule.conditions {
       known_value(a, condition.measure) == known_value(b, condition.measure)
-        and if condition.criterion is :relative(_, grouping) {
-          every name in grouping.within + grouping.by { a.labels.get(name) == b.labels.get(name) }
+        and if condition.criterion is :relative(selection, grouping) {
+          (every limit in selection.eligibility {
+            known_value(a, limit.measure) == known_value(b, limit.measure)
+          })
+            and every name in grouping.within + grouping.by {
+              a.labels.get(name) == b.labels.get(name)
+            }
         }
     }
   }
@@ -254,7 +280,7 @@ proof fn alike_records_agree(
 }
 
 // Whatever rule a record gets, one that does at least as well on that rule's conditions, in the
-// same groups, gets that rule or an earlier one.
+// same groups, and is eligible for them, gets that rule or an earlier one.
 pub proof fn nobody_is_passed_over(records: [Record], scheme: Scheme, ahead: Size, behind: Size) {
   require ahead < records.size, behind < records.size
   claim if classify(records, scheme) returns found
@@ -306,9 +332,11 @@ spec fn does_as_well(record: Record, rival: Record, condition: Condition) -> Boo
     :absolute(:nobody) => true
     :relative(selection, grouping) => {
       is_as_good = if selection.end is :top { value >= other } else { value <= other }
-      is_as_good and every name in grouping.within + grouping.by {
-        record.labels.get(name) == rival.labels.get(name)
-      }
+      is_as_good
+        and is_eligible(record, selection.eligibility)
+        and every name in grouping.within + grouping.by {
+          record.labels.get(name) == rival.labels.get(name)
+        }
     }
   }
 }

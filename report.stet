@@ -7,12 +7,15 @@ import ./cutoff {
   is_cutoff_for, wider_cutoffs,
 }
 import ./peers { Group, Grouping, Member, is_in, is_under, pool_values, values_in }
+import ./proofs/unique { peers_can_count, widest_is_under, right_cutoffs_agree }
 import ./record { BadRecord, Record, known_value }
-import ./scheme { Condition, Scheme }
+import ./scheme { Condition, Rule, Scheme, can_decide, can_test, meets, passes }
+import ./standing { is_cutoff_from, is_peer, is_taken, peers_of, qualifies, values_under }
 import ./threshold { Threshold }
 import ./validity {
-  all_apply, are_readable, have_enough_peers, is_first_bad_record, is_first_small_group,
-  is_first_unreadable, is_valid, lacks_peers, shares_labels, widest_count,
+  all_apply, applies, are_readable, have_enough_peers, is_first_bad_record, is_first_flaw,
+  is_first_small_group, is_first_too_small, is_first_unreadable, is_readable, is_valid,
+  is_valid_before, lacks_peers, shares_labels, widest_count,
 }
 
 // What `classify` found out about the groups, which is all that later records need.
@@ -66,7 +69,10 @@ internal fn Cutoffs.are_made_by(self, scheme: Scheme) -> Bool {
 // This checks the records against every condition, even one that none of them would reach, so that
 // a mistake in a rule shows at once.
 pub fn find_cutoffs(records: [Record], scheme: Scheme) -> Cutoffs {
-  claim if succeeds { come_from(result, scheme) and can_lend(result, records) }
+  claim if succeeds {
+    come_from(result, scheme) and can_lend(result, records, scheme)
+  }
+
   claim if succeeds {
     every key, cutoff in result.listed { is_right(key, cutoff, records, scheme) }
   }
@@ -88,13 +94,15 @@ pub fn find_cutoffs(records: [Record], scheme: Scheme) -> Cutoffs {
   // Which records the first `applied` rules took. Only a rule that ranks the remaining catches up.
   var taken = List.filled(records.size, false), applied: Size = 0
   for rule_index, rule in scheme.rules {
-    invariant is_valid(records, scheme.rules[..rule_index])
-    invariant every done in cutoffs.origins {
-      every origin in done { is_ranked_from(origin, records) }
-    }
+    invariant applied <= rule_index and are_marked(taken, records, scheme.rules, applied)
+    invariant is_valid_before(records, scheme.rules, rule_index)
+    invariant cutoffs.origins.size == rule_index and can_lend(cutoffs, records, scheme)
+    invariant are_listed_before(cutoffs.listed, records, scheme, rule_index)
 
     if rule.conditions.any(condition => condition.ranks_remaining()) {
       for earlier in applied..rule_index {
+        invariant are_marked(taken, records, scheme.rules, earlier)
+
         mark_taken(edit taken, records, scheme, earlier, cutoffs)
       }
 
@@ -102,74 +110,124 @@ pub fn find_cutoffs(records: [Record], scheme: Scheme) -> Cutoffs {
     }
 
     var of_rule = List<Origin>()
-    for index, condition in rule.conditions {
-      invariant every done in 0..rule_index {
-        covers(cutoffs.listed, records, done, scheme.rules[done].conditions)
-      }
-
+    for index in 0..rule.conditions.size {
+      invariant are_listed_before(cutoffs.listed, records, scheme, rule_index)
       invariant covers(cutoffs.listed, records, rule_index, rule.conditions[..index])
-      invariant all_apply(records, rule.conditions[..index])
-      invariant every origin in of_rule { is_ranked_from(origin, records) }
-
-      members = read_members(records, condition, taken)
-      :relative(selection, grouping) = condition.criterion else {
-        of_rule.push(Origin { condition, wider: Map() })
-        continue
+      invariant all_apply(rule.conditions[..index], records, scheme.rules, rule_index)
+      invariant every origin in of_rule {
+        is_ranked_from(origin, records, scheme.rules, rule_index)
       }
 
-      pools = pool_values(members)
-      wider = wider_cutoffs(members, pools, selection, grouping)
-      by_group = cutoffs_by_group(members, pools, wider, selection, grouping)
-      of_rule.push(Origin { condition, wider })
-      proof too_small_when_widest_is(by_group, members, records, condition)
-      spec before = cutoffs.listed
-      spec var seen: [Group] = []
-      for group, found in by_group {
-        invariant every key, _ in before { cutoffs.listed.has(key) }
-        invariant every done, _ in by_group {
-          _rest.has(done)
-            or cutoffs.listed.has(CutoffKey { rule: rule_index, condition: index, group: done })
-        }
-
-        invariant every done, cutoff in by_group {
-          _rest.has(done) or not cutoff.is_too_small or grouping.if_still_too_small is not :refuse
-        }
-
-        invariant seen + _rest.keys() == by_group.keys()
-        invariant every done in seen { by_group.has(done) and not _rest.has(done) }
-
-        if found.is_too_small and grouping.if_still_too_small is :refuse {
-          // The records before this group's first are in groups that were seen, and weren't
-          // refused.
-          prove by_group.keys()[seen.size] == group and by_group.keys()[..seen.size] == seen
-          prove any at, member in members {
-            member.group == group and every earlier in members[..at] { seen.has(earlier.group) }
-          }
-
-          prove any at, member in members {
-            member.group == group
-              and every earlier in 0..at { not lacks_peers(records[earlier], records, condition) }
-          }
-
-          fail TooFewPeers {
-            measure: condition.measure,
-            group,
-            peer_count: found.peer_count,
-            min_size: grouping.min_size,
-          }
-        }
-
-        cutoffs.listed[CutoffKey { rule: rule_index, condition: index, group }] = found
-        spec seen = seen + [group]
-      }
-
-      prove have_enough_peers(records, condition)
+      of_rule.push(list_cutoffs(edit cutoffs.listed, records, scheme, rule_index, index, taken))
     }
 
     cutoffs.origins.push(of_rule)
   }
 
   cutoffs
+}
+
+// Lists one condition's cutoff for each group, and returns what later records need besides.
+fn list_cutoffs(
+  edit listed: Listing,
+  records: [Record],
+  scheme: Scheme,
+  rule_index: Size,
+  index: Size,
+  taken: [Bool],
+) -> Origin fails BadRecord | TooFewPeers {
+  require rule_index < scheme.rules.size, index < scheme.rules[rule_index].conditions.size
+  require taken.size == records.size
+
+  spec rules = scheme.rules
+  spec declared = rules[rule_index].conditions[index]
+  spec peers = peers_of(declared, records, rules, rule_index)
+  proved require not declared.ranks_remaining() or are_marked(taken, records, rules, rule_index)
+  proved require every key, cutoff in listed { is_right(key, cutoff, records, scheme) }
+
+  claim if succeeds {
+    result.condition == declared and is_ranked_from(result, records, rules, rule_index)
+  }
+
+  claim every key, cutoff in listed { is_right(key, cutoff, records, scheme) }
+  claim every key, _ in old listed { listed.has(key) }
+  claim if succeeds {
+    covers_condition(listed, records, rule_index, index, declared)
+  }
+
+  claim succeeds == applies(declared, records, rules, rule_index)
+  claim if fails BadRecord(bad) {
+    is_first_unreadable(bad, declared, records, rules, rule_index)
+  }
+
+  claim if fails TooFewPeers(small) {
+    are_readable(declared, records, rules, rule_index)
+      and is_first_too_small(small, records, peers, declared)
+  }
+
+  condition = scheme.rules[rule_index].conditions[index]
+  prove every at, record in records {
+    is_peer(record, condition, taken[at])
+      == is_peer(record, condition, is_taken(record, records, rules, rule_index))
+  }
+
+  members = read_members(records, condition, taken)
+  prove are_readable(condition, records, rules, rule_index)
+  :relative(selection, grouping) = condition.criterion
+    else return Origin { condition, wider: Map() }
+  proof members_stand_for_peers(members, condition, records, rules, rule_index)
+
+  pools = pool_values(members)
+  wider = wider_cutoffs(members, pools, selection, grouping)
+  by_group = cutoffs_by_group(members, pools, wider, selection, grouping)
+  proof too_small_when_widest_is(by_group, members, records, peers, condition)
+  prove every group, found in by_group {
+    is_right(CutoffKey { rule: rule_index, condition: index, group }, found, records, scheme)
+  } by {
+    cutoff_is_from_peers(found, group, members, peers, condition)
+  }
+
+  spec var seen: [Group] = []
+  for group, found in by_group {
+    invariant every key, cutoff in listed { is_right(key, cutoff, records, scheme) }
+    invariant every key, _ in old listed { listed.has(key) }
+    invariant every done, _ in by_group {
+      _rest.has(done) or listed.has(CutoffKey { rule: rule_index, condition: index, group: done })
+    }
+
+    invariant every done, cutoff in by_group {
+      _rest.has(done) or not cutoff.is_too_small or grouping.if_still_too_small is not :refuse
+    }
+
+    invariant seen + _rest.keys() == by_group.keys()
+    invariant every done in seen { by_group.has(done) and not _rest.has(done) }
+
+    if found.is_too_small and grouping.if_still_too_small is :refuse {
+      // The records before this group's first are in groups that were seen, and weren't refused.
+      prove by_group.keys()[seen.size] == group and by_group.keys()[..seen.size] == seen
+      prove any at, member in members {
+        member.group == group and every earlier in members[..at] { seen.has(earlier.group) }
+      }
+
+      prove any at, member in members {
+        member.group == group
+          and every earlier in 0..at { not lacks_peers(records[earlier], peers, condition) }
+      }
+
+      fail TooFewPeers {
+        measure: condition.measure,
+        group,
+        peer_count: found.peer_count,
+        min_size: grouping.min_size,
+      }
+    }
+
+    listed[CutoffKey { rule: rule_index, condition: index, group }] = found
+    spec seen = seen + [group]
+  }
+
+  prove have_enough_peers(records, peers, condition)
+  Origin { condition, wider }
 }
 
 // Adds the records that this rule takes to those that the rules before it took.
@@ -180,7 +238,24 @@ fn mark_taken(
   rule_index: Size,
   cutoffs: Cutoffs,
 ) {
+  require rule_index < scheme.rules.size, taken.size == records.size
+  proved require are_marked(taken, records, scheme.rules, rule_index)
+  proved require is_valid_before(records, scheme.rules, rule_index + 1)
+  proved require are_listed_before(cutoffs.listed, records, scheme, rule_index + 1)
+  claim are_marked(taken, records, scheme.rules, rule_index + 1)
+  claim never panics
+
   for at, record in records {
+    invariant every other in 0..records.size {
+      taken[other] == is_taken(
+        records[other],
+        records,
+        scheme.rules,
+        if other < at { rule_index + 1 } else { rule_index },
+      )
+    }
+
+    proof cutoffs_take_as_peers_do(at, records, scheme, rule_index, cutoffs)
     if taken[at] { continue }
     taken[at] = scheme.rules[rule_index].is_met(rule_index, record, cutoffs) catch _ {
       panic("finding the rule's cutoffs checked every record")
@@ -189,18 +264,49 @@ fn mark_taken(
 }
 
 fn read_members(records: [Record], condition: Condition, taken: [Bool]) -> List<Member> {
+  require taken.size == records.size
   claim if succeeds and condition.criterion is :relative(_, grouping) {
-    are_read_from(result, records, condition.measure, grouping)
+    are_grouped(result, records, grouping) and every at, record in records {
+      result[at].value
+        == if is_peer(record, condition, taken[at]) {
+          known_value(record, condition.measure)
+        } else {
+          none
+        }
+    }
   }
 
-  claim succeeds == are_readable(records, condition)
-  claim if fails bad { is_first_unreadable(bad, records, condition) }
+  claim succeeds == every at, record in records { is_readable(record, condition, taken[at]) }
+  claim if fails bad {
+    bad.index < records.size
+      and is_first_flaw(bad.flaw, records[bad.index], condition, taken[bad.index])
+      and every at in 0..bad.index { is_readable(records[at], condition, taken[at]) }
+  }
 
   List.filled_by(records.size, index => {
     condition.read_member(records[index], taken[index]) catch flaw {
       fail BadRecord { index, flaw }
     }
   })
+}
+
+// Just the records that the first `count` rules take are marked.
+spec fn are_marked(taken: [Bool], records: [Record], rules: [Rule], count: Int) -> Bool {
+  taken.size == records.size
+    and every at, record in records { taken[at] == is_taken(record, records, rules, count) }
+}
+
+// Every cutoff that's listed is right, and none is missing for the first `count` rules.
+pub spec fn are_listed_before(
+  listed: Listing,
+  records: [Record],
+  scheme: Scheme,
+  count: Int,
+) -> Bool {
+  (every key, cutoff in listed { is_right(key, cutoff, records, scheme) })
+    and every rule_index, rule in scheme.rules {
+      if rule_index < count { covers(listed, records, rule_index, rule.conditions) }
+    }
 }
 
 // The scheme has just the conditions that made the cutoffs, in the same rules and order.
@@ -213,17 +319,18 @@ pub spec fn come_from(cutoffs: Cutoffs, scheme: Scheme) -> Bool {
 }
 
 // The wider groups' cutoffs are all there, and are right for these records.
-pub spec fn can_lend(cutoffs: Cutoffs, records: [Record]) -> Bool {
-  every of_rule in cutoffs.origins {
-    every origin in of_rule { is_ranked_from(origin, records) }
+pub spec fn can_lend(cutoffs: Cutoffs, records: [Record], scheme: Scheme) -> Bool {
+  every rule_index, of_rule in cutoffs.origins {
+    every origin in of_rule { is_ranked_from(origin, records, scheme.rules, rule_index) }
   }
 }
 
-spec fn is_ranked_from(origin: Origin, records: [Record]) -> Bool {
+spec fn is_ranked_from(origin: Origin, records: [Record], rules: [Rule], rule_index: Int) -> Bool {
   opaque
   :relative(selection, grouping) = origin.condition.criterion else return true
+  peers = peers_of(origin.condition, records, rules, rule_index)
   any members: List<Member> {
-    are_read_from(members, records, origin.condition.measure, grouping)
+    stand_for(members, peers, origin.condition.measure, grouping)
       and are_wider(origin.wider, members, selection, grouping)
   }
 }
@@ -260,24 +367,13 @@ pub spec fn may_borrow(key: CutoffKey, records: [Record], scheme: Scheme) -> Boo
   grouping.min_size >= 1
     and key.group.size == grouping.within.size + grouping.by.size
     and if grouping.if_still_too_small is :refuse {
-      count_under(key.group[..grouping.within.size], records, condition.measure, grouping)
+      peers = peers_of(condition, records, scheme.rules, key.rule)
+      values_under(key.group[..grouping.within.size], peers, condition.measure, grouping).size
         >= grouping.min_size
     }
 }
 
-// How many of the group's records have a known value.
-pub spec fn count_under(
-  group: [Text],
-  records: [Record],
-  measure: Text,
-  grouping: Grouping,
-) -> Int {
-  records.count(
-    record => known_value(record, measure) is not none and is_under(record, group, grouping)
-  )
-}
-
-// The cutoff is what the key's condition comes to for the key's group.
+// The cutoff is what the peers for the key's condition, and they alone, give the key's group.
 pub spec fn is_right_for(
   key: CutoffKey,
   cutoff: Cutoff,
@@ -285,11 +381,7 @@ pub spec fn is_right_for(
   scheme: Scheme,
 ) -> Bool {
   condition = condition_of(key, scheme) else return false
-  :relative(selection, grouping) = condition.criterion else return false
-  any members: List<Member> {
-    are_read_from(members, records, condition.measure, grouping)
-      and is_cutoff_for(cutoff, key.group, members, selection, grouping)
-  }
+  is_cutoff_from(cutoff, key.group, peers_of(condition, records, scheme.rules, key.rule), condition)
 }
 
 spec fn condition_of(key: CutoffKey, scheme: Scheme) -> Condition? {
@@ -304,24 +396,34 @@ pub spec fn covers(
   conditions: [Condition],
 ) -> Bool {
   every index, condition in conditions {
-    if condition.criterion is :relative(_, grouping) {
-      every record in records {
-        any key, _ in cutoffs {
-          key.rule == rule_index and key.condition == index and is_in(record, key.group, grouping)
-        }
+    covers_condition(cutoffs, records, rule_index, index, condition)
+  }
+}
+
+spec fn covers_condition(
+  cutoffs: Listing,
+  records: [Record],
+  rule_index: Int,
+  index: Int,
+  condition: Condition,
+) -> Bool {
+  if condition.criterion is :relative(_, grouping) {
+    every record in records {
+      any key, _ in cutoffs {
+        key.rule == rule_index and key.condition == index and is_in(record, key.group, grouping)
       }
     }
   }
 }
 
-pub spec fn are_read_from(
-  members: [Member],
-  records: [Record],
-  measure: Text,
-  grouping: Grouping,
-) -> Bool {
-  members.size == records.size and every index, record in records {
-    members[index].value == known_value(record, measure)
-      and is_in(record, members[index].group, grouping)
+spec fn are_grouped(members: [Member], records: [Record], grouping: Grouping) -> Bool {
+  members.size == records.size
+    and every index, record in records { is_in(record, members[index].group, grouping) }
+}
+
+// In every group, the members have just the peers' values.
+spec fn stand_for(members: [Member], peers: [Record], measure: Text, grouping: Grouping) -> Bool {
+  every group: Group {
+    values_in(members, group) == values_under(group, peers, measure, grouping)
   }
 }

@@ -5,6 +5,7 @@ import ./eligibility { blocks_limits, can_test_limits, is_eligible, passes_limit
 import ./peers { Grouping, Member, is_first_missing, is_in }
 import ./record { Flaw, Record, known_value }
 import ./report { Cutoffs, come_from }
+import ./standing { is_peer }
 import ./threshold { Threshold }
 import ./validity { is_first_flaw, is_readable }
 
@@ -86,17 +87,25 @@ internal fn Condition.ranks_remaining(self) -> Bool {
 }
 
 // Reads what this condition needs from a record, which an earlier rule may have taken.
-internal fn Condition.read_member(self, record: Record, is_taken: Bool) -> Member fails Flaw {
-  claim succeeds == is_readable(record, self)
-  claim if fails flaw { is_first_flaw(flaw, record, self) }
+internal fn Condition.read_member(self, record: Record, was_taken: Bool) -> Member fails Flaw {
+  claim succeeds == is_readable(record, self, was_taken)
+  claim if fails flaw { is_first_flaw(flaw, record, self, was_taken) }
+  claim if succeeds and @criterion is :relative(_, grouping) {
+    is_in(record, result.group, grouping)
+      and result.value
+        == if is_peer(record, self, was_taken) { known_value(record, @measure) } else { none }
+  }
 
   var value = record.value(@measure)
   :relative(selection, grouping) = @criterion else return Member { group: [], value }
 
-  if selection.only_remaining and is_taken { value = none }
+  if selection.only_remaining and was_taken { value = none }
 
   // This goes on after a miss, since even a record that isn't a peer has to have every measure.
-  for limit in selection.eligibility {
+  spec before = value
+  for at, limit in selection.eligibility {
+    invariant value == if is_eligible(record, selection.eligibility[..at]) { before } else { none }
+
     if not limit.admits(record) { value = none }
   }
 
@@ -127,7 +136,7 @@ pub spec fn follows_from(
     and assignment.category == rule.category
 }
 
-spec fn meets(record: Record, rule: Rule, rule_index: Size, cutoffs: Cutoffs) -> Bool {
+pub spec fn meets(record: Record, rule: Rule, rule_index: Size, cutoffs: Cutoffs) -> Bool {
   every index, condition in rule.conditions {
     passes(record, condition, rule_index, index, cutoffs)
   }
@@ -183,7 +192,7 @@ pub spec fn can_decide_rules(record: Record, scheme: Scheme, count: Int, cutoffs
   }
 }
 
-spec fn can_decide(record: Record, rule: Rule, rule_index: Size, cutoffs: Cutoffs) -> Bool {
+pub spec fn can_decide(record: Record, rule: Rule, rule_index: Size, cutoffs: Cutoffs) -> Bool {
   every index, condition in rule.conditions {
     if reaches_condition(record, rule, rule_index, index, cutoffs) {
       can_test(record, condition, rule_index, index, cutoffs)
@@ -192,7 +201,7 @@ spec fn can_decide(record: Record, rule: Rule, rule_index: Size, cutoffs: Cutoff
 }
 
 // An unknown value or a missed limit settles the answer, so nothing after it is needed.
-spec fn can_test(
+pub spec fn can_test(
   record: Record,
   condition: Condition,
   rule_index: Size,

@@ -1,17 +1,18 @@
 // Shows that only one cutoff is right for a group, whatever order the records are in, and whether
 // or not there's one more with no known value. So the claims of `classify` leave no field open.
-import /cutoff { Cutoff, CutoffKey, Selection, gives_places, is_cutoff_among, is_cutoff_for }
-import /peers { Grouping, Member, is_in, is_under, values_in }
+import /cutoff { Cutoff, CutoffKey }
+import /peers { Group, is_in }
 import /proved { adds_blank, always_borrows }
-import /quota { Quota }
-import /ranking { End, is_ranked }
-import /record { Record, known_value }
+import /record { Record }
 import /report {
-  Cutoffs, are_read_from, come_from, count_under, covers, is_classified, is_right, is_right_for,
-  is_right_lookup, may_borrow,
+  Cutoffs, come_from, covers, is_classified, is_right, is_right_for, is_right_lookup, may_borrow,
 }
-import /scheme { Assignment, Scheme, can_decide_rules, follows_from }
-import /validity { is_valid, widest_count }
+import /scheme { Assignment, Condition, Rule, Scheme, can_decide_rules, follows_from }
+import /standing { is_cutoff_from, is_peer, is_taken, peers_of, qualifies }
+import /validity { applies, are_readable, is_valid }
+import ./unique {
+  cutoff_carries_over, peers_can_count, pools_agree, right_cutoffs_agree, widest_is_under,
+}
 
 pub proof fn reports_agree(
   a: Cutoffs,
@@ -30,7 +31,7 @@ pub proof fn reports_agree(
 
   prove every key, cutoff in a.listed { b.listed.get(key) == cutoff } by {
     key_is_reported(key, cutoff, b, records, reordered, scheme)
-    right_cutoffs_agree(key, cutoff, b.listed[key], records, reordered, scheme)
+    lookups_agree(key, cutoff, b.listed[key], records, reordered, scheme)
   }
 }
 
@@ -46,8 +47,9 @@ pub proof fn reordered_lookups_agree(
   require is_right_lookup(key, a, records, scheme), is_right_lookup(key, b, reordered, scheme)
   claim a == b
 
+  borrowers_agree(key, records, reordered, scheme)
   if a is some(first) and b is some(second) {
-    right_cutoffs_agree(key, first, second, records, reordered, scheme)
+    lookups_agree(key, first, second, records, reordered, scheme)
   }
 }
 
@@ -64,33 +66,28 @@ pub proof fn padded_lookups_agree(
   require is_right_lookup(key, a, records, scheme), is_right_lookup(key, b, padded, scheme)
   claim a == b
 
+  borrowers_agree(key, records, padded, scheme)
   if is_classified(key, padded, scheme) {
     condition = scheme.rules[key.rule].conditions[key.condition]
     if condition.criterion is :relative(_, grouping) {
       prove every record in padded {
         if is_in(record, key.group, grouping) { may_borrow(key, padded, scheme) }
       } by {
-        widest_is_under(record, key.group, padded, condition.measure, grouping)
+        prove applies(condition, padded, scheme.rules, key.rule)
+        widest_is_under(
+          record,
+          key.group,
+          peers_of(condition, padded, scheme.rules, key.rule),
+          condition.measure,
+          grouping,
+        )
       }
     }
   }
 
   if a is some(first) and b is some(second) {
-    right_cutoffs_agree(key, first, second, records, padded, scheme)
+    lookups_agree(key, first, second, records, padded, scheme)
   }
-}
-
-// A group's labels start with those for `within`, so both sides count the same records.
-proof fn widest_is_under(
-  record: Record,
-  group: [Text],
-  records: [Record],
-  measure: Text,
-  grouping: Grouping,
-) {
-  require is_in(record, group, grouping)
-  claim widest_count(record, records, measure, grouping)
-    == count_under(group[..grouping.within.size], records, measure, grouping)
 }
 
 pub proof fn assign_agrees(a: Cutoffs, b: Cutoffs, record: Record, scheme: Scheme) {
@@ -142,7 +139,7 @@ proof fn key_is_reported(
   }
 }
 
-proof fn right_cutoffs_agree(
+proof fn lookups_agree(
   key: CutoffKey,
   a: Cutoff,
   b: Cutoff,
@@ -156,123 +153,145 @@ proof fn right_cutoffs_agree(
   claim a == b
 
   condition = scheme.rules[key.rule].conditions[key.condition]
-  if condition.criterion is :relative(selection, grouping) {
-    prove every members: List<Member> {
-      every others: List<Member> {
-        if are_read_from(members, records, condition.measure, grouping)
-            and are_read_from(others, changed, condition.measure, grouping)
-            and is_cutoff_for(a, key.group, members, selection, grouping)
-            and is_cutoff_for(b, key.group, others, selection, grouping) {
-          a == b
-        }
-      }
-    } by {
-      pools_agree(a.compared_with, members, others, records, changed, condition.measure, grouping)
-      pools_agree(b.compared_with, members, others, records, changed, condition.measure, grouping)
+  prove applies(condition, records, scheme.rules, key.rule)
+  peers_can_count(condition, records, scheme.rules, key.rule)
+  peers_agree(condition, records, changed, scheme.rules, key.rule)
+  right_cutoffs_agree(
+    a,
+    b,
+    key.group,
+    peers_of(condition, records, scheme.rules, key.rule),
+    peers_of(condition, changed, scheme.rules, key.rule),
+    condition,
+  )
+}
 
-      // The pools have the same sizes, so widening stops at the same one.
-      prove a.compared_with == b.compared_with
-      cutoffs_among_agree(
-        a,
-        b,
-        values_in(members, a.compared_with),
-        values_in(others, b.compared_with),
-        selection,
-        grouping,
-      )
-    }
+proof fn borrowers_agree(key: CutoffKey, records: [Record], changed: [Record], scheme: Scheme) {
+  require is_permutation(records, changed) or adds_blank(changed, records)
+  claim may_borrow(key, records, scheme) == may_borrow(key, changed, scheme)
+
+  if scheme.rules.get(key.rule) is some(rule)
+      and rule.conditions.get(key.condition) is some(condition)
+      and condition.criterion is :relative(_, grouping)
+      and key.group.size >= grouping.within.size {
+    peers_agree(condition, records, changed, scheme.rules, key.rule)
+    pools_agree(
+      key.group[..grouping.within.size],
+      peers_of(condition, records, scheme.rules, key.rule),
+      peers_of(condition, changed, scheme.rules, key.rule),
+      condition.measure,
+      grouping,
+    )
   }
 }
 
-proof fn pools_agree(
-  group: [Text],
-  members: [Member],
-  others: [Member],
+pub proof fn reordering_is_valid(records: [Record], reordered: [Record], rules: [Rule]) {
+  require is_permutation(records, reordered), is_valid(records, rules)
+  claim is_valid(reordered, rules)
+
+  prove every rule_index, rule in rules {
+    every condition in rule.conditions { applies(condition, reordered, rules, rule_index) }
+  } by {
+    prove applies(condition, records, rules, rule_index)
+    taken_agree(records, reordered, rules, rule_index)
+    peers_agree(condition, records, reordered, rules, rule_index)
+    prove are_readable(condition, reordered, rules, rule_index)
+  }
+}
+
+proof fn peers_agree(
+  condition: Condition,
   records: [Record],
   changed: [Record],
-  measure: Text,
-  grouping: Grouping,
+  rules: [Rule],
+  rule_index: Size,
 ) {
   require is_permutation(records, changed) or adds_blank(changed, records)
-  require are_read_from(members, records, measure, grouping)
-  require are_read_from(others, changed, measure, grouping)
-  claim is_permutation(values_in(members, group), values_in(others, group))
-
-  prove every value in values_in(members, group) + values_in(others, group) {
-    values_in(members, group).count_of(value) == values_in(others, group).count_of(value)
-  } by {
-    count_in_pool(value, group, members, records, measure, grouping)
-    count_in_pool(value, group, others, changed, measure, grouping)
-  }
-}
-
-proof fn count_in_pool(
-  value: Int,
-  group: [Text],
-  members: [Member],
-  records: [Record],
-  measure: Text,
-  grouping: Grouping,
-) {
-  require are_read_from(members, records, measure, grouping)
-  claim values_in(members, group).count_of(value) == records.count(
-    record => known_value(record, measure) == value and is_under(record, group, grouping)
+  claim is_permutation(
+    peers_of(condition, records, rules, rule_index),
+    peers_of(condition, changed, rules, rule_index),
   )
 
-  if records.size > 0 {
-    last = records.size - 1
-    count_in_pool(value, group, members[..last], records[..last], measure, grouping)
-  }
+  taken_agree(records, changed, rules, rule_index)
+  same_taken_same_peers(condition, records, changed, rules, rule_index)
 }
 
-proof fn cutoffs_among_agree(
-  a: Cutoff,
-  b: Cutoff,
-  values: [Int],
-  others: [Int],
-  selection: Selection,
-  grouping: Grouping,
-) {
-  require is_permutation(values, others), can_count(values, selection.quota)
-  require is_cutoff_among(a, values, selection, grouping)
-  require is_cutoff_among(b, others, selection, grouping)
-  require a.compared_with == b.compared_with
-  claim a == b
+// If the earlier rules take the same records, the next has the same peers, and so takes the same
+// too.
+proof fn taken_agree(records: [Record], changed: [Record], rules: [Rule], count: Size) {
+  require is_permutation(records, changed) or adds_blank(changed, records)
+  claim take_the_same(records, changed, rules, count)
 
-  prove every first: List<Int> {
-    every second: List<Int> {
-      if is_permutation(first, values)
-          and is_ranked(first, selection.end)
-          and gives_places(a.places, first, selection)
-          and is_permutation(second, others)
-          and is_ranked(second, selection.end)
-          and gives_places(b.places, second, selection) {
-        a.places == b.places
+  if 0 < count <= rules.size {
+    taken_agree(records, changed, rules, count - 1)
+    prove every record: Record {
+      is_taken(record, records, rules, count) == is_taken(record, changed, rules, count)
+    } by {
+      prove every condition in rules[count - 1].conditions {
+        qualifies(record, condition, peers_of(condition, records, rules, count - 1))
+          == qualifies(record, condition, peers_of(condition, changed, rules, count - 1))
+      } by {
+        same_taken_same_peers(condition, records, changed, rules, count - 1)
+        qualifiers_agree(
+          record,
+          condition,
+          peers_of(condition, records, rules, count - 1),
+          peers_of(condition, changed, rules, count - 1),
+        )
       }
     }
-  } by {
-    rankings_agree(first, second, selection.end)
-    places_agree(a.places, b.places, first, selection)
   }
-
-  // Both admit the same peers, and both end at one of them.
-  prove a.threshold == b.threshold
 }
 
-proof fn rankings_agree(a: [Int], b: [Int], end: End) {
-  require is_permutation(a, b), is_ranked(a, end), is_ranked(b, end)
-  claim a == b
-
-  permutation_sorted(a, b, (x, y) => if end is :top { x > y } else { x < y })
+spec fn take_the_same(records: [Record], changed: [Record], rules: [Rule], count: Int) -> Bool {
+  every record: Record {
+    is_taken(record, records, rules, count) == is_taken(record, changed, rules, count)
+  }
 }
 
-// With a negative value, a running total could reach the same share at two places.
-spec fn can_count(values: [Int], quota: Quota) -> Bool {
-  quota is not :share(_, _) or every value in values { value >= 0 }
+proof fn same_taken_same_peers(
+  condition: Condition,
+  records: [Record],
+  changed: [Record],
+  rules: [Rule],
+  rule_index: Int,
+) {
+  require is_permutation(records, changed) or adds_blank(changed, records)
+  require take_the_same(records, changed, rules, rule_index)
+  claim is_permutation(
+    peers_of(condition, records, rules, rule_index),
+    peers_of(condition, changed, rules, rule_index),
+  )
+
+  filter_same(
+    changed,
+    record => is_peer(record, condition, is_taken(record, records, rules, rule_index)),
+    record => is_peer(record, condition, is_taken(record, changed, rules, rule_index)),
+  )
+
+  permutation_filter(
+    records,
+    changed,
+    record => is_peer(record, condition, is_taken(record, records, rules, rule_index)),
+  )
 }
 
-proof fn places_agree(a: Int, b: Int, ranked: [Int], selection: Selection) {
-  require gives_places(a, ranked, selection), gives_places(b, ranked, selection)
-  require can_count(ranked, selection.quota)
-  claim a == b
+proof fn qualifiers_agree(record: Record, condition: Condition, peers: [Record], others: [Record]) {
+  require is_permutation(peers, others)
+  claim qualifies(record, condition, peers) == qualifies(record, condition, others)
+
+  prove every group: Group {
+    every cutoff: Cutoff {
+      is_cutoff_from(cutoff, group, peers, condition)
+        == is_cutoff_from(cutoff, group, others, condition)
+    }
+  } by {
+    if is_cutoff_from(cutoff, group, peers, condition) {
+      cutoff_carries_over(cutoff, group, peers, others, condition)
+    }
+
+    if is_cutoff_from(cutoff, group, others, condition) {
+      cutoff_carries_over(cutoff, group, others, peers, condition)
+    }
+  }
 }

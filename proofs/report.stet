@@ -1,28 +1,178 @@
-// Shows that widening a group step by step ends too small just when its widest group is too small.
+// Shows that the members and the listed cutoffs agree with what standing.stet says of the peers,
+// and that widening a group step by step ends too small just when its widest group is too small.
 part of report
+
+proof fn members_stand_for_peers(
+  members: [Member],
+  condition: Condition,
+  records: [Record],
+  rules: [Rule],
+  rule_index: Int,
+) {
+  require condition.criterion is :relative(_, grouping) and are_grouped(members, records, grouping)
+  require every at, record in records {
+    members[at].value
+      == if is_peer(record, condition, is_taken(record, records, rules, rule_index)) {
+        known_value(record, condition.measure)
+      } else {
+        none
+      }
+  }
+
+  spec peers = peers_of(condition, records, rules, rule_index)
+  claim condition.criterion is :relative(_, grouping)
+    and stand_for(members, peers, condition.measure, grouping)
+
+  if condition.criterion is :relative(_, grouping) {
+    prove every group: Group {
+      values_in(members, group) == values_under(group, peers, condition.measure, grouping)
+    } by {
+      same_values(
+        group,
+        members,
+        records,
+        record => is_peer(record, condition, is_taken(record, records, rules, rule_index)),
+        condition.measure,
+        grouping,
+      )
+    }
+  }
+}
+
+proof fn same_values(
+  group: [Text],
+  members: [Member],
+  records: [Record],
+  counts: fn(Record) -> Bool,
+  measure: Text,
+  grouping: Grouping,
+) {
+  require are_grouped(members, records, grouping)
+  require every at, record in records {
+    members[at].value == if counts(record) { known_value(record, measure) } else { none }
+  }
+
+  claim values_in(members, group) == values_under(group, records.filter(counts), measure, grouping)
+
+  if records.size > 0 {
+    last = records.size - 1
+    same_values(group, members[..last], records[..last], counts, measure, grouping)
+    prove group.is_prefix_of(members[last].group) == is_under(records[last], group, grouping)
+  }
+}
+
+proof fn cutoff_is_from_peers(
+  cutoff: Cutoff,
+  group: Group,
+  members: [Member],
+  peers: [Record],
+  condition: Condition,
+) {
+  require condition.criterion is :relative(selection, grouping)
+    and stand_for(members, peers, condition.measure, grouping)
+    and is_cutoff_for(cutoff, group, members, selection, grouping)
+  claim is_cutoff_from(cutoff, group, peers, condition)
+}
+
+// A group has only one right cutoff, so the listed ones take just the records that `is_taken` says.
+pub proof fn cutoffs_take_as_peers_do(
+  at: Size,
+  records: [Record],
+  scheme: Scheme,
+  rule_index: Size,
+  cutoffs: Cutoffs,
+) {
+  require at < records.size, rule_index < scheme.rules.size
+  require is_valid_before(records, scheme.rules, rule_index + 1)
+  require are_listed_before(cutoffs.listed, records, scheme, rule_index + 1)
+
+  spec record = records[at]
+  spec rule = scheme.rules[rule_index]
+  claim can_decide(record, rule, rule_index, cutoffs)
+  claim is_taken(record, records, scheme.rules, rule_index + 1)
+    == (is_taken(record, records, scheme.rules, rule_index)
+      or meets(record, rule, rule_index, cutoffs))
+
+  prove every index, condition in rule.conditions {
+    can_test(record, condition, rule_index, index, cutoffs)
+      and passes(record, condition, rule_index, index, cutoffs)
+        == qualifies(record, condition, peers_of(condition, records, scheme.rules, rule_index))
+  } by {
+    passes_as_peers_say(at, records, scheme, rule_index, index, cutoffs)
+  }
+}
+
+proof fn passes_as_peers_say(
+  at: Size,
+  records: [Record],
+  scheme: Scheme,
+  rule_index: Size,
+  index: Size,
+  cutoffs: Cutoffs,
+) {
+  require at < records.size,
+    rule_index < scheme.rules.size,
+    index < scheme.rules[rule_index].conditions.size
+
+  spec record = records[at]
+  spec condition = scheme.rules[rule_index].conditions[index]
+  spec peers = peers_of(condition, records, scheme.rules, rule_index)
+
+  require applies(condition, records, scheme.rules, rule_index)
+  require covers_condition(cutoffs.listed, records, rule_index, index, condition)
+  require every key, cutoff in cutoffs.listed { is_right(key, cutoff, records, scheme) }
+
+  claim can_test(record, condition, rule_index, index, cutoffs)
+  claim passes(record, condition, rule_index, index, cutoffs) == qualifies(record, condition, peers)
+
+  prove are_readable(condition, records, scheme.rules, rule_index)
+  if condition.criterion is :relative(_, grouping) {
+    prove every key, listed in cutoffs.listed {
+      if key.rule == rule_index and key.condition == index and is_in(record, key.group, grouping) {
+        can_test(record, condition, rule_index, index, cutoffs)
+          and passes(record, condition, rule_index, index, cutoffs)
+            == qualifies(record, condition, peers)
+      }
+    } by {
+      peers_can_count(condition, records, scheme.rules, rule_index)
+      prove cutoffs.get(key) == listed and is_cutoff_from(listed, key.group, peers, condition)
+      prove every group: Group {
+        if is_in(record, group, grouping) { group == key.group }
+      }
+
+      prove every cutoff: Cutoff {
+        if is_cutoff_from(cutoff, key.group, peers, condition) { cutoff == listed }
+      } by {
+        right_cutoffs_agree(cutoff, listed, key.group, peers, peers, condition)
+      }
+    }
+  }
+}
 
 proof fn too_small_when_widest_is(
   by_group: Map<Group, Cutoff>,
   members: [Member],
   records: [Record],
+  peers: [Record],
   condition: Condition,
 ) {
   require condition.criterion is :relative(selection, grouping)
-    and are_read_from(members, records, condition.measure, grouping)
+    and are_grouped(members, records, grouping)
+    and stand_for(members, peers, condition.measure, grouping)
     and every group, cutoff in by_group {
       is_cutoff_for(cutoff, group, members, selection, grouping)
     }
 
   require every member in members { by_group.has(member.group) }
   claim every at, record in records {
-    agrees_with_widest(by_group[members[at].group], record, records, condition)
+    agrees_with_widest(by_group[members[at].group], record, peers, condition)
   }
 
   if condition.criterion is :relative(_, grouping) {
     prove every at, record in records {
-      agrees_with_widest(by_group[members[at].group], record, records, condition)
+      agrees_with_widest(by_group[members[at].group], record, peers, condition)
     } by {
-      widest_pool_size(at, members, records, condition.measure, grouping)
+      widest_is_under(record, members[at].group, peers, condition.measure, grouping)
       wider_is_no_smaller(
         members,
         members[at].group[..grouping.within.size],
@@ -36,36 +186,13 @@ proof fn too_small_when_widest_is(
 spec fn agrees_with_widest(
   cutoff: Cutoff,
   record: Record,
-  records: [Record],
+  peers: [Record],
   condition: Condition,
 ) -> Bool {
   :relative(_, grouping) = condition.criterion else return false
-  widest = widest_count(record, records, condition.measure, grouping)
+  widest = widest_count(record, peers, condition.measure, grouping)
   cutoff.is_too_small == (widest < grouping.min_size)
     and if cutoff.is_too_small { cutoff.peer_count == widest }
-}
-
-proof fn widest_pool_size(
-  at: Int,
-  members: [Member],
-  records: [Record],
-  measure: Text,
-  grouping: Grouping,
-) {
-  require 0 <= at < records.size, are_read_from(members, records, measure, grouping)
-
-  spec widest = members[at].group[..grouping.within.size]
-  claim values_in(members, widest).size == widest_count(records[at], records, measure, grouping)
-
-  // A group's labels start with those for `within`, so both sides count the same records.
-  prove every index, other in records {
-    widest.is_prefix_of(members[index].group) == shares_labels(other, records[at], grouping.within)
-  }
-
-  prove every n in 0..=records.size {
-    values_in(members[..n], widest).size
-      == widest_count(records[at], records[..n], measure, grouping)
-  }
 }
 
 proof fn wider_is_no_smaller(members: [Member], wide: [Text], narrow: [Text]) {
@@ -79,7 +206,7 @@ proof fn wider_is_no_smaller(members: [Member], wide: [Text], narrow: [Text]) {
 
 // Whichever group is looked up, `get` gives what's right for it.
 pub proof fn lookup_is_right(cutoffs: Cutoffs, key: CutoffKey, records: [Record], scheme: Scheme) {
-  require come_from(cutoffs, scheme), can_lend(cutoffs, records)
+  require come_from(cutoffs, scheme), can_lend(cutoffs, records, scheme)
   require every listed, cutoff in cutoffs.listed { is_right(listed, cutoff, records, scheme) }
   require every index, rule in scheme.rules {
     covers(cutoffs.listed, records, index, rule.conditions)
@@ -90,42 +217,27 @@ pub proof fn lookup_is_right(cutoffs: Cutoffs, key: CutoffKey, records: [Record]
   if not cutoffs.listed.has(key)
       and condition_of(key, scheme) is some(condition)
       and condition.criterion is :relative(selection, grouping) {
+    peers = peers_of(condition, records, scheme.rules, key.rule)
     origin = cutoffs.origins[key.rule][key.condition]
-    prove origin.condition == condition and is_ranked_from(origin, records)
+    prove origin.condition == condition and is_ranked_from(origin, records, scheme.rules, key.rule)
     prove covers(cutoffs.listed, records, key.rule, scheme.rules[key.rule].conditions)
     prove not is_classified(key, records, scheme)
     if key.group.size == grouping.within.size + grouping.by.size {
       prove every members: List<Member> {
-        if are_read_from(members, records, condition.measure, grouping)
+        if stand_for(members, peers, condition.measure, grouping)
             and are_wider(origin.wider, members, selection, grouping) {
           is_right_lookup(key, cutoffs.get(key), records, scheme)
         }
       } by {
         widest = key.group[..grouping.within.size]
-        pool_size(key.group, members, records, condition.measure, grouping)
-        pool_size(widest, members, records, condition.measure, grouping)
+        prove every peer in peers { not is_under(peer, key.group, grouping) }
         prove values_in(members, key.group).size == 0
         prove is_borrowed(cutoffs.get(key), key.group, members, selection, grouping)
         if cutoffs.get(key) is some(cutoff) {
           wider_is_no_smaller(members, widest, cutoff.compared_with)
+          cutoff_is_from_peers(cutoff, key.group, members, peers, condition)
         }
       }
     }
-  }
-}
-
-proof fn pool_size(
-  group: [Text],
-  members: [Member],
-  records: [Record],
-  measure: Text,
-  grouping: Grouping,
-) {
-  require are_read_from(members, records, measure, grouping)
-  claim values_in(members, group).size == count_under(group, records, measure, grouping)
-
-  if records.size > 0 {
-    last = records.size - 1
-    pool_size(group, members[..last], records[..last], measure, grouping)
   }
 }

@@ -1,10 +1,12 @@
 // Shows that giving each zero a place gets it past the threshold, however ties are settled.
-import /cutoff { Cutoff, CutoffKey, Selection, gives_places, is_cutoff_among, is_cutoff_for }
-import /peers { Grouping, Member, is_under, values_in }
+import /cutoff { Cutoff, CutoffKey, Selection, gives_places, is_cutoff_among }
+import /peers { Grouping, is_under }
 import /record { Record, known_value }
-import /report { are_read_from, is_right_for }
+import /report { is_right_for }
 import /scheme { Scheme }
-import /validity { is_valid }
+import /standing { is_peer, is_taken, peers_of, values_under }
+import /validity { applies, is_valid }
+import ./unique { peers_can_count }
 
 pub proof fn zero_gets_in(
   key: CutoffKey,
@@ -20,6 +22,7 @@ pub proof fn zero_gets_in(
   spec condition = scheme.rules[key.rule].conditions[key.condition]
   claim if condition.criterion is :relative(selection, grouping)
       and compares_zeros(cutoff, selection, grouping)
+      and is_peer(records[i], condition, is_taken(records[i], records, scheme.rules, key.rule))
       and is_under(records[i], cutoff.compared_with, grouping)
       and known_value(records[i], condition.measure) == 0 {
     cutoff.threshold.admits(0)
@@ -27,17 +30,19 @@ pub proof fn zero_gets_in(
 
   if condition.criterion is :relative(selection, grouping)
       and compares_zeros(cutoff, selection, grouping)
+      and is_peer(records[i], condition, is_taken(records[i], records, scheme.rules, key.rule))
       and is_under(records[i], cutoff.compared_with, grouping)
       and known_value(records[i], condition.measure) == 0 {
-    prove every members: List<Member> {
-      if are_read_from(members, records, condition.measure, grouping)
-          and is_cutoff_for(cutoff, key.group, members, selection, grouping) {
-        cutoff.threshold.admits(0)
-      }
-    } by {
-      prove cutoff.compared_with.is_prefix_of(members[i].group) and members[i].value == 0
-      zero_has_a_place(cutoff, values_in(members, cutoff.compared_with), selection, grouping)
-    }
+    peers = peers_of(condition, records, scheme.rules, key.rule)
+    prove applies(condition, records, scheme.rules, key.rule)
+    peers_can_count(condition, records, scheme.rules, key.rule)
+    prove any peer in peers { identical(peer, records[i]) }
+    zero_has_a_place(
+      cutoff,
+      values_under(cutoff.compared_with, peers, condition.measure, grouping),
+      selection,
+      grouping,
+    )
   }
 }
 
