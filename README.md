@@ -221,15 +221,17 @@ record and its flaw, or else the first group that's too small and how many peers
 
 Whenever it returns a result:
 - Records with equal values in the same groups get the same category.
-- Each record gets the first rule whose floors, ceilings and reported cutoffs it passes as plain
-  thresholds, and `scheme.assign` gives it that same assignment.
-- If a record gets a rule, any record in the same groups that does at least as well on each of that
-  rule's conditions gets that rule or an earlier one.
+- Each record gets the first rule whose floors, ceilings, eligibility tests and reported cutoffs it
+  passes as plain thresholds, and `scheme.assign` gives it that same assignment.
+- A record only gets a rule if it's a peer for each of that rule's relative conditions.
+- If a record gets a rule, any record in the same groups that's eligible for each of that rule's
+  conditions, and does at least as well on it, gets that rule or an earlier one.
 - Every relative condition lists a cutoff for every record's group, and for no other. `cutoffs.get`
   also gives one for a new group, just when the grouping has a `min_size` and wouldn't refuse that
   group as too small.
-- Each of those comes from the narrowest group that's large enough, or from the widest allowed if
-  none is.
+- Each of those comes from the peers alone, in the narrowest group that has enough of them, or in the
+  widest allowed if none has. `only_remaining` leaves out just the records that the result assigns to
+  an earlier rule.
 - Of those peers, a cutoff admits just the ones that its rank, percentile or share calls for, with a
   tie all in or all out as declared. A bottom share above 0% admits every zero among them. It admits
   none if they're too few, unless the grouping says to compare anyway.
@@ -242,7 +244,8 @@ Whenever it returns a result:
 `scheme.assign` refuses every record with `:other_rules` just when other conditions made the cutoffs.
 Otherwise it gives a later record the first rule that it passes. It fails just when a measure, a
 label or a cutoff is missing for a condition that the record reaches, and names the first of those.
-An unknown value needs no label and no cutoff, and no value is refused for being negative.
+After an unknown value or a missed eligibility test, nothing more of that condition is needed. No
+value is refused for being negative.
 
 A scheme or a classification that's written as JSON is read back as the same value, with its cutoffs
 in the same order. So all of this holds of loaded ones too.
@@ -251,12 +254,15 @@ in the same order. So all of this holds of loaded ones too.
 before they were loaded. The proofs don't cover running out of memory, or how long a call takes.
 
 `with_label` and `with_value` set the entry that they name, and change no other. `top`, `bottom`,
-`at_least`, `at_most` and `percent` build just what their arguments ask for.
+`at_least`, `at_most`, `Limit.at_least`, `Limit.at_most` and `percent` build just what their arguments
+ask for.
 
 **Only tested:** the order in which cutoffs are listed, the wording of cutoffs and failures, that
-`percent` accepts 0 and 100, the JSON's layout, and that loading a number that's out of range fails.
-Random schemes also compare categories, cutoffs, refusals and later records with a slow model, in case
-a claim says the wrong thing. test/importer.sh runs this page's examples in another project.
+`percent` accepts 0 and 100, the JSON's layout, that what earlier versions saved still loads, and that
+loading a number that's out of range fails. Random schemes also compare categories, cutoffs, refusals
+and later records with a slow model, in case a claim says the wrong thing. test/importer.sh runs this
+page's examples in another project, and test/large.stet times twenty rules that each rank the
+remaining of 300,000 records.
 
 **Checked at run time:** a fraction outside 0 to 1, or a rank or size outside 0 to 2^56, panics
 where your code builds it.

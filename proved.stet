@@ -1,7 +1,7 @@
 // Laws that span several calls or records. This file is only here for its proofs.
 import json
 import ./cutoff { CutoffKey }
-import ./eligibility { is_eligible }
+import ./eligibility { Limit, is_eligible }
 import ./peerrank { Classification, at_least, at_most, classify }
 import ./peers { Group, Grouping, is_in, is_under }
 import ./proofs/order {
@@ -11,7 +11,7 @@ import ./proofs/order {
 import ./proofs/unique { widest_is_under }
 import ./proofs/zeros { zero_gets_in }
 import ./record { Record, known_value }
-import ./report { Cutoffs, is_right_for }
+import ./report { Cutoffs, cutoffs_take_as_peers_do, is_right_for }
 import ./scheme { Assignment, Condition, Scheme, follows_from, passes }
 import ./standing { is_peer, is_taken, peers_of, values_under }
 import ./validity { is_valid, lacks_peers, widest_count }
@@ -69,6 +69,60 @@ pub proof fn limits_are_never_waived(
         known_value(records[i], measure) is some(value) and value >= limit
       } else if condition == at_most(measure, limit) {
         known_value(records[i], measure) is some(value) and value <= limit
+      }
+    }
+  }
+}
+
+// The claims about peers leave out just the records that the result shows an earlier rule taking.
+pub proof fn taken_means_assigned(records: [Record], scheme: Scheme, i: Size, count: Size) {
+  require i < records.size, count <= scheme.rules.size
+  claim if classify(records, scheme) returns found {
+    is_taken(records[i], records, scheme.rules, count)
+      == (found.assignments[i].rule is some(chosen) and chosen < count)
+  }
+
+  if classify(records, scheme) returns found and count > 0 {
+    taken_means_assigned(records, scheme, i, count - 1)
+    cutoffs_take_as_peers_do(i, records, scheme, count - 1, found.cutoffs)
+  }
+}
+
+// A record never gets a rule without being one of the peers for each of its relative conditions.
+pub proof fn only_peers_pass(records: [Record], scheme: Scheme, i: Size) {
+  require i < records.size
+  claim if classify(records, scheme) returns found and found.assignments[i].rule is some(chosen) {
+    every condition in scheme.rules[chosen].conditions {
+      if condition.criterion is :relative(_, _) {
+        is_peer(records[i], condition, is_taken(records[i], records, scheme.rules, chosen))
+      }
+    }
+  }
+
+  if classify(records, scheme) returns found and found.assignments[i].rule is some(chosen) {
+    taken_means_assigned(records, scheme, i, chosen)
+  }
+}
+
+// However good its value, and whatever the cutoffs, a record never gets a rule for which it misses
+// a test of eligibility, or has no known value to test.
+pub proof fn eligibility_is_never_waived(
+  record: Record,
+  scheme: Scheme,
+  cutoffs: Cutoffs,
+  measure: Text,
+  bound: Int,
+) {
+  claim if scheme.assign(record, cutoffs) returns assignment and assignment.rule is some(chosen) {
+    every condition in scheme.rules[chosen].conditions {
+      if condition.criterion is :relative(selection, _) {
+        every limit in selection.eligibility {
+          if limit == Limit.at_least(measure, bound) {
+            known_value(record, measure) is some(value) and value >= bound
+          } else if limit == Limit.at_most(measure, bound) {
+            known_value(record, measure) is some(value) and value <= bound
+          }
+        }
       }
     }
   }
