@@ -97,12 +97,12 @@ pub fn find_cutoffs(records: [Record], scheme: Scheme) -> Cutoffs {
     invariant applied <= rule_index and are_marked(taken, records, scheme.rules, applied)
     invariant is_valid_before(records, scheme.rules, rule_index)
     invariant cutoffs.origins.size == rule_index and can_lend(cutoffs, records, scheme)
+
+    // The earlier rules' cutoffs are complete, so those rules can be applied already.
     invariant are_listed_before(cutoffs.listed, records, scheme, rule_index)
 
     if rule.conditions.any(condition => condition.ranks_remaining()) {
       for earlier in applied..rule_index {
-        invariant are_marked(taken, records, scheme.rules, earlier)
-
         mark_taken(edit taken, records, scheme, earlier, cutoffs)
       }
 
@@ -114,9 +114,6 @@ pub fn find_cutoffs(records: [Record], scheme: Scheme) -> Cutoffs {
       invariant are_listed_before(cutoffs.listed, records, scheme, rule_index)
       invariant covers(cutoffs.listed, records, rule_index, rule.conditions[..index])
       invariant all_apply(rule.conditions[..index], records, scheme.rules, rule_index)
-      invariant every origin in of_rule {
-        is_ranked_from(origin, records, scheme.rules, rule_index)
-      }
 
       of_rule.push(list_cutoffs(edit cutoffs.listed, records, scheme, rule_index, index, taken))
     }
@@ -246,15 +243,6 @@ fn mark_taken(
   claim never panics
 
   for at, record in records {
-    invariant every other in 0..records.size {
-      taken[other] == is_taken(
-        records[other],
-        records,
-        scheme.rules,
-        if other < at { rule_index + 1 } else { rule_index },
-      )
-    }
-
     proof cutoffs_take_as_peers_do(at, records, scheme, rule_index, cutoffs)
     if taken[at] { continue }
     taken[at] = scheme.rules[rule_index].is_met(rule_index, record, cutoffs) catch _ {

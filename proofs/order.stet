@@ -153,7 +153,6 @@ proof fn lookups_agree(
   claim a == b
 
   condition = scheme.rules[key.rule].conditions[key.condition]
-  prove applies(condition, records, scheme.rules, key.rule)
   peers_can_count(condition, records, scheme.rules, key.rule)
   peers_agree(condition, records, changed, scheme.rules, key.rule)
   right_cutoffs_agree(
@@ -193,6 +192,8 @@ pub proof fn reordering_is_valid(records: [Record], reordered: [Record], rules: 
     every condition in rule.conditions { applies(condition, reordered, rules, rule_index) }
   } by {
     prove applies(condition, records, rules, rule_index)
+
+    // The same records are taken, so the same negative values are excused.
     taken_agree(records, reordered, rules, rule_index)
     peers_agree(condition, records, reordered, rules, rule_index)
     prove are_readable(condition, reordered, rules, rule_index)
@@ -213,6 +214,8 @@ proof fn peers_agree(
   )
 
   taken_agree(records, changed, rules, rule_index)
+
+  // So both lists are filtered by the same test, which a blank record doesn't pass.
   same_taken_same_peers(condition, records, changed, rules, rule_index)
 }
 
@@ -290,6 +293,7 @@ proof fn qualifiers_agree(record: Record, condition: Condition, peers: [Record],
       cutoff_carries_over(cutoff, group, peers, others, condition)
     }
 
+    // The same argument runs the other way.
     if is_cutoff_from(cutoff, group, others, condition) {
       cutoff_carries_over(cutoff, group, others, peers, condition)
     }

@@ -125,7 +125,6 @@ proof fn passes_as_peers_say(
   claim can_test(record, condition, rule_index, index, cutoffs)
   claim passes(record, condition, rule_index, index, cutoffs) == qualifies(record, condition, peers)
 
-  prove are_readable(condition, records, scheme.rules, rule_index)
   if condition.criterion is :relative(_, grouping) {
     prove every key, listed in cutoffs.listed {
       if key.rule == rule_index and key.condition == index and is_in(record, key.group, grouping) {

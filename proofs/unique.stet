@@ -55,7 +55,6 @@ pub proof fn cutoff_carries_over(
       pools_agree(group[..depth], peers, others, condition.measure, grouping)
     }
 
-    pools_agree(cutoff.compared_with, peers, others, condition.measure, grouping)
     cutoff_among_carries_over(
       cutoff,
       values_under(cutoff.compared_with, peers, condition.measure, grouping),
@@ -75,10 +74,6 @@ proof fn cutoff_among_carries_over(
 ) {
   require is_permutation(values, others), is_cutoff_among(cutoff, values, selection, grouping)
   claim is_cutoff_among(cutoff, others, selection, grouping)
-
-  prove every ranked: List<Int> {
-    if is_permutation(ranked, values) { is_permutation(ranked, others) }
-  }
 }
 
 pub proof fn pools_agree(
@@ -97,6 +92,7 @@ pub proof fn pools_agree(
   prove every value in values + other_values {
     values.count_of(value) == other_values.count_of(value)
   } by {
+    // Both counts are counts of records, which don't depend on their order.
     count_in_pool(value, group, peers, measure, grouping)
     count_in_pool(value, group, others, measure, grouping)
   }

@@ -34,9 +34,7 @@ pub proof fn zero_gets_in(
       and is_under(records[i], cutoff.compared_with, grouping)
       and known_value(records[i], condition.measure) == 0 {
     peers = peers_of(condition, records, scheme.rules, key.rule)
-    prove applies(condition, records, scheme.rules, key.rule)
     peers_can_count(condition, records, scheme.rules, key.rule)
-    prove any peer in peers { identical(peer, records[i]) }
     zero_has_a_place(
       cutoff,
       values_under(cutoff.compared_with, peers, condition.measure, grouping),
