@@ -152,7 +152,7 @@ pub fn borrow_cutoff(
     depth -= 1
   }
 
-  // The widest group is only missing if it had no known value.
+  // The widest group is only missing if it had no peer.
   cutoff = wider.get(group[..depth]) else cutoff_among(group[..depth], [], selection, grouping)
 
   // Widening passed only groups that are too small, so this is what a small group would get.
@@ -208,7 +208,7 @@ spec fn is_wider(
     and is_cutoff_among(cutoff, values_in(members, group), selection, grouping)
 }
 
-// The group is a wider one that's large enough, or it's the widest and has some known value.
+// The group is a wider one that's large enough, or it's the widest and has some peer.
 spec fn stops_at(group: [Text], members: [Member], grouping: Grouping) -> Bool {
   widest = grouping.within.size
   grouping.min_size > 0

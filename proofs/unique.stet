@@ -1,12 +1,12 @@
 // Shows that the peers give a group only one right cutoff, whatever order they're in.
-import /cutoff { Cutoff, Selection, gives_places, is_cutoff_among }
-import /peers { Group, Grouping, is_in, is_under }
-import /quota { Quota }
-import /ranking { End, is_ranked }
-import /record { Record, known_value }
-import /scheme { Condition, Rule }
-import /standing { is_cutoff_from, peers_of, values_under }
-import /validity { are_readable, widest_count }
+import ../cutoff { Cutoff, Selection, gives_places, is_cutoff_among }
+import ../peers { Group, Grouping, is_in, is_under }
+import ../quota { Quota }
+import ../ranking { End, is_ranked }
+import ../record { Record, known_value }
+import ../scheme { Condition, Rule }
+import ../standing { is_cutoff_from, peers_of, values_under }
+import ../validity { are_readable, widest_count }
 
 pub proof fn right_cutoffs_agree(
   a: Cutoff,
