@@ -1,7 +1,17 @@
 # Notes
 
 ## Open questions about the spec
-None.
+**What should be published when the round number would admit a peer that has no place?** Take the top
+two of 52,940, 48,317 and 48,100, with a step of 1,000. The ticket on round numbers asks for "at least
+48,000", and for 48,100 to keep its category. But SPEC.md and rule 3 say that the cutoffs reproduce
+every assignment, and all three can't hold. So that cutoff isn't rounded. It stays "at least 48,317",
+which still gives away one rep's sales, and the closer the peers are, the more often that happens. Would
+you rather have a finer round number where there is one, such as 48,300, or have `classify` refuse?
+
+Any peer that was ranked stops the rounding, since a cutoff admits just the peers that have a place
+(rules 2 and 4) and depends on nothing else (rule 12). That includes one that misses a floor in the
+rule, one that an earlier rule took, and for a borrowed cutoff, one from another part of the wider
+group, though admitting those would change no category.
 
 ## Rules that must always hold
 1. Records with equal values in the same groups get the same category.
@@ -15,7 +25,8 @@ None.
    a group that has enough is compared with itself.
 7. The order of the records changes nobody's category and no cutoff.
 8. `Scheme.assign` never gives a category from cutoffs that other conditions made. A condition
-   includes its eligibility tests, as written and in order, and whether it ranks only the remaining.
+   includes its eligibility tests, as written and in order, whether it ranks only the remaining,
+   and its step.
 9. A later record in a new group borrows just as a small classified group does.
 10. A bottom share above 0% takes every peer whose value is zero, unless the group is too small to
     compare. Those places count as allowed under rule 4.
@@ -23,9 +34,14 @@ None.
     eligibility tests, and, where the condition ranks only the remaining, no earlier rule took it.
 12. A record that isn't a peer never passes that condition, and each cutoff is the one that the peers
     alone would give that group.
+13. Declaring a step changes no classified record's category.
+14. Rounding never makes a cutoff stricter, and moves it by less than one step.
 
 ## Other rules
-- Percentiles aren't interpolated, so a cutoff is always a value that some peer has.
+- Percentiles aren't interpolated, so until it's rounded, a cutoff is a value that some peer has.
+- A step is a whole number of 1 or more, and is 1 unless it's declared. A relative cutoff's floor is
+  rounded down to a multiple of it, and its ceiling up, borrowed ones included. The number stays if
+  that multiple isn't an Int, or would admit a peer that has no place.
 - A grouping's last resort applies even to a group that has records but no peers.
 - `classify` refuses a negative value in a share just when that record is a peer. So an earlier rule
   that takes the record only helps if the share ranks only the remaining. `Scheme.assign` applies the
@@ -45,5 +61,5 @@ None.
   in order, and then the labels and the cutoff. It stops at the first unknown value or missed test.
   So a new group only gets `:no_cutoff` from a condition that its record reaches and is eligible for,
   though `classify` would refuse the batch for any condition.
-- A condition's JSON leaves out an empty list of eligibility tests, and `only_remaining` when it's
-  false. One that lacks them loads as declaring neither.
+- A condition's JSON leaves out an empty list of eligibility tests, `only_remaining` when it's
+  false, and a step of 1. One that lacks them loads as declaring none of them.
