@@ -4,9 +4,11 @@ import ./eligibility { Limit }
 import ./peers { Group, Grouping, Member, Pools, are_pooled, values_in }
 import ./quota { Quota, count_places, fills }
 import ./ranking { End, Ties, ends_at_a_peer, has_place, is_ranked, rank, threshold_for }
+import ./step { Step, round_among }
 import ./threshold { Threshold }
 
-// Who counts as a peer for a relative test, and which of those peers it takes.
+// Who counts as a peer for a relative test, which of those peers it takes, and how round its
+// cutoffs are.
 pub data Selection {
   end: End,
   quota: Quota,
@@ -15,9 +17,11 @@ pub data Selection {
   eligibility: List<Limit> = [],
   // Whether the records that an earlier rule took are left out.
   only_remaining: Bool = false,
+  // Each cutoff is rounded to a multiple of this, where that admits no other peer.
+  step: Step = 1,
 }
 
-// A selection that leaves nobody out is written as it was before one could.
+// A selection that leaves nobody out and has no step is written as it was before those existed.
 pub Selection is Json { omits_defaults = true }
 
 // A bottom share takes the peers that sold nothing, even when a total of zero leaves nothing to
@@ -179,7 +183,8 @@ fn cutoff_among(
   ranked = rank(values, selection.end)
   zeros = if selection.takes_zeros() { ranked.count(value => value == 0) } else { 0 }
   places = if can_compare { max(count_places(ranked, selection.quota), zeros) } else { 0 }
-  threshold = threshold_for(ranked, selection.end, places, selection.ties)
+  exact = threshold_for(ranked, selection.end, places, selection.ties)
+  threshold = round_among(exact, values, selection.step)
   Cutoff { threshold, compared_with, is_too_small, peer_count: values.size, places }
 }
 

@@ -12,6 +12,7 @@ import ./ranking
 import ./record as record_types
 import ./report { come_from, covers, find_cutoffs, is_right, is_right_lookup, lookup_is_right }
 import ./scheme as scheme_types { follows_from }
+import ./step as step_types
 import ./threshold
 import ./validity { is_first_bad_record, is_first_small_group, is_valid }
 
@@ -33,6 +34,7 @@ pub type Ties = ranking.Ties
 pub type Quota = quota.Quota
 pub type Fraction = quota.Fraction
 pub type Rounding = quota.Rounding
+pub type Step = step_types.Step
 pub type Cutoffs = report.Cutoffs
 pub type CutoffKey = cutoff.CutoffKey
 pub type Cutoff = cutoff.Cutoff
@@ -119,7 +121,8 @@ pub fn at_most(measure: Str, ceiling: Int) -> Condition {
 }
 
 // The value is among the highest of its peers. Only records that pass all of `eligibility` are
-// peers, and with `only_remaining`, only those that no earlier rule took.
+// peers, and with `only_remaining`, only those that no earlier rule took. Each cutoff is rounded
+// down to a multiple of `step`, unless that would admit a peer that has no place.
 pub fn top(
   measure: Str,
   quota: Quota,
@@ -127,14 +130,15 @@ pub fn top(
   ties: Ties,
   eligibility: [Limit] = [],
   only_remaining: Bool = false,
+  step: Step = 1,
 ) -> Condition {
-  claim asks_for(result, :top, measure, quota, grouping, ties, eligibility, only_remaining)
+  claim asks_for(result, :top, measure, quota, grouping, ties, eligibility, only_remaining, step)
 
-  selection = Selection { end: :top, quota, ties, eligibility, only_remaining }
+  selection = Selection { end: :top, quota, ties, eligibility, only_remaining, step }
   Condition { measure, criterion: :relative(selection, grouping) }
 }
 
-// The value is among the lowest of its peers, who are chosen as for `top`.
+// The value is among the lowest of its peers, who are chosen as for `top`. A `step` rounds up.
 pub fn bottom(
   measure: Str,
   quota: Quota,
@@ -142,10 +146,11 @@ pub fn bottom(
   ties: Ties,
   eligibility: [Limit] = [],
   only_remaining: Bool = false,
+  step: Step = 1,
 ) -> Condition {
-  claim asks_for(result, :bottom, measure, quota, grouping, ties, eligibility, only_remaining)
+  claim asks_for(result, :bottom, measure, quota, grouping, ties, eligibility, only_remaining, step)
 
-  selection = Selection { end: :bottom, quota, ties, eligibility, only_remaining }
+  selection = Selection { end: :bottom, quota, ties, eligibility, only_remaining, step }
   Condition { measure, criterion: :relative(selection, grouping) }
 }
 
@@ -166,9 +171,10 @@ spec fn asks_for(
   ties: Ties,
   eligibility: [Limit],
   only_remaining: Bool,
+  step: Step,
 ) -> Bool {
   :relative(selection, among) = condition.criterion else return false
   condition.measure == measure
     and among == grouping
-    and selection == Selection { end, quota, ties, eligibility, only_remaining }
+    and selection == Selection { end, quota, ties, eligibility, only_remaining, step }
 }

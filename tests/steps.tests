@@ -1,0 +1,156 @@
+// Publishing cutoffs as round numbers.
+import peerrank {
+  CutoffKey, Grouping, Rule, Scheme, Step, Ties, at_least, bottom, classify, percent, top,
+}
+import ./helpers { categories, cutoffs_of, full_year, later_categories, one_rule, rep, reps }
+
+const by_region = Grouping { by: ["region"] }
+const threes = Grouping { ..by_region, min_size: 3 }
+
+fn best(places: Size, step: Step, grouping: Grouping = by_region, ties: Ties = :include) -> Scheme {
+  one_rule([top("sales", :rank(places), grouping, ties, step: step)])
+}
+
+fn worst(places: Size, step: Step) -> Scheme {
+  one_rule([bottom("sales", :rank(places), by_region, :include, step: step)])
+}
+
+// Describes the one cutoff of these sales in North.
+fn threshold_of(sales: [Int], scheme: Scheme) -> Text {
+  key = CutoffKey { rule: 0, condition: 0, group: ["North"] }
+  "{classify(reps("North", sales), scheme).cutoffs.listed[key].threshold}"
+}
+
+test "a top test's floor is rounded down, and later records are judged by it" {
+  records = reps("North", [52_940, 48_317, 41_200, 30_050])
+  scheme = best(2, 1000)
+  expect categories(records, scheme) == "AA--"
+  expect cutoffs_of(0, records, scheme)
+    == [`North: at least 48000, for 2 places among 4 peers in ["North"]`]
+  expect later_categories(reps("North", [48_000, 47_999]), records, scheme) == "A-"
+}
+
+test "no step and a step of 1 round nothing" {
+  sales = [52_940, 48_317, 41_200, 30_050]
+  scheme = each(one_rule([top("sales", :rank(2), by_region, :include)]), best(2, 1))
+  expect threshold_of(sales, scheme) == "at least 48317"
+  expect later_categories(reps("North", [48_000]), reps("North", sales), scheme) == "-"
+}
+
+test "a bottom test's ceiling is rounded up, unless it's a multiple" {
+  quarter = bottom("sales", :percentile(percent(25), :round_up), by_region, :include, step: 100)
+  scheme = one_rule([quarter])
+  sales = [1230, 2480, 3900, 5010]
+  expect categories(reps("North", sales), scheme) == "A---"
+  expect threshold_of(sales, scheme) == "at most 1300"
+  expect later_categories(reps("North", [1300, 1301]), reps("North", sales), scheme) == "A-"
+  expect threshold_of([1200, 2480, 3900, 5010], scheme) == "at most 1200"
+}
+
+test "negative numbers go the same way" {
+  expect threshold_of([-130, -470, -820], best(1, 100)) == "at least -200"
+  expect threshold_of([-130, -470, -820], worst(1, 100)) == "at most -800"
+}
+
+test "a number whose multiple isn't a value stays" {
+  expect threshold_of([Int.max_value()], worst(1, 100)) == "at most 9223372036854775807"
+  expect threshold_of([Int.min_value()], best(1, 100)) == "at least -9223372036854775808"
+}
+
+test "borrowed cutoffs are rounded, even for a new group" {
+  records = reps("North", [940, 420, 110]) + [rep("Isles", 1270)]
+  scheme = best(1, 100, threes)
+  expect categories(records, scheme) == "A--A"
+  expect cutoffs_of(0, records, scheme) == [
+    `North: at least 900, for 1 place among 3 peers in ["North"]`,
+    `Isles: at least 1200, for 1 place among 4 peers in all`,
+  ]
+
+  cutoffs = classify(records, scheme).cutoffs
+  isles = CutoffKey { rule: 0, condition: 0, group: ["Isles"] }
+  expect cutoffs.get(CutoffKey { ..isles, group: ["East"] }) == cutoffs.listed[isles]
+  expect later_categories(reps("East", [1200, 1199]), records, scheme) == "A-"
+}
+
+test "an ordinary floor isn't rounded, and nor is a cutoff of nobody" {
+  records = reps("North", [870, 870, 300])
+  floor = at_least("sales", 850)
+  included = one_rule([top("sales", :rank(1), by_region, :include, step: 100), floor])
+  expect categories(records, included) == "AA-"
+  expect cutoffs_of(0, records, included)
+    == [`North: at least 800, for 1 place among 3 peers in ["North"]`]
+  expect later_categories(reps("North", [850, 849]), records, included) == "A-"
+
+  excluded = one_rule([top("sales", :rank(1), by_region, :exclude, step: 100), floor])
+  expect categories(records, excluded) == "---"
+  expect threshold_of([870, 870, 300], excluded) == "nobody"
+}
+
+fn medals(gold_step: Step, silver_step: Step) -> Scheme {
+  gold = top("sales", :rank(1), by_region, :include, step: gold_step)
+  half = top("sales", :share(percent(50), :round_up), by_region, :include, [], true, silver_step)
+  Scheme {
+    rules: [Rule { category: "G", conditions: [gold] }, Rule { category: "S", conditions: [half] }],
+    otherwise: "-",
+  }
+}
+
+test "each condition has its own step" {
+  records = reps("North", [950, 720, 480, 130])
+  scheme = medals(100, 250)
+  expect categories(records, scheme) == "GS--"
+  expect cutoffs_of(0, records, scheme) + cutoffs_of(1, records, scheme) == [
+    `North: at least 900, for 1 place among 4 peers in ["North"]`,
+    `North: at least 500, for 1 place among 3 peers in ["North"]`,
+  ]
+
+  expect later_categories(reps("North", [900, 899, 500, 499]), records, scheme) == "GSS-"
+}
+
+// The rest are about a record that lies between the last value that got in and the round number.
+
+test "a cutoff that would admit a peer with no place stays exact, and reproduces the categories" {
+  (sales, scheme, threshold) = each(
+    ([52_940, 48_317, 48_100, 30_050], best(2, 1000), "at least 48317"),
+    ([52_940, 48_317, 48_000, 30_050], best(2, 1000), "at least 48317"),
+    ([1100, 1230, 1300, 5010], worst(2, 100), "at most 1230"),
+    ([990, 870, 850, 850], best(3, 100, ties: :exclude), "at least 870"),
+  )
+
+  records = reps("North", sales)
+  expect threshold_of(sales, scheme) == threshold
+  expect categories(records, scheme) == "AA--"
+  expect later_categories(records, records, scheme) == "AA--"
+}
+
+test "that peer remains for the next rule, whose cutoff is still rounded" {
+  records = reps("North", [950, 920, 480, 130])
+  expect categories(records, medals(100, 250)) == "GS--"
+  expect cutoffs_of(1, records, medals(100, 250))
+    == [`North: at least 750, for 1 place among 3 peers in ["North"]`]
+}
+
+test "a record that isn't a peer, or is in another group, doesn't stop the rounding" {
+  records = reps("North", [940, 420]) + [rep("North", 920, 3)] + reps("South", [930, 910])
+  scheme = one_rule([top("sales", :rank(1), by_region, :include, full_year, step: 100)])
+  expect categories(records, scheme) == "A--A-"
+  expect cutoffs_of(0, records, scheme) == [
+    `North: at least 900, for 1 place among 2 peers in ["North"]`,
+    `South: at least 930, for 1 place among 2 peers in ["South"]`,
+  ]
+
+  // Nor is the test of eligibility rounded.
+  expect later_categories([rep("North", 900, 12), rep("North", 900, 11)], records, scheme) == "A-"
+}
+
+test "any peer in the wider group keeps a borrowed cutoff exact, for a new group too" {
+  records =
+    reps("North", [940, 420, 110]) + [rep("Isles", 1270), rep(each("Isles", "West", "North"), 1250)]
+  scheme = best(1, 100, threes)
+  expect later_categories(reps(each("Isles", "East"), [1270, 1269]), records, scheme) == "A-"
+}
+
+test "a peer keeps a cutoff exact even if it misses a floor in the rule" {
+  first = top("sales", :rank(1), by_region, :include, step: 100)
+  expect threshold_of([870, 820, 300], one_rule([first, at_least("sales", 850)])) == "at least 870"
+}
