@@ -106,6 +106,7 @@ fn draw_condition(edit rng: Rng) -> Condition {
         ties: pick(edit rng, Ties.all),
         eligibility: draw_eligibility(edit rng),
         only_remaining: rng.below(2) == 0,
+        step: pick(edit rng, [1, 1, 1, 2, 3, 4, 10]),
       }
 
       Condition { measure, criterion: :relative(selection, draw_grouping(edit rng)) }
@@ -287,6 +288,33 @@ test "the reported cutoffs reproduce every assignment" (seed: u64) {
       at => passes_by_hand(record, at, scheme.rules[at], found.cutoffs.listed),
     )
     expect found.assignments[index].rule == met.find(true)
+  }
+}
+
+fn without_step(condition: Condition) -> Condition {
+  :relative(selection, grouping) = condition.criterion else return condition
+  Condition { ..condition, criterion: :relative(Selection { ..selection, step: 1 }, grouping) }
+}
+
+test "steps change no category, and only loosen each number by less than a step" (seed: u64) {
+  var rng = random.new(seed)
+  (records, scheme) = draw_case(edit rng)
+  rules = scheme.rules.map(rule => Rule { ..rule, conditions: rule.conditions.map(without_step) })
+  plain = classify(records, Scheme { ..scheme, rules }) catch _ { return }
+  found = classify(records, scheme)
+  expect found.assignments == plain.assignments
+  expect found.cutoffs.listed.keys() == plain.cutoffs.listed.keys()
+  for key, cutoff in found.cutoffs.listed {
+    exact = plain.cutoffs.listed[key]
+    expect Cutoff { ..cutoff, threshold: exact.threshold } == exact
+
+    :relative(selection, _) =
+      scheme.rules[key.rule].conditions[key.condition].criterion else panic("it has a cutoff")
+    match (exact.threshold, cutoff.threshold) {
+      (:at_least(from), :at_least(to)) => expect 0 <= from - to < selection.step
+      (:at_most(from), :at_most(to)) => expect 0 <= to - from < selection.step
+      else => expect (exact.threshold, cutoff.threshold) == (:nobody, :nobody)
+    }
   }
 }
 

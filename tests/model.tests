@@ -39,7 +39,8 @@ pub fn rule_for_later(later: Record, records: [Record], scheme: Scheme) -> Int? 
   none
 }
 
-// A later record passes a relative test by doing at least as well as some peer that got in.
+// A later record passes a relative test by doing at least as well as some peer that got in, once
+// that peer's value is rounded.
 fn passes_later(later: Record, batch: Batch, condition: Condition) -> Bool fails Flaw {
   if not later.values.has(condition.measure) { fail :no_measure(condition.measure) }
   :relative(selection, grouping) = condition.criterion else return passes(later, batch, condition)
@@ -55,7 +56,8 @@ fn passes_later(later: Record, batch: Batch, condition: Condition) -> Bool fails
 
   peers = peers_of(later, batch, condition, grouping)
   can_compare(peers, grouping) and peers.values.any(peer => {
-    is_as_good = if selection.end is :top { value >= peer } else { value <= peer }
+    bar = round_number(peer, peers.values, selection)
+    is_as_good = if selection.end is :top { value >= bar } else { value <= bar }
     is_as_good and is_selected(peer, peers.values, selection)
   })
 }
@@ -105,7 +107,10 @@ fn cutoff_for(
   line: List<Int> = if can_compare(peers, grouping) { line_up(peers.values, selection) } else { [] }
   threshold: Threshold = match line.filter(value => is_selected(value, line, selection)).last() {
     none => :nobody
-    some(last) => if selection.end is :top { :at_least(last) } else { :at_most(last) }
+    some(last) => {
+      number = round_number(last, line, selection)
+      if selection.end is :top { :at_least(number) } else { :at_most(number) }
+    }
   }
 
   Cutoff {
@@ -115,6 +120,18 @@ fn cutoff_for(
     peer_count: peers.values.size,
     places: List.filled_by(line.size, at => at).count(at => is_inside(at, line, selection)),
   }
+}
+
+// Counts away from first place until it reaches a multiple of the step. It gives up if it meets
+// another peer, or runs out of numbers.
+fn round_number(value: Int, peers: [Int], selection: Selection) -> Int {
+  var number = value
+  while number % selection.step != 0 {
+    number = number.checked_add(if selection.end is :top { -1 } else { 1 }) else return value
+    if peers.has(number) { return value }
+  }
+
+  number
 }
 
 // Fails as `classify` should, if it should.
