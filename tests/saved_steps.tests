@@ -1,0 +1,95 @@
+// A step is part of its condition, and is saved with it.
+import json
+import peerrank { Classification, Grouping, Record, Scheme, Step, classify, top }
+import ./helpers { full_year, one_rule, rep, reps }
+
+data Saved is json.Json { scheme: Scheme, found: Classification }
+
+const threes = Grouping { by: ["region"], min_size: 3 }
+
+fn star(step: Step) -> Scheme {
+  one_rule([top("sales", :rank(1), threes, :include, step: step)])
+}
+
+fn stepless_star() -> Scheme { one_rule([top("sales", :rank(1), threes, :include)]) }
+fn chain() -> List<Record> { reps("North", [940, 420, 110]) + [rep("Isles", 1270)] }
+
+fn save(scheme: Scheme) -> Text {
+  json.encode(Saved { scheme, found: classify(chain(), scheme) })
+}
+
+test "loaded cutoffs are the round ones, and give the same answers" {
+  loaded = json.decode<Saved>(save(star(100)))
+  cutoffs = loaded.found.cutoffs
+  expect loaded == Saved { scheme: star(100), found: classify(chain(), star(100)) }
+  expect cutoffs.listed.map((_, cutoff) => cutoff.threshold) == [:at_least(900), :at_least(1200)]
+
+  later = reps("North", [900, 899]) + reps("Isles", [1200, 1199]) + reps("East", [1200, 1199])
+  expect later.map(record => loaded.scheme.assign(record, cutoffs).category).join("") == "A-A-A-"
+}
+
+test "the exact values aren't saved beside the round ones" {
+  expect not save(star(100)).contains(each("940", "1270"))
+}
+
+test "cutoffs that were made with another step are refused" {
+  (maker, user) =
+    each((star(100), star(50)), (star(100), stepless_star()), (stepless_star(), star(100)))
+
+  cutoffs = json.decode<Saved>(save(maker)).found.cutoffs
+  expect user.assign(rep("North", 940), cutoffs) fails :other_rules
+}
+
+test "a step of 1 is the same as none" {
+  expect save(star(1)) == save(stepless_star())
+
+  cutoffs = json.decode<Saved>(save(stepless_star())).found.cutoffs
+  expect star(1).assign(rep("North", 940), cutoffs).category == "A"
+}
+
+test "a step below 1 fails to load" {
+  edited = `"step":` + each("0", "-100")
+  expect json.decode<Scheme>(
+    json.encode(star(100)).replace(`"step":100`, edited)
+  ) fails json.Error { .. }
+
+  found = json.encode(classify(chain(), star(100)))
+  expect json.decode<Classification>(found.replace(`"step":100`, edited)) fails json.Error { .. }
+}
+
+// Users keep these for months, so renaming the field would silently drop their steps.
+test "a step keeps its JSON" {
+  text = `{"rules":[{"category":"A","conditions":[{"measure":"sales","criterion":{"relative":[`
+    + `{"end":"top","quota":{"rank":1},"ties":"include","step":100},`
+    + `{"by":["region"],"min_size":3,"within":[],"if_still_too_small":"refuse"}]}}]}],`
+    + `"otherwise":"-"}`
+  expect json.encode(star(100)) == text
+  expect json.decode<Scheme>(text) == star(100)
+}
+
+// The package wrote this before a condition could have a step.
+const earlier_condition = `{"measure":"sales","criterion":{"relative":[`
+  + `{"end":"top","quota":{"rank":1},"ties":"include",`
+  + `"eligibility":[{"measure":"months","threshold":{"at_least":12}}],"only_remaining":true},`
+  + `{"by":["region"],"min_size":0,"within":[],"if_still_too_small":"refuse"}]}}`
+
+const saved_earlier = `{"scheme":{"rules":[{"category":"A","conditions":[`
+  + earlier_condition
+  + `]}],"otherwise":"-"},`
+  + `"found":{"assignments":[{"category":"A","rule":0},{"category":"-"}],"cutoffs":{`
+  + `"listed":[[{"rule":0,"condition":0,"group":["North"]},{"threshold":{"at_least":940},`
+  + `"compared_with":["North"],"is_too_small":false,"peer_count":2,"places":1}]],`
+  + `"origins":[[{"condition":`
+  + earlier_condition
+  + `,"wider":[]}]]}}}`
+
+test "what was saved before steps loads as having none, and is still written the same way" {
+  first = top("sales", :rank(1), Grouping { by: ["region"] }, :include, full_year, true)
+  records = reps("North", [940, 420])
+  fresh = Saved { scheme: one_rule([first]), found: classify(records, one_rule([first])) }
+  loaded = json.decode<Saved>(saved_earlier)
+  expect loaded == fresh
+  expect records.map(record => loaded.scheme.assign(record, loaded.found.cutoffs))
+    == loaded.found.assignments
+  expect json.encode(fresh) == saved_earlier
+}
