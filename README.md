@@ -147,6 +147,46 @@ keep their own cutoffs. Without a `min_size`, no group borrows.
 - `if_still_too_small` covers a group whose widest comparison is too small as well. It's `:refuse`
   (the default), `:admit_nobody` or `:compare_anyway`.
 
+## Round numbers
+`top` and `bottom` take a **`step`**, a whole number of 1 or more in the measure's units. Each of that
+condition's cutoffs, borrowed ones included, is rounded to a multiple of it: a floor down and a ceiling
+up, so a floor of -130 becomes -200 with a step of 100. The round number is what's listed, looked up
+and saved, and later records are judged by it. No classified record's category changes.
+
+```stet
+import local/peerrank { Grouping, Record, Rule, Scheme, classify, top }
+
+fn rep(region: Str, sales: Int) -> Record {
+  Record {}.with_label("region", region).with_value("sales", sales)
+}
+
+fn main() {
+  north = [52_940, 48_317, 41_200].map(sales => rep("North", sales))
+  south = [52_940, 48_317, 48_100].map(sales => rep("South", sales))
+  top_two = top("sales", :rank(2), Grouping { by: ["region"] }, ties: :include, step: 1000)
+  scheme = Scheme { rules: [Rule { category: "gold", conditions: [top_two] }], otherwise: "keep" }
+
+  found = classify(north + south, scheme)
+  Console.print(found.assignments.map(assignment => assignment.category).join(" "))
+  for key, cutoff in found.cutoffs.listed { Console.print("{key.group[0]}: {cutoff.threshold}") }
+  Console.print(scheme.assign(rep("North", 48_000), found.cutoffs).category)
+}
+```
+```text
+gold gold keep gold gold keep
+North: at least 48000
+South: at least 48317
+gold
+```
+
+**A cutoff stays exact if the round number would admit a peer that has no place,** as South's does.
+"At least 48,000" would promise gold to the rep on 48,100. Any peer in the group that was ranked
+counts, so the larger the step and the group, the fewer cutoffs are rounded. An exact cutoff is some
+peer's own value, so check for those before you publish.
+
+A number also stays if its multiple isn't an Int. Ordinary floors, ceilings and eligibility tests are
+never rounded.
+
 ## Results
 `assignments` has each record's `category`, and the index of the `rule` that gave it.
 
@@ -155,7 +195,7 @@ indexes, and `grouping.group_of(record)` gives the third.
 
 | A cutoff's field | Meaning |
 |-|-|
-| `threshold` | `:at_least(n)` or `:at_most(n)`, where n is the last value that got in, or `:nobody` |
+| `threshold` | `:at_least(n)` or `:at_most(n)`, where n is the last value that got in, rounded if there's a step, or `:nobody` |
 | `compared_with` | The labels of the group that was ranked. They're fewer if it was borrowed, and `[]` for everyone |
 | `peer_count` | How many peers that group has |
 | `places` | How many of them the quota took before ties were settled. It's 0 if `:admit_nobody` applied |
@@ -177,14 +217,14 @@ but `cutoffs.get(key)` returns any group's cutoff, or none if it has none.
 
 The cutoffs remember the conditions that made them. Unless the scheme has just those conditions, in
 the same rules and order, `assign` refuses every record with `:other_rules`, and you have to classify
-again. Floors, ceilings, `eligibility` and `only_remaining` count too. Conditions are compared as
-written, so 1 of 2 isn't `percent(50)`, and the order of the eligibility tests matters. The
-categories' names and `otherwise` may differ.
+again. Floors, ceilings, `eligibility`, `only_remaining` and `step` count too. Conditions are compared
+as written, so 1 of 2 isn't `percent(50)`, and the order of the eligibility tests matters. A step of 1
+is the same as none. The categories' names and `otherwise` may differ.
 
 ## Saving and loading
 A `Scheme`, a `Classification` and its `Cutoffs` can each be written as JSON. What's read back gives
-the same assignments and refusals. One that was saved before `eligibility` and `only_remaining`
-existed loads as declaring neither.
+the same assignments and refusals. One that was saved before `eligibility`, `only_remaining` or
+`step` existed loads as not declaring them.
 
 ```stet
 import json
@@ -211,7 +251,7 @@ fn main() {
 star
 ```
 
-`json.decode` fails on a fraction, a rank or a size that's out of range. It can't tell that a
+`json.decode` fails on a fraction, a rank, a size or a step that's out of range. It can't tell that a
 threshold was edited to another number, so keep the text where only you can change it.
 
 ## What's proved
@@ -264,5 +304,5 @@ and later records with a slow model, in case a claim says the wrong thing. test/
 page's examples in another project, and test/large.stet times twenty rules that each rank the
 remaining of 300,000 records.
 
-**Checked at run time:** a fraction outside 0 to 1, or a rank or size outside 0 to 2^56, panics
-where your code builds it.
+**Checked at run time:** a fraction outside 0 to 1, a rank or size outside 0 to 2^56, or a step below
+1 panics where your code builds it.

@@ -1,5 +1,5 @@
 // Twenty rules each rank the remaining of 300,000 records, which has to take seconds and not
-// minutes.
+// minutes. Every other rule has a step, which rounds some cutoffs and mustn't change any tier.
 import peerrank { Grouping, Limit, Record, Rule, Scheme, classify, top }
 
 const regions = 100
@@ -19,8 +19,11 @@ fn main() {
   records = List.filled_by(regions * per_region, index => rep(index))
   by_region = Grouping { by: ["region"], min_size: 3 }
   full_year = [Limit.at_least("months", 12)]
-  next = top("sales", :rank(places), by_region, :include, full_year, only_remaining: true)
-  rules = List.filled_by(rule_count, index => Rule { category: "tier {index}", conditions: [next] })
+  rules = List.filled_by(rule_count, index => {
+    step = if index % 2 == 0 { 1 } else { 3 }
+    next = top("sales", :rank(places), by_region, :include, full_year, true, step)
+    Rule { category: "tier {index}", conditions: [next] }
+  })
 
   start = Clock.monotonic()
   found = classify(records, Scheme { rules, otherwise: "keep" })
