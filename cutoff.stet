@@ -4,7 +4,7 @@ import ./eligibility { Limit }
 import ./peers { Group, Grouping, Member, Pools, are_pooled, values_in }
 import ./quota { Quota, count_places, fills }
 import ./ranking { End, Ties, ends_at_a_peer, has_place, is_ranked, rank, threshold_for }
-import ./step { Step, round_among }
+import ./step { Step, published, round_among }
 import ./threshold { Threshold }
 
 // Who counts as a peer for a relative test, which of those peers it takes, and how round its
@@ -271,7 +271,7 @@ pub spec fn is_cutoff_for(
 }
 
 // The cutoff has the places that its quota asks for, admits just the values that have one, and
-// names the last of them.
+// names the last of them, rounded to its step.
 pub spec fn is_cutoff_among(
   cutoff: Cutoff,
   values: [Int],
@@ -292,7 +292,10 @@ pub spec fn is_cutoff_among(
   cutoff.peer_count == values.size
     and cutoff.is_too_small == (values.size < grouping.min_size)
     and has_right_places
-    and ends_at_a_peer(cutoff.threshold, values, selection.end)
+    and (any exact: Threshold {
+      ends_at_a_peer(exact, values, selection.end)
+        and cutoff.threshold == published(exact, values, selection.step)
+    })
     and every value: Int {
       if values.has(value) {
         cutoff.threshold.admits(value)

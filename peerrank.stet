@@ -58,7 +58,7 @@ pub fn classify(records: [Record], scheme: Scheme) -> Classification fails BadRe
   }
 
   // Each cutoff comes from the right peers, fills its quota, settles ties as declared and names the
-  // last value that got in.
+  // last value that got in, rounded to its step.
   claim if succeeds {
     every key, found in result.cutoffs.listed { is_right(key, found, records, scheme) }
   }

@@ -7,6 +7,8 @@ pub type Step = Int where it >= 1
 // Rounds the threshold, unless that would let in a peer that it keeps out. The published number has
 // to reproduce the assignments, and a step mustn't change those.
 pub fn round_among(exact: Threshold, peers: [Int], step: Step) -> Threshold {
+  claim result == published(exact, peers, step)
+
   rounded = round_outward(exact, step)
   if rounded == exact { return exact }
   if peers.any(peer => rounded.admits(peer) and not exact.admits(peer)) { exact } else { rounded }
@@ -18,5 +20,45 @@ fn round_outward(threshold: Threshold, step: Step) -> Threshold {
     :at_least(floor) => :at_least(floor.checked_sub(floor.floor_mod(step)) else floor)
     :at_most(ceiling) => :at_most(ceiling.checked_sub(ceiling.floor_mod(-step)) else ceiling)
     :nobody => :nobody
+  }
+}
+
+// The number is the next multiple outward, unless that isn't an Int or a peer lies in the way.
+pub spec fn published(exact: Threshold, peers: [Int], step: Step) -> Threshold {
+  opaque
+
+  claim every value: Int {
+    if peers.has(value) { result.admits(value) == exact.admits(value) }
+  }
+
+  claim is_within_a_step(result, exact, step)
+
+  match exact {
+    :at_least(floor) => {
+      round = multiple_below(floor, step)
+      stays = round < Int.min_value() or any peer in peers { round <= peer < floor }
+      if stays { exact } else { :at_least(round) }
+    }
+    :at_most(ceiling) => {
+      round = -multiple_below(-ceiling, step)
+      stays = round > Int.max_value() or any peer in peers { ceiling < peer <= round }
+      if stays { exact } else { :at_most(round) }
+    }
+    :nobody => :nobody
+  }
+}
+
+spec fn multiple_below(number: Int, step: Step) -> Int {
+  claim result % step == 0 and number - step < result <= number
+
+  number - number.floor_mod(step)
+}
+
+// The rounded threshold is no stricter, and has moved by less than one step.
+pub spec fn is_within_a_step(rounded: Threshold, exact: Threshold, step: Int) -> Bool {
+  match exact {
+    :at_least(floor) => rounded is :at_least(number) and floor - step < number <= floor
+    :at_most(ceiling) => rounded is :at_most(number) and ceiling <= number < ceiling + step
+    :nobody => rounded is :nobody
   }
 }
