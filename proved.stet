@@ -1,6 +1,6 @@
 // Laws that span several calls or records. This file is only here for its proofs.
 import json
-import ./cutoff { CutoffKey }
+import ./cutoff { Cutoff, CutoffKey, Selection }
 import ./eligibility { Limit, is_eligible }
 import ./peerrank { Classification, at_least, at_most, classify }
 import ./peers { Group, Grouping, is_in, is_under }
@@ -8,12 +8,14 @@ import ./proofs/order {
   assign_agrees, assignments_agree, padded_lookups_agree, reordered_lookups_agree,
   reordering_is_valid, reports_agree,
 }
+import ./proofs/steps { steps_keep_lookups, steps_keep_taken, steps_keep_validity }
 import ./proofs/unique { widest_is_under }
 import ./proofs/zeros { zero_gets_in }
 import ./record { Record, known_value }
 import ./report { Cutoffs, cutoffs_take_as_peers_do, is_right_for }
-import ./scheme { Assignment, Condition, Scheme, follows_from, passes }
+import ./scheme { Assignment, Condition, Rule, Scheme, follows_from, passes }
 import ./standing { is_peer, is_taken, peers_of, values_under }
+import ./step { Step, is_within_a_step }
 import ./validity { is_valid, lacks_peers, widest_count }
 
 // Given the reported cutoffs, `assign` accepts every classified record and agrees with `classify`.
@@ -238,6 +240,102 @@ pub proof fn bottom_shares_take_zeros(records: [Record], scheme: Scheme, key: Cu
   if classify(records, scheme) returns found and found.cutoffs.get(key) is some(cutoff) {
     zero_gets_in(key, cutoff, records, scheme, i)
   }
+}
+
+// Declaring, changing or dropping steps changes no record's assignment, and can't get the records
+// refused.
+pub proof fn steps_change_no_category(records: [Record], scheme: Scheme, stepped: Scheme, i: Size) {
+  require i < records.size
+  require differ_only_in_steps(scheme.rules, stepped.rules), scheme.otherwise == stepped.otherwise
+  claim if classify(records, scheme) returns found {
+    classify(records, stepped) returns again and found.assignments[i] == again.assignments[i]
+  }
+
+  if is_valid(records, scheme.rules) { steps_keep_validity(records, scheme.rules, stepped.rules) }
+
+  if classify(records, scheme) returns found and classify(records, stepped) returns again {
+    // If either scheme gave the record an earlier rule, they'd disagree on whether it's taken by
+    // then.
+    first = min(
+      found.assignments[i].rule else scheme.rules.size,
+      again.assignments[i].rule else scheme.rules.size,
+    )
+
+    if first < scheme.rules.size {
+      steps_keep_taken(records, scheme.rules, stepped.rules, first + 1)
+      taken_means_assigned(records, scheme, i, first + 1)
+      taken_means_assigned(records, stepped, i, first + 1)
+    }
+  }
+}
+
+// Take any cutoff, listed or borrowed, of a condition with no step. Declaring steps changes only
+// its number, never makes it stricter, and moves it by less than that condition's step.
+pub proof fn steps_only_tidy_numbers(
+  records: [Record],
+  scheme: Scheme,
+  stepped: Scheme,
+  key: CutoffKey,
+) {
+  require differ_only_in_steps(scheme.rules, stepped.rules)
+  claim if classify(records, scheme) returns found and classify(records, stepped) returns again {
+    match found.cutoffs.get(key) {
+      none => again.cutoffs.get(key) is none
+      some(cutoff) => again.cutoffs.get(key) is some(rounded)
+        and is_tidied(
+          rounded,
+          cutoff,
+          stepped.rules[key.rule].conditions[key.condition],
+          scheme.rules[key.rule].conditions[key.condition],
+        )
+    }
+  }
+
+  if classify(records, scheme) returns found and classify(records, stepped) returns again {
+    steps_keep_lookups(
+      key,
+      found.cutoffs.get(key),
+      again.cutoffs.get(key),
+      records,
+      scheme,
+      stepped,
+    )
+  }
+}
+
+pub spec fn is_tidied(
+  rounded: Cutoff,
+  cutoff: Cutoff,
+  stepped: Condition,
+  condition: Condition,
+) -> Bool {
+  rounded == Cutoff { ..cutoff, threshold: rounded.threshold }
+    and if step_of(condition) == 1 {
+      is_within_a_step(rounded.threshold, cutoff.threshold, step_of(stepped))
+    }
+}
+
+pub spec fn differ_only_in_steps(a: [Rule], b: [Rule]) -> Bool {
+  a.size == b.size and every rule_index, rule in a {
+    other = b[rule_index]
+    rule.category == other.category
+      and rule.conditions.size == other.conditions.size
+      and every index, condition in rule.conditions {
+        differ_only_in_step(condition, other.conditions[index])
+      }
+  }
+}
+
+pub spec fn differ_only_in_step(a: Condition, b: Condition) -> Bool {
+  :relative(selection, grouping) = a.criterion else return a == b
+  a.measure == b.measure
+    and b.criterion is :relative(other, among)
+    and among == grouping
+    and other == Selection { ..selection, step: other.step }
+}
+
+pub spec fn step_of(condition: Condition) -> Step {
+  if condition.criterion is :relative(selection, _) { selection.step } else { 1 }
 }
 
 // Reordering the records changes nobody's category and no cutoff, and can't get them refused.

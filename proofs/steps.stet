@@ -1,0 +1,196 @@
+// Shows that schemes which differ only in their steps have the same peers, rule by rule, since a
+// cutoff admits the same peers whatever it's rounded to.
+import /cutoff { Cutoff, CutoffKey, Selection, is_cutoff_among }
+import /peers { Group, Grouping, is_in, is_under }
+import /proved { differ_only_in_step, differ_only_in_steps, is_tidied }
+import /ranking { ends_at_a_peer }
+import /record { Record, known_value }
+import /report { is_classified, is_right_lookup, may_borrow }
+import /scheme { Condition, Rule, Scheme }
+import /standing { is_cutoff_from, is_peer, is_taken, peers_of, qualifies, values_under }
+import /step { is_within_a_step, published }
+import /threshold { Threshold }
+import /validity { applies, are_readable, is_valid }
+import ./unique { peers_can_count, right_cutoffs_agree }
+
+pub proof fn steps_keep_validity(records: [Record], a: [Rule], b: [Rule]) {
+  require differ_only_in_steps(a, b), is_valid(records, a)
+  claim is_valid(records, b)
+
+  prove every rule_index, rule in b {
+    every index, condition in rule.conditions { applies(condition, records, b, rule_index) }
+  } by {
+    prove applies(a[rule_index].conditions[index], records, a, rule_index)
+    steps_keep_taken(records, a, b, rule_index)
+    steps_keep_peers(a[rule_index].conditions[index], condition, records, a, b, rule_index)
+    prove are_readable(condition, records, b, rule_index)
+  }
+}
+
+pub proof fn steps_keep_lookups(
+  key: CutoffKey,
+  found: Cutoff?,
+  again: Cutoff?,
+  records: [Record],
+  a: Scheme,
+  b: Scheme,
+) {
+  require differ_only_in_steps(a.rules, b.rules), is_valid(records, b.rules)
+  require is_right_lookup(key, found, records, a), is_right_lookup(key, again, records, b)
+  claim (found is none) == (again is none)
+  claim if found is some(cutoff) and again is some(rounded) {
+    is_tidied(
+      rounded,
+      cutoff,
+      b.rules[key.rule].conditions[key.condition],
+      a.rules[key.rule].conditions[key.condition],
+    )
+  }
+
+  if a.rules.get(key.rule) is some(rule) and rule.conditions.get(key.condition) is some(condition) {
+    stepped = b.rules[key.rule].conditions[key.condition]
+    peers = peers_of(stepped, records, b.rules, key.rule)
+    prove differ_only_in_step(condition, stepped)
+    steps_keep_taken(records, a.rules, b.rules, key.rule)
+    steps_keep_peers(condition, stepped, records, a.rules, b.rules, key.rule)
+    prove is_classified(key, records, a) == is_classified(key, records, b)
+    prove may_borrow(key, records, a) == may_borrow(key, records, b)
+    if found is some(cutoff) and again is some(rounded) {
+      prove applies(stepped, records, b.rules, key.rule)
+      peers_can_count(stepped, records, b.rules, key.rule)
+      cutoff_takes_step(cutoff, key.group, peers, condition, stepped)
+      prove every other: Cutoff {
+        if is_cutoff_from(other, key.group, peers, stepped) { other == rounded }
+      } by {
+        right_cutoffs_agree(other, rounded, key.group, peers, peers, stepped)
+      }
+    }
+  }
+}
+
+// A record that reaches a rule is a peer for each condition that it could pass, so no step lets it
+// in.
+pub proof fn steps_keep_taken(records: [Record], a: [Rule], b: [Rule], count: Size) {
+  require differ_only_in_steps(a, b)
+  claim take_alike(records, a, b, count)
+
+  if 0 < count <= a.size {
+    last = count - 1
+    steps_keep_taken(records, a, b, last)
+    prove every record in records {
+      is_taken(record, records, a, count) == is_taken(record, records, b, count)
+    } by {
+      if not is_taken(record, records, a, last) {
+        prove every index, condition in a[last].conditions {
+          stepped = b[last].conditions[index]
+          qualifies(record, condition, peers_of(condition, records, a, last))
+            == qualifies(record, stepped, peers_of(stepped, records, b, last))
+        } by {
+          other = b[last].conditions[index]
+          peers = peers_of(condition, records, a, last)
+          steps_keep_peers(condition, other, records, a, b, last)
+          prove if is_peer(record, condition, false) { peers.has(record) }
+          qualifier_takes_step(record, peers, condition, other)
+          qualifier_takes_step(record, peers, other, condition)
+        }
+      }
+    }
+  }
+}
+
+spec fn take_alike(records: [Record], a: [Rule], b: [Rule], count: Int) -> Bool {
+  every record in records {
+    is_taken(record, records, a, count) == is_taken(record, records, b, count)
+  }
+}
+
+proof fn steps_keep_peers(
+  condition: Condition,
+  stepped: Condition,
+  records: [Record],
+  a: [Rule],
+  b: [Rule],
+  rule_index: Int,
+) {
+  require differ_only_in_step(condition, stepped), take_alike(records, a, b, rule_index)
+  claim identical(
+    peers_of(condition, records, a, rule_index),
+    peers_of(stepped, records, b, rule_index),
+  )
+
+  filter_same(
+    records,
+    record => is_peer(record, condition, is_taken(record, records, a, rule_index)),
+    record => is_peer(record, stepped, is_taken(record, records, b, rule_index)),
+  )
+}
+
+proof fn qualifier_takes_step(
+  record: Record,
+  peers: [Record],
+  condition: Condition,
+  stepped: Condition,
+) {
+  require differ_only_in_step(condition, stepped)
+  require if is_peer(record, condition, false) { peers.has(record) }
+  claim if qualifies(record, condition, peers) { qualifies(record, stepped, peers) }
+
+  if condition.criterion is :relative(_, grouping)
+      and is_peer(record, condition, false)
+      and known_value(record, condition.measure) is some(value) {
+    prove every group: Group {
+      every cutoff: Cutoff {
+        if is_in(record, group, grouping)
+            and is_cutoff_from(cutoff, group, peers, condition)
+            and cutoff.threshold.admits(value) {
+          qualifies(record, stepped, peers)
+        }
+      }
+    } by {
+      prove is_under(record, cutoff.compared_with, grouping)
+      prove values_under(cutoff.compared_with, peers, condition.measure, grouping).has(value)
+      cutoff_takes_step(cutoff, group, peers, condition, stepped)
+    }
+  }
+}
+
+proof fn cutoff_takes_step(
+  cutoff: Cutoff,
+  group: [Text],
+  peers: [Record],
+  condition: Condition,
+  stepped: Condition,
+) {
+  require differ_only_in_step(condition, stepped), is_cutoff_from(cutoff, group, peers, condition)
+  claim condition.criterion is :relative(_, grouping) and any rounded: Cutoff {
+    is_cutoff_from(rounded, group, peers, stepped)
+      and is_tidied(rounded, cutoff, stepped, condition)
+      and admit_alike(
+        rounded.threshold,
+        cutoff.threshold,
+        values_under(cutoff.compared_with, peers, condition.measure, grouping),
+      )
+  }
+
+  if condition.criterion is :relative(selection, grouping)
+      and stepped.criterion is :relative(other, _) {
+    values = values_under(cutoff.compared_with, peers, condition.measure, grouping)
+    prove is_cutoff_among(cutoff, values, selection, grouping)
+    prove every exact: Threshold {
+      if ends_at_a_peer(exact, values, selection.end)
+          and cutoff.threshold == published(exact, values, selection.step) {
+        rounded = Cutoff { ..cutoff, threshold: published(exact, values, other.step) }
+        is_cutoff_among(rounded, values, other, grouping)
+          and is_cutoff_from(rounded, group, peers, stepped)
+          and is_tidied(rounded, cutoff, stepped, condition)
+          and admit_alike(rounded.threshold, cutoff.threshold, values)
+      }
+    }
+  }
+}
+
+spec fn admit_alike(a: Threshold, b: Threshold, values: [Int]) -> Bool {
+  every value: Int {
+    if values.has(value) { a.admits(value) == b.admits(value) }
+  }
+}
