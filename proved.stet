@@ -264,6 +264,8 @@ pub proof fn steps_change_no_category(records: [Record], scheme: Scheme, stepped
     if first < scheme.rules.size {
       steps_keep_taken(records, scheme.rules, stepped.rules, first + 1)
       taken_means_assigned(records, scheme, i, first + 1)
+
+      // The same goes for the other scheme.
       taken_means_assigned(records, stepped, i, first + 1)
     }
   }

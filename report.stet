@@ -96,6 +96,8 @@ pub fn find_cutoffs(records: [Record], scheme: Scheme) -> Cutoffs {
   for rule_index, rule in scheme.rules {
     invariant applied <= rule_index and are_marked(taken, records, scheme.rules, applied)
     invariant is_valid_before(records, scheme.rules, rule_index)
+
+    // Each earlier rule has left what a new group needs in order to borrow.
     invariant cutoffs.origins.size == rule_index and can_lend(cutoffs, records, scheme)
 
     // The earlier rules' cutoffs are complete, so those rules can be applied already.

@@ -1,16 +1,16 @@
 // Shows that schemes which differ only in their steps have the same peers, rule by rule, since a
 // cutoff admits the same peers whatever it's rounded to.
-import /cutoff { Cutoff, CutoffKey, Selection, is_cutoff_among }
-import /peers { Group, Grouping, is_in, is_under }
+import /cutoff { Cutoff, CutoffKey, is_cutoff_among }
+import /peers { Group, is_in, is_under }
 import /proved { differ_only_in_step, differ_only_in_steps, is_tidied }
 import /ranking { ends_at_a_peer }
 import /record { Record, known_value }
-import /report { is_classified, is_right_lookup, may_borrow }
+import /report { is_right_lookup }
 import /scheme { Condition, Rule, Scheme }
 import /standing { is_cutoff_from, is_peer, is_taken, peers_of, qualifies, values_under }
-import /step { is_within_a_step, published }
+import /step { published }
 import /threshold { Threshold }
-import /validity { applies, are_readable, is_valid }
+import /validity { applies, is_valid }
 import ./unique { peers_can_count, right_cutoffs_agree }
 
 pub proof fn steps_keep_validity(records: [Record], a: [Rule], b: [Rule]) {
@@ -23,7 +23,6 @@ pub proof fn steps_keep_validity(records: [Record], a: [Rule], b: [Rule]) {
     prove applies(a[rule_index].conditions[index], records, a, rule_index)
     steps_keep_taken(records, a, b, rule_index)
     steps_keep_peers(a[rule_index].conditions[index], condition, records, a, b, rule_index)
-    prove are_readable(condition, records, b, rule_index)
   }
 }
 
@@ -50,13 +49,9 @@ pub proof fn steps_keep_lookups(
   if a.rules.get(key.rule) is some(rule) and rule.conditions.get(key.condition) is some(condition) {
     stepped = b.rules[key.rule].conditions[key.condition]
     peers = peers_of(stepped, records, b.rules, key.rule)
-    prove differ_only_in_step(condition, stepped)
     steps_keep_taken(records, a.rules, b.rules, key.rule)
     steps_keep_peers(condition, stepped, records, a.rules, b.rules, key.rule)
-    prove is_classified(key, records, a) == is_classified(key, records, b)
-    prove may_borrow(key, records, a) == may_borrow(key, records, b)
     if found is some(cutoff) and again is some(rounded) {
-      prove applies(stepped, records, b.rules, key.rule)
       peers_can_count(stepped, records, b.rules, key.rule)
       cutoff_takes_step(cutoff, key.group, peers, condition, stepped)
       prove every other: Cutoff {
@@ -89,9 +84,10 @@ pub proof fn steps_keep_taken(records: [Record], a: [Rule], b: [Rule], count: Si
           other = b[last].conditions[index]
           peers = peers_of(condition, records, a, last)
           steps_keep_peers(condition, other, records, a, b, last)
-          prove if is_peer(record, condition, false) { peers.has(record) }
-          qualifier_takes_step(record, peers, condition, other)
           qualifier_takes_step(record, peers, other, condition)
+
+          // The same argument runs the other way.
+          qualifier_takes_step(record, peers, condition, other)
         }
       }
     }
@@ -175,7 +171,6 @@ proof fn cutoff_takes_step(
   if condition.criterion is :relative(selection, grouping)
       and stepped.criterion is :relative(other, _) {
     values = values_under(cutoff.compared_with, peers, condition.measure, grouping)
-    prove is_cutoff_among(cutoff, values, selection, grouping)
     prove every exact: Threshold {
       if ends_at_a_peer(exact, values, selection.end)
           and cutoff.threshold == published(exact, values, selection.step) {
