@@ -275,8 +275,12 @@ Whenever it returns a result:
 - Of those peers, a cutoff admits just the ones that its rank, percentile or share calls for, with a
   tie all in or all out as declared. A bottom share above 0% admits every zero among them. It admits
   none if they're too few, unless the grouping says to compare anyway.
-- A threshold's number is the last peer's value that got in. It's a floor for `top` and a ceiling
-  for `bottom`, or `:nobody` if no peer got in.
+- A threshold is a floor for `top` and a ceiling for `bottom`, or `:nobody` if no peer got in. Its
+  number is the last peer's value that got in, rounded outward to a multiple of the step. It stays
+  unrounded just when that multiple isn't an Int, or would admit another of those peers.
+- The same scheme with other steps, or none, is accepted too, and gives every record the same
+  assignment. Declaring a step changes only a cutoff's number, never makes it stricter, and moves it by
+  less than one step.
 - The same records in another order are accepted too, and get the same categories and cutoffs.
 - If every grouping has a `min_size`, and the batch is also accepted with one more record whose values
   are all unknown, every group gets the same cutoff either way, and a later record the same category.
