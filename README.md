@@ -255,51 +255,61 @@ star
 threshold was edited to another number, so keep the text where only you can change it.
 
 ## What's proved
-`classify` returns a result unless one of the failures above applies, and then it always fails. It
-reports the earliest condition that can't be applied. For that condition it names the first flawed
-record and its flaw, or else the first group that's too small and how many peers it had.
+**Failures.** `classify` fails just in the cases under Results. The failure comes from the earliest
+condition that can't be applied. It names the first flawed record and its flaw, or else the first
+group that's too small and how many peers it had.
 
-Whenever it returns a result:
-- Records with equal values in the same groups get the same category.
+**Categories,** for the records that were classified:
+- Records in the same groups get the same category if they're equal on every measure that the rules
+  name.
 - Each record gets the first rule whose floors, ceilings, eligibility tests and reported cutoffs it
   passes as plain thresholds, and `scheme.assign` gives it that same assignment.
 - A record only gets a rule if it's a peer for each of that rule's relative conditions.
-- If a record gets a rule, any record in the same groups that's eligible for each of that rule's
-  conditions, and does at least as well on it, gets that rule or an earlier one.
+- Nobody is passed over. If a record gets a rule, then any eligible record in the same groups that does
+  at least as well on each of its conditions gets that rule or an earlier one.
+- The same records in another order are accepted too, and get the same categories and cutoffs.
+
+**Cutoffs:**
 - Every relative condition lists a cutoff for every record's group, and for no other. `cutoffs.get`
   also gives one for a new group, just when the grouping has a `min_size` and wouldn't refuse that
   group as too small.
-- Each of those comes from the peers alone, in the narrowest group that has enough of them, or in the
-  widest allowed if none has. `only_remaining` leaves out just the records that the result assigns to
-  an earlier rule.
+- A cutoff comes from the peers alone, in the narrowest group that has enough of them, or in the
+  widest allowed if none has. `only_remaining` leaves out just the records that an earlier rule got.
 - Of those peers, a cutoff admits just the ones that its rank, percentile or share calls for, with a
-  tie all in or all out as declared. A bottom share above 0% admits every zero among them. It admits
-  none if they're too few, unless the grouping says to compare anyway.
-- A threshold is a floor for `top` and a ceiling for `bottom`, or `:nobody` if no peer got in. Its
-  number is the last peer's value that got in, rounded outward to a multiple of the step. It stays
-  unrounded just when that multiple isn't an Int, or would admit another of those peers.
-- The same scheme with other steps, or none, is accepted too, and gives every record the same
-  assignment. Declaring a step changes only a cutoff's number, never makes it stricter, and moves it by
-  less than one step.
-- The same records in another order are accepted too, and get the same categories and cutoffs.
-- If every grouping has a `min_size`, and the batch is also accepted with one more record whose values
-  are all unknown, every group gets the same cutoff either way, and a later record the same category.
+  tie all in or all out as declared. A bottom share above 0% admits every zero among them. If the
+  peers are too few, the cutoff admits nobody, unless the grouping says to compare anyway.
+- A threshold is a floor for `top` and a ceiling for `bottom`, or `:nobody` if no peer got in. With no
+  step, its number is the last peer's value that got in.
+- Where every grouping has a `min_size`, a new group borrows just as a small one does. Adding a record
+  whose values are all unknown changes no group's cutoff and no later record's category, as long as
+  the batch is still accepted.
 
-`scheme.assign` refuses every record with `:other_rules` just when other conditions made the cutoffs.
-Otherwise it gives a later record the first rule that it passes. It fails just when a measure, a
-label or a cutoff is missing for a condition that the record reaches, and names the first of those.
-After an unknown value or a missed eligibility test, nothing more of that condition is needed. No
-value is refused for being negative.
+**Steps:**
+- A floor is rounded down to a multiple of the step, and a ceiling up, unless that multiple isn't an
+  Int or would admit another peer of the group that was ranked. So a step doesn't guarantee a round
+  number, or that a peer's value is hidden.
+- Adding, changing or dropping a step changes no classified record's category, and can't get the batch
+  refused. A later record's category can change, since it's judged by the round number.
+- Adding a step changes only a cutoff's number, never makes it stricter, and moves it by less than one
+  step.
 
-A scheme or a classification that's written as JSON is read back as the same value, with its cutoffs
-in the same order. So all of this holds of loaded ones too.
+**Later records:**
+- `scheme.assign` refuses every record with `:other_rules` just when other conditions made the cutoffs.
+- Otherwise it gives a record the first rule that it passes. It fails just when a measure, a label or a
+  cutoff is missing for a condition that the record reaches, and names the first of those.
+- After an unknown value or a missed eligibility test, nothing more of that condition is needed. No
+  value is refused for being negative.
 
-`classify`, `assign` and `cutoffs.get` always end, and never panic, even on cutoffs that were edited
-before they were loaded. The proofs don't cover running out of memory, or how long a call takes.
+**Saving.** A scheme or a classification that's written as JSON is read back as the same value, with
+its cutoffs in the same order. So all of this holds of loaded ones too, if the text wasn't edited.
 
-`with_label` and `with_value` set the entry that they name, and change no other. `top`, `bottom`,
-`at_least`, `at_most`, `Limit.at_least`, `Limit.at_most` and `percent` build just what their arguments
-ask for.
+**No crashes.** `classify`, `assign` and `cutoffs.get` always end, and never panic, even on cutoffs that
+were edited before they were loaded. The proofs don't cover running out of memory, or how long a call
+takes.
+
+**Building records and rules.** `with_label` and `with_value` set the entry that they name, and change
+no other. `top`, `bottom`, `at_least`, `at_most`, `Limit.at_least`, `Limit.at_most` and `percent` build
+just what their arguments ask for.
 
 **Only tested:** the order in which cutoffs are listed, the wording of cutoffs and failures, that
 `percent` accepts 0 and 100, the JSON's layout, that what earlier versions saved still loads, and that
