@@ -24,4 +24,16 @@ for number in $(seq "$(grep -c '^```stet$' "$package/README.md")"); do
   block stet "$number" > src/main.stet
   stet run src/main.stet > "$work/printed"
   block text "$number" | diff - "$work/printed"
+  if grep -q 'json\.decode' src/main.stet; then loader=$number; fi
 done
+
+# Users copy the example that loads a save, so it has to refuse a misspelled name, and say where.
+misspelled='"eligibilty":[{"measure":"months","threshold":{"at_least":12}}]'
+edit='.replace(`"ties"`, `'$misspelled',"ties"`)'
+block stet "$loader" | sed "s/json\.encode([^)]*)/&$edit/" > src/main.stet
+if stet run src/main.stet > "$work/printed" 2>&1; then
+  echo "a misspelled name was loaded, and the example printed: $(cat "$work/printed")"
+  exit 1
+fi
+
+grep 'rules\[0\]\.conditions\[0\].*eligibilty' "$work/printed"
