@@ -36,6 +36,8 @@ group, though admitting those would change no category.
     alone would give that group.
 13. Declaring a step changes no classified record's category.
 14. Rounding never makes a cutoff stricter, and moves it by less than one step.
+15. Loading as README.md shows never ignores a name that it doesn't know, and accepts all that this
+    or an earlier version saved.
 
 ## Other rules
 - Percentiles aren't interpolated, so until it's rounded, a cutoff is a value that some peer has.

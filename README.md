@@ -222,9 +222,9 @@ as written, so 1 of 2 isn't `percent(50)`, and the order of the eligibility test
 is the same as none. The categories' names and `otherwise` may differ.
 
 ## Saving and loading
-A `Scheme`, a `Classification` and its `Cutoffs` can each be written as JSON. What's read back gives
-the same assignments and refusals. One that was saved before `eligibility`, `only_remaining` or
-`step` existed loads as not declaring them.
+A `Scheme`, a `Classification` and its `Cutoffs` can each be written as JSON, and loaded with
+`json.decode_strict`. What's read back gives the same assignments and refusals. One that was saved
+before `eligibility`, `only_remaining` or `step` existed loads as not declaring them.
 
 ```stet
 import json
@@ -243,7 +243,7 @@ fn main() {
   text = json.encode(Saved { scheme, found })  // Keep this in a file or a database.
 
   // Later, a store opens in a new region.
-  saved = json.decode<Saved>(text)
+  saved = json.decode_strict<Saved>(text)
   Console.print(saved.scheme.assign(store("Isles", 950), saved.found.cutoffs).category)
 }
 ```
@@ -251,8 +251,14 @@ fn main() {
 star
 ```
 
-`json.decode` fails on a fraction, a rank, a size or a step that's out of range. It can't tell that a
-threshold was edited to another number, so keep the text where only you can change it.
+`json.decode_strict` fails on any name that this version doesn't know, at any depth, and its
+`json.Error` says where. It also fails on a fraction, a rank, a size or a step that's out of range. It
+can't tell that a threshold was edited to another number, or that an eligibility test was deleted, so
+keep the text where only you can change it.
+
+**Don't load with `json.decode` or `json.try_decode`.** They skip a name that they don't know, whether
+it's misspelled or a later version saved it. An eligibility test, a step or a minimum size then
+vanishes with no complaint, and a category can go to a record that didn't earn it.
 
 ## What's proved
 **Failures.** `classify` fails just in the cases under Results. The failure comes from the earliest
@@ -313,10 +319,10 @@ just what their arguments ask for.
 
 **Only tested:** the order in which cutoffs are listed, the wording of cutoffs and failures, that
 `percent` accepts 0 and 100, the JSON's layout, that what earlier versions saved still loads, and that
-loading a number that's out of range fails. Random schemes also compare categories, cutoffs, refusals
-and later records with a slow model, in case a claim says the wrong thing. test/importer.sh runs this
-page's examples in another project, and test/large.stet times twenty rules that each rank the
-remaining of 300,000 records.
+loading an unknown name or a number that's out of range fails. Random schemes also compare categories,
+cutoffs, refusals and later records with a slow model, in case a claim says the wrong thing.
+test/importer.sh runs this page's examples in another project, and test/large.stet times twenty rules
+that each rank the remaining of 300,000 records.
 
 **Checked at run time:** a fraction outside 0 to 1, a rank or size outside 0 to 2^56, or a step below
 1 panics where your code builds it.

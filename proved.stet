@@ -35,6 +35,12 @@ pub proof fn saving_loses_nothing(scheme: Scheme, found: Classification) {
     identical(loaded, found)
   }
 
+  // The same goes for the strict reader, which is the one that README.md shows.
+  claim if json.encode(scheme) returns text { json.decode_strict<Scheme>(text) == scheme }
+  claim if json.encode(found) returns text {
+    json.decode_strict<Classification>(text) returns loaded and identical(loaded, found)
+  }
+
   maps_go_by_entries()
 }
 

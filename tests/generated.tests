@@ -321,10 +321,10 @@ test "steps change no category, and only loosen each number by less than a step"
 test "a scheme and its result are read back from JSON as they were" (seed: u64) {
   var rng = random.new(seed)
   (records, scheme) = draw_case(edit rng)
-  expect json.decode<Scheme>(json.encode(scheme)) == scheme
+  expect json.decode_strict<Scheme>(json.encode(scheme)) == scheme
 
   found = classify(records, scheme) catch _ { return }
-  loaded = json.decode<Classification>(json.encode(found))
+  loaded = json.decode_strict<Classification>(json.encode(found))
   expect loaded == found
   expect loaded.cutoffs.listed.keys() == found.cutoffs.listed.keys()
   expect records.map(record => scheme.assign(record, loaded.cutoffs)) == found.assignments

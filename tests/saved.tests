@@ -21,7 +21,7 @@ fn save(scheme: Scheme) -> Text {
 
 test "what's read back gives the same assignments, even in new groups" {
   scheme = best(:rank(1))
-  loaded = json.decode<Saved>(save(scheme))
+  loaded = json.decode_strict<Saved>(save(scheme))
   cutoffs = loaded.found.cutoffs
   expect chain().map(record => loaded.scheme.assign(record, cutoffs))
     == classify(chain(), scheme).assignments
@@ -34,10 +34,10 @@ test "what's read back gives the same assignments, even in new groups" {
 
 test "what's read back gives the same refusals" {
   west = store("UK", "West", 900)
-  loaded = json.decode<Saved>(save(best(:rank(1))))
+  loaded = json.decode_strict<Saved>(save(best(:rank(1))))
   expect best(:rank(2)).assign(west, loaded.found.cutoffs) fails :other_rules
 
-  strict = json.decode<Saved>(save(best(:rank(1), min_size: 0)))
+  strict = json.decode_strict<Saved>(save(best(:rank(1), min_size: 0)))
   expect strict.scheme.assign(west, strict.found.cutoffs) fails :no_cutoff(["UK", "West"])
 }
 
@@ -57,11 +57,12 @@ test "a fraction, a rank or a size that's out of range fails to load" {
   text = save(best(quota))
   expect text.contains(written)
   expect json.decode<Saved>(text.replace(written, edited)) fails json.Error { .. }
+  expect json.decode_strict<Saved>(text.replace(written, edited)) fails json.Error { .. }
 }
 
 // Users keep these for months, so renaming a field or a case would strand them.
 test "cutoffs that were saved earlier still load" {
-  cutoffs = json.decode<Cutoffs>(
+  cutoffs = json.decode_strict<Cutoffs>(
     `{"listed":[[{"rule":0,"condition":0,"group":["UK","North"]},{"threshold":{"at_least":900},`
       + `"compared_with":["UK","North"],"is_too_small":false,"peer_count":3,"places":1}]],`
       + `"origins":[[{"condition":{"measure":"sales","criterion":{"relative":[`
@@ -96,7 +97,7 @@ test "a scheme and a result that were saved earlier load, and are still written 
   scheme = one_rule([first, at_least("sales", 500)])
   records = stores("UK", "North", [900, 400])
   fresh = Saved { scheme, found: classify(records, scheme) }
-  loaded = json.decode<Saved>(saved_earlier)
+  loaded = json.decode_strict<Saved>(saved_earlier)
   expect loaded == fresh
   expect records.map(record => loaded.scheme.assign(record, loaded.found.cutoffs))
     == loaded.found.assignments

@@ -24,8 +24,8 @@ fn medals(eligibility: [Limit], only_remaining: Bool = true) -> Scheme {
 // Saves `user` and the result of `maker`, and joins the categories that they give once they're
 // loaded.
 fn after_loading(later: [Record], records: [Record], maker: Scheme, user: Scheme) -> Text {
-  found = json.decode<Classification>(json.encode(classify(records, maker)))
-  loaded = json.decode<Scheme>(json.encode(user))
+  found = json.decode_strict<Classification>(json.encode(classify(records, maker)))
+  loaded = json.decode_strict<Scheme>(json.encode(user))
   later.map(record => loaded.assign(record, found.cutoffs).category).join("")
 }
 
@@ -80,5 +80,5 @@ test "both declarations keep their JSON" {
     + `"otherwise":"-"}`
   scheme = one_rule([top("sales", :rank(1), threes, :include, full_year, only_remaining: true)])
   expect json.encode(scheme) == text
-  expect json.decode<Scheme>(text) == scheme
+  expect json.decode_strict<Scheme>(text) == scheme
 }

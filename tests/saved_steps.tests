@@ -19,7 +19,7 @@ fn save(scheme: Scheme) -> Text {
 }
 
 test "loaded cutoffs are the round ones, and give the same answers" {
-  loaded = json.decode<Saved>(save(star(100)))
+  loaded = json.decode_strict<Saved>(save(star(100)))
   cutoffs = loaded.found.cutoffs
   expect loaded == Saved { scheme: star(100), found: classify(chain(), star(100)) }
   expect cutoffs.listed.map((_, cutoff) => cutoff.threshold) == [:at_least(900), :at_least(1200)]
@@ -36,25 +36,26 @@ test "cutoffs that were made with another step are refused" {
   (maker, user) =
     each((star(100), star(50)), (star(100), stepless_star()), (stepless_star(), star(100)))
 
-  cutoffs = json.decode<Saved>(save(maker)).found.cutoffs
+  cutoffs = json.decode_strict<Saved>(save(maker)).found.cutoffs
   expect user.assign(rep("North", 940), cutoffs) fails :other_rules
 }
 
 test "a step of 1 is the same as none" {
   expect save(star(1)) == save(stepless_star())
 
-  cutoffs = json.decode<Saved>(save(stepless_star())).found.cutoffs
+  cutoffs = json.decode_strict<Saved>(save(stepless_star())).found.cutoffs
   expect star(1).assign(rep("North", 940), cutoffs).category == "A"
 }
 
 test "a step below 1 fails to load" {
   edited = `"step":` + each("0", "-100")
-  expect json.decode<Scheme>(
-    json.encode(star(100)).replace(`"step":100`, edited)
-  ) fails json.Error { .. }
+  scheme = json.encode(star(100)).replace(`"step":100`, edited)
+  expect json.decode<Scheme>(scheme) fails json.Error { .. }
+  expect json.decode_strict<Scheme>(scheme) fails json.Error { .. }
 
-  found = json.encode(classify(chain(), star(100)))
-  expect json.decode<Classification>(found.replace(`"step":100`, edited)) fails json.Error { .. }
+  found = json.encode(classify(chain(), star(100))).replace(`"step":100`, edited)
+  expect json.decode<Classification>(found) fails json.Error { .. }
+  expect json.decode_strict<Classification>(found) fails json.Error { .. }
 }
 
 // Users keep these for months, so renaming the field would silently drop their steps.
@@ -64,7 +65,7 @@ test "a step keeps its JSON" {
     + `{"by":["region"],"min_size":3,"within":[],"if_still_too_small":"refuse"}]}}]}],`
     + `"otherwise":"-"}`
   expect json.encode(star(100)) == text
-  expect json.decode<Scheme>(text) == star(100)
+  expect json.decode_strict<Scheme>(text) == star(100)
 }
 
 // The package wrote this before a condition could have a step.
@@ -87,7 +88,7 @@ test "what was saved before steps loads as having none, and is still written the
   first = top("sales", :rank(1), Grouping { by: ["region"] }, :include, full_year, true)
   records = reps("North", [940, 420])
   fresh = Saved { scheme: one_rule([first]), found: classify(records, one_rule([first])) }
-  loaded = json.decode<Saved>(saved_earlier)
+  loaded = json.decode_strict<Saved>(saved_earlier)
   expect loaded == fresh
   expect records.map(record => loaded.scheme.assign(record, loaded.found.cutoffs))
     == loaded.found.assignments
