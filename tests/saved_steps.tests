@@ -1,6 +1,6 @@
 // A step is part of its condition, and is saved with it.
 import json
-import peerrank { Classification, Grouping, Record, Scheme, Step, classify, top }
+import peerrank { Classification, CutoffKey, Grouping, Record, Scheme, Step, classify, top }
 import ./helpers { full_year, one_rule, rep, reps }
 
 data Saved is json.Json { scheme: Scheme, found: Classification }
@@ -93,4 +93,32 @@ test "what was saved before steps loads as having none, and is still written the
   expect records.map(record => loaded.scheme.assign(record, loaded.found.cutoffs))
     == loaded.found.assignments
   expect json.encode(fresh) == saved_earlier
+}
+
+fn coarse_pair() -> Scheme {
+  one_rule([top("sales", :rank(2), Grouping { by: ["region"], min_size: 2 }, :include, step: 1000)])
+}
+
+test "a borrowed floor isn't rounded to zero, fresh or loaded" {
+  fresh = classify(reps("North", [870, 420]), coarse_pair())
+  cutoffs = each(fresh, json.decode_strict<Classification>(json.encode(fresh))).cutoffs
+  east = cutoffs.get(CutoffKey { rule: 0, condition: 0, group: ["East"] }) else panic("it borrows")
+  expect "{east}" == "at least 420, for 2 places among 2 peers in all"
+  expect coarse_pair().assign(rep("East", 0), cutoffs).category == "-"
+}
+
+// The package wrote this for 870 and 420, when a floor could be rounded to zero.
+const saved_with_zero = `{"assignments":[{"category":"A","rule":0},{"category":"A","rule":0}],`
+  + `"cutoffs":{"listed":[[{"rule":0,"condition":0,"group":["North"]},{"threshold":{"at_least":0},`
+  + `"compared_with":["North"],"is_too_small":false,"peer_count":2,"places":2}]],`
+  + `"origins":[[{"condition":{"measure":"sales","criterion":{"relative":[`
+  + `{"end":"top","quota":{"rank":2},"ties":"include","step":1000},`
+  + `{"by":["region"],"min_size":2,"within":[],"if_still_too_small":"refuse"}]}},`
+  + `"wider":[[[],{"threshold":{"at_least":0},`
+  + `"compared_with":[],"is_too_small":false,"peer_count":2,"places":2}]]}]]}}`
+
+test "a floor that was saved as zero keeps its number" {
+  loaded = json.decode_strict<Classification>(saved_with_zero)
+  expect coarse_pair().assign(rep(each("North", "East"), 0), loaded.cutoffs).category == "A"
+  expect json.encode(loaded) == saved_with_zero
 }

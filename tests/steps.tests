@@ -107,6 +107,30 @@ test "each condition has its own step" {
   expect later_categories(reps("North", [900, 899, 500, 499]), records, scheme) == "GSS-"
 }
 
+test "a floor above zero isn't rounded to zero, so a later rep who sold nothing misses it" {
+  most = top("sales", :share(percent(80), :round_up), by_region, :include, step: 1000)
+  scheme = each(best(2, 1000), one_rule([most]))
+  records = reps("North", [870, 420])
+  expect categories(records, scheme) == "AA"
+  expect threshold_of([870, 420], scheme) == "at least 420"
+  expect later_categories(reps("North", [420, 419, 0]), records, scheme) == "A--"
+}
+
+test "nor is a ceiling below zero" {
+  records = reps("North", [-130, -470])
+  expect threshold_of([-130, -470], worst(2, 1000)) == "at most -130"
+  expect later_categories(reps("North", [-130, -129, 0]), records, worst(2, 1000)) == "A--"
+}
+
+test "every other number near zero is rounded, and zero stays" {
+  expect threshold_of([870, 420], best(2, 100)) == "at least 400"
+  expect threshold_of([1870, 1420], best(2, 1000)) == "at least 1000"
+  expect threshold_of([-130, -470], worst(2, 100)) == "at most -100"
+  expect threshold_of([-130, -470], best(2, 1000)) == "at least -1000"
+  expect threshold_of([120], worst(1, 1000)) == "at most 1000"
+  expect threshold_of([870, 0], best(2, 1000)) == "at least 0"
+}
+
 // The rest are about a record that lies between the last value that got in and the round number.
 
 test "a cutoff that would admit a peer with no place stays exact, and reproduces the categories" {
