@@ -15,7 +15,7 @@ import ./record { Record, known_value }
 import ./report { Cutoffs, cutoffs_take_as_peers_do, is_right_for }
 import ./scheme { Assignment, Condition, Rule, Scheme, follows_from, passes }
 import ./standing { is_peer, is_taken, peers_of, values_under }
-import ./step { Step, is_within_a_step }
+import ./step { Step, agree_on_zero, is_within_a_step }
 import ./validity { is_valid, lacks_peers, widest_count }
 
 // Given the reported cutoffs, `assign` accepts every classified record and agrees with `classify`.
@@ -278,7 +278,8 @@ pub proof fn steps_change_no_category(records: [Record], scheme: Scheme, stepped
 }
 
 // Take any cutoff, listed or borrowed, of a condition with no step. Declaring steps changes only
-// its number, never makes it stricter, and moves it by less than that condition's step.
+// its number, never makes it stricter, and moves it by less than that condition's step. No
+// change of step makes a number zero, or decides whether a value of zero passes.
 pub proof fn steps_only_tidy_numbers(
   records: [Record],
   scheme: Scheme,
@@ -318,6 +319,7 @@ pub spec fn is_tidied(
   condition: Condition,
 ) -> Bool {
   rounded == Cutoff { ..cutoff, threshold: rounded.threshold }
+    and agree_on_zero(rounded.threshold, cutoff.threshold)
     and if step_of(condition) == 1 {
       is_within_a_step(rounded.threshold, cutoff.threshold, step_of(stepped))
     }

@@ -32,6 +32,7 @@ pub spec fn published(exact: Threshold, peers: [Int], step: Step) -> Threshold {
   }
 
   claim is_within_a_step(result, exact, step)
+  claim agree_on_zero(result, exact)
 
   match exact {
     :at_least(floor) => {
@@ -61,4 +62,11 @@ pub spec fn is_within_a_step(rounded: Threshold, exact: Threshold, step: Int) ->
     :at_most(ceiling) => rounded is :at_most(number) and ceiling <= number < ceiling + step
     :nobody => rounded is :nobody
   }
+}
+
+// A record that sold nothing passes both or neither, and if one's number is zero, so is the
+// other's.
+pub spec fn agree_on_zero(a: Threshold, b: Threshold) -> Bool {
+  a.admits(0) == b.admits(0)
+    and (a is :at_least(0) | :at_most(0)) == (b is :at_least(0) | :at_most(0))
 }

@@ -307,6 +307,7 @@ test "steps change no category, and only loosen each number by less than a step"
   for key, cutoff in found.cutoffs.listed {
     exact = plain.cutoffs.listed[key]
     expect Cutoff { ..cutoff, threshold: exact.threshold } == exact
+    expect is_in_by_hand(0, cutoff.threshold) == is_in_by_hand(0, exact.threshold)
 
     :relative(selection, _) =
       scheme.rules[key.rule].conditions[key.condition].criterion else panic("it has a cutoff")
