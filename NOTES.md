@@ -38,12 +38,14 @@ group, though admitting those would change no category.
 14. Rounding never makes a cutoff stricter, and moves it by less than one step.
 15. Loading as README.md shows never ignores a name that it doesn't know, and accepts all that this
     or an earlier version saved.
+16. Rounding never turns a number that isn't zero into zero.
 
 ## Other rules
 - Percentiles aren't interpolated, so until it's rounded, a cutoff is a value that some peer has.
 - A step is a whole number of 1 or more, and is 1 unless it's declared. A relative cutoff's floor is
   rounded down to a multiple of it, and its ceiling up, borrowed ones included. The number stays if
-  that multiple isn't an Int, or would admit a peer that has no place.
+  that multiple is zero or isn't an Int, or would admit a peer that has no place.
+- Loading rounds nothing, so a cutoff that an earlier version rounded to zero and saved is still zero.
 - A grouping's last resort applies even to a group that has records but no peers.
 - `classify` refuses a negative value in a share just when that record is a peer. So an earlier rule
   that takes the record only helps if the share ranks only the remaining. `Scheme.assign` applies the

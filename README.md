@@ -184,8 +184,10 @@ gold
 counts, so the larger the step and the group, the fewer cutoffs are rounded. An exact cutoff is some
 peer's own value, so check for those before you publish.
 
-A number also stays if its multiple isn't an Int. Ordinary floors, ceilings and eligibility tests are
-never rounded.
+**A number is never rounded to zero,** so with a step of 1,000, "at least 420" and "at most -130" stay
+exact. Cutoffs that an earlier version saved keep their numbers, so classify again to be rid of such a
+zero. A number also stays if its multiple isn't an Int. Ordinary floors, ceilings and eligibility tests
+are never rounded.
 
 ## Results
 `assignments` has each record's `category`, and the index of the `rule` that gave it.
@@ -291,13 +293,14 @@ group that's too small and how many peers it had.
   the batch is still accepted.
 
 **Steps:**
-- A floor is rounded down to a multiple of the step, and a ceiling up, unless that multiple isn't an
-  Int or would admit another peer of the group that was ranked. So a step doesn't guarantee a round
-  number, or that a peer's value is hidden.
+- A floor is rounded down to a multiple of the step, and a ceiling up, unless that multiple is zero,
+  isn't an Int or would admit another peer of the group that was ranked. So a step doesn't guarantee a
+  round number, or that a peer's value is hidden.
 - Adding, changing or dropping a step changes no classified record's category, and can't get the batch
   refused. A later record's category can change, since it's judged by the round number.
 - Adding a step changes only a cutoff's number, never makes it stricter, and moves it by less than one
   step.
+- A step never makes a cutoff's number zero, and never changes whether a cutoff admits a value of zero.
 
 **Later records:**
 - `scheme.assign` refuses every record with `:other_rules` just when other conditions made the cutoffs.

@@ -17,7 +17,7 @@ pub data Selection {
   eligibility: List<Limit> = [],
   // Whether the records that an earlier rule took are left out.
   only_remaining: Bool = false,
-  // Each cutoff is rounded to a multiple of this, where that admits no other peer.
+  // Each cutoff is rounded to a multiple of this, where that isn't zero and admits no other peer.
   step: Step = 1,
 }
 

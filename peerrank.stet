@@ -122,7 +122,7 @@ pub fn at_most(measure: Str, ceiling: Int) -> Condition {
 
 // The value is among the highest of its peers. Only records that pass all of `eligibility` are
 // peers, and with `only_remaining`, only those that no earlier rule took. Each cutoff is rounded
-// down to a multiple of `step`, unless that would admit a peer that has no place.
+// down to a multiple of `step`, unless that's zero or would admit a peer that has no place.
 pub fn top(
   measure: Str,
   quota: Quota,

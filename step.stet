@@ -5,12 +5,13 @@ import ./threshold { Threshold }
 pub type Step = Int where it >= 1
 
 // Rounds the threshold, unless that would let in a peer that it keeps out. The published number has
-// to reproduce the assignments, and a step mustn't change those.
+// to reproduce the assignments, and a step mustn't change those. Nor does it round to zero, which
+// would let in a later record that sold nothing.
 pub fn round_among(exact: Threshold, peers: [Int], step: Step) -> Threshold {
   claim result == published(exact, peers, step)
 
   rounded = round_outward(exact, step)
-  if rounded == exact { return exact }
+  if rounded == exact or rounded is :at_least(0) | :at_most(0) { return exact }
   if peers.any(peer => rounded.admits(peer) and not exact.admits(peer)) { exact } else { rounded }
 }
 
@@ -23,7 +24,8 @@ fn round_outward(threshold: Threshold, step: Step) -> Threshold {
   }
 }
 
-// The number is the next multiple outward, unless that isn't an Int or a peer lies in the way.
+// The number is the next multiple outward, unless that's zero or isn't an Int, or a peer lies in
+// the way.
 pub spec fn published(exact: Threshold, peers: [Int], step: Step) -> Threshold {
   opaque
 
@@ -37,12 +39,12 @@ pub spec fn published(exact: Threshold, peers: [Int], step: Step) -> Threshold {
   match exact {
     :at_least(floor) => {
       round = multiple_below(floor, step)
-      stays = round < Int.min_value() or any peer in peers { round <= peer < floor }
+      stays = round == 0 or round < Int.min_value() or any peer in peers { round <= peer < floor }
       if stays { exact } else { :at_least(round) }
     }
     :at_most(ceiling) => {
       round = -multiple_below(-ceiling, step)
-      stays = round > Int.max_value() or any peer in peers { ceiling < peer <= round }
+      stays = round == 0 or round > Int.max_value() or any peer in peers { ceiling < peer <= round }
       if stays { exact } else { :at_most(round) }
     }
     :nobody => :nobody

@@ -1,5 +1,5 @@
-test "a floor goes down and a ceiling goes up, on either side of zero" {
-  (number, down, up) = each((1230, 1200, 1300), (-130, -200, -100), (1, 0, 100), (-1, -100, 0))
+test "a floor goes down and a ceiling goes up, on either side of zero, but never to it" {
+  (number, down, up) = each((1230, 1200, 1300), (-130, -200, -100), (1, 1, 100), (-1, -100, -1))
   expect round_among(:at_least(number), [number], 100) == :at_least(down)
   expect round_among(:at_most(number), [number], 100) == :at_most(up)
 }

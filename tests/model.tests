@@ -123,12 +123,12 @@ fn cutoff_for(
 }
 
 // Counts away from first place until it reaches a multiple of the step. It gives up if it meets
-// another peer, or runs out of numbers.
+// another peer or zero, or runs out of numbers.
 fn round_number(value: Int, peers: [Int], selection: Selection) -> Int {
   var number = value
   while number % selection.step != 0 {
     number = number.checked_add(if selection.end is :top { -1 } else { 1 }) else return value
-    if peers.has(number) { return value }
+    if peers.has(number) or number == 0 { return value }
   }
 
   number
