@@ -181,13 +181,59 @@ gold
 
 **A cutoff stays exact if the round number would admit a peer that has no place,** as South's does.
 "At least 48,000" would promise gold to the rep on 48,100. Any peer in the group that was ranked
-counts, so the larger the step and the group, the fewer cutoffs are rounded. An exact cutoff is some
-peer's own value, so check for those before you publish.
+counts, so the larger the step and the group, the fewer cutoffs are rounded.
 
 **A number is never rounded to zero,** so with a step of 1,000, "at least 420" and "at most -130" stay
 exact. Cutoffs that an earlier version saved keep their numbers, so classify again to be rid of such a
 zero. A number also stays if its multiple isn't an Int. Ordinary floors, ceilings and eligibility tests
 are never rounded.
+
+### Before you publish
+An exact cutoff is some peer's own value. **A cutoff stayed exact if its number isn't a multiple of its
+step, or is zero.** With no step, they all did. Any other number is round, and is only a peer's value
+if that value happens to be a multiple.
+
+**Check a new group's cutoff when you look it up.** It isn't listed, and can be exact when every listed
+one is round. Here East borrows from everyone, where 1,210 stops 1,270 from being rounded:
+
+```stet
+import local/peerrank { Cutoff, CutoffKey, Grouping, Record, Rule, Scheme, classify, top }
+
+const step = 100
+
+fn stayed_exact(cutoff: Cutoff) -> Bool {
+  match cutoff.threshold {
+    :at_least(number) | :at_most(number) => number % step != 0 or number == 0 or step == 1
+    :nobody => false
+  }
+}
+
+fn rep(region: Str, sales: Int) -> Record {
+  Record {}.with_label("region", region).with_value("sales", sales)
+}
+
+fn main() {
+  reps = [rep("North", 1210), rep("North", 420), rep("Isles", 1270), rep("Isles", 300)]
+  best = top("sales", :rank(1), Grouping { by: ["region"], min_size: 2 }, :include, step: step)
+  scheme = Scheme { rules: [Rule { category: "star", conditions: [best] }], otherwise: "keep" }
+
+  cutoffs = classify(reps, scheme).cutoffs
+  for region in ["North", "Isles", "East"] {
+    cutoff = cutoffs.get(CutoffKey { rule: 0, condition: 0, group: [region] }) else continue
+    warning = if stayed_exact(cutoff) { ", which stayed exact" } else { "" }
+    Console.print("{region}: {cutoff.threshold}{warning}")
+  }
+}
+```
+```text
+North: at least 1200
+Isles: at least 1200
+East: at least 1270, which stayed exact
+```
+
+**The saved text of a result or its cutoffs isn't fit to publish.** It holds every cutoff that a new
+group could borrow, exact ones included, so here it holds 1270. Publish only the numbers that you've
+checked.
 
 ## Results
 `assignments` has each record's `category`, and the index of the `rule` that gave it.

@@ -32,6 +32,16 @@ test "the exact values aren't saved beside the round ones" {
   expect not save(star(100)).contains(each("940", "1270"))
 }
 
+test "a save can hold an exact number that isn't listed, as README.md warns" {
+  records = reps("North", [1210, 420]) + reps("Isles", [1270, 300])
+  first = top("sales", :rank(1), Grouping { ..threes, min_size: 2 }, :include, step: 100)
+  cutoffs = classify(records, one_rule([first])).cutoffs
+  expect cutoffs.listed.map((_, cutoff) => cutoff.threshold) == [:at_least(1200), :at_least(1200)]
+  expect cutoffs.get(CutoffKey { rule: 0, condition: 0, group: ["East"] })?.threshold
+    == :at_least(1270)
+  expect json.encode(cutoffs).contains("1270")
+}
+
 test "cutoffs that were made with another step are refused" {
   (maker, user) =
     each((star(100), star(50)), (star(100), stepless_star()), (stepless_star(), star(100)))
