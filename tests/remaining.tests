@@ -7,6 +7,7 @@ import ./helpers { categories, cutoffs_of, full_year, later_categories, rep, rep
 
 const everyone = Grouping { by: [] }
 const by_region = Grouping { by: ["region"] }
+const threes = Grouping { ..by_region, min_size: 3 }
 const top_two = top("sales", :rank(2), everyone, :include)
 const next_two = top("sales", :rank(2), everyone, :include, only_remaining: true)
 
@@ -122,4 +123,26 @@ test "a condition can rank only the remaining that are eligible" {
     "North: at least 600, for 1 place among 4 peers in all",
     "South: at least 600, for 1 place among 4 peers in all",
   ]
+}
+
+fn threes_of(silver_among: Grouping) -> Scheme {
+  gold = top("sales", :rank(3), threes, :include)
+  silver = top("sales", :rank(3), silver_among, :include, only_remaining: true)
+  scheme_of([[gold], [silver]])
+}
+
+test "a refusal says how many peers are left, and doesn't call them the group's values" {
+  (sales, count) = each(([9, 8, 7, 6, 5][..], "2 peers"), ([9, 8, 7, 6][..], "1 peer"))
+  _ = classify(reps("North", sales), threes_of(threes)) catch TooFewPeers(refusal) {
+    expect "{refusal}"
+      == `the widest comparison for ["North"] has ` + "{count} for sales, and min_size is 3"
+    return
+  }
+
+  panic("too few remain for silver")
+}
+
+test "those that are left get places if their grouping compares anyway" {
+  anyway = Grouping { ..threes, if_still_too_small: :compare_anyway }
+  expect categories(reps("North", [9, 8, 7, 6, 5]), threes_of(anyway)) == "AAABB"
 }
