@@ -164,6 +164,28 @@ test "every cutoff, and their order, agrees with the model" (seed: u64) {
   expect found.cutoffs.listed.map((key, cutoff) => (key, cutoff)) == model.cutoffs(records, scheme)
 }
 
+fn speaks_of_peers(message: Str, count: Int) -> Bool {
+  message.contains(if count == 1 { " 1 peer " } else { " {count} peers " })
+}
+
+test "every message about a group's size gives the model's count of peers, as peers" (seed: u64) {
+  var rng = random.new(seed)
+  (records, scheme) = draw_case(edit rng)
+  found = classify(records, scheme) catch refusal {
+    if refusal is TooFewPeers(small) {
+      model.check_input(records, scheme) catch TooFewPeers(expected) {
+        expect speaks_of_peers("{small}", expected.peer_count)
+      }
+    }
+
+    return
+  }
+
+  for (key, expected) in model.cutoffs(records, scheme) {
+    expect speaks_of_peers("{found.cutoffs.listed[key]}", expected.peer_count)
+  }
+}
+
 test "a later record's rule or refusal agrees with the model" (seed: u64) {
   var rng = random.new(seed)
   (records, scheme) = draw_case(edit rng)
