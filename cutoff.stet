@@ -57,12 +57,12 @@ Cutoff is Shown {
 pub data CutoffKey { rule: Size, condition: Size, group: Group }
 pub type Listing = Map<CutoffKey, Cutoff>
 
-// Even the widest comparison for `group` has too few values, and its grouping says to refuse.
+// Even the widest comparison for `group` has too few peers, and its grouping says to refuse.
 pub data TooFewPeers { measure: Text, group: Group, peer_count: Size, min_size: Size }
 
 TooFewPeers is Shown {
   fn text(self) -> Text {
-    "the widest comparison for {@group} has {@peer_count.with_noun("value", "values")} "
+    "the widest comparison for {@group} has {@peer_count.with_noun("peer", "peers")} "
       + "for {@measure}, and min_size is {@min_size}"
   }
 }

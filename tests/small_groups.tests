@@ -42,7 +42,7 @@ test "by default, a group that can't widen enough is refused" {
   }
 
   expect "{problem}"
-    == `the widest comparison for ["FR", "North"] has 2 values for sales, and min_size is 3`
+    == `the widest comparison for ["FR", "North"] has 2 peers for sales, and min_size is 3`
 }
 
 test "a group that can't widen enough may admit nobody, or compare anyway" {
