@@ -1,17 +1,7 @@
 # Notes
 
 ## Open questions about the spec
-**What should be published when the round number would admit a peer that has no place?** Take the top
-two of 52,940, 48,317 and 48,100, with a step of 1,000. The ticket on round numbers asks for "at least
-48,000", and for 48,100 to keep its category. But SPEC.md and rule 3 say that the cutoffs reproduce
-every assignment, and all three can't hold. So that cutoff isn't rounded. It stays "at least 48,317",
-which still gives away one rep's sales, and the closer the peers are, the more often that happens. Would
-you rather have a finer round number where there is one, such as 48,300, or have `classify` refuse?
-
-Any peer that was ranked stops the rounding, since a cutoff admits just the peers that have a place
-(rules 2 and 4) and depends on nothing else (rule 12). That includes one that misses a floor in the
-rule, one that an earlier rule took, and for a borrowed cutoff, one from another part of the wider
-group, though admitting those would change no category.
+None.
 
 ## Rules that must always hold
 1. Records with equal values in the same groups get the same category.
@@ -45,6 +35,9 @@ group, though admitting those would change no category.
 - A step is a whole number of 1 or more, and is 1 unless it's declared. A relative cutoff's floor is
   rounded down to a multiple of it, and its ceiling up, borrowed ones included. The number stays if
   that multiple is zero or isn't an Int, or would admit a peer that has no place.
+- Any peer that was ranked stops the rounding: even one that misses a floor in the rule, one that an
+  earlier rule took, and for a borrowed cutoff, one from another part of the wider group. No finer
+  round number is tried, and nothing is refused.
 - Loading rounds nothing, so a cutoff that an earlier version rounded to zero and saved is still zero.
 - A grouping's last resort applies even to a group that has records but no peers.
 - `classify` refuses a negative value in a share just when that record is a peer. So an earlier rule

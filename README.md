@@ -308,6 +308,19 @@ keep the text where only you can change it.
 it's misspelled or a later version saved it. An eligibility test, a step or a minimum size then
 vanishes with no complaint, and a category can go to a record that didn't earn it.
 
+## Limits
+- **Ranking only the remaining can leave a group too small,** so that it borrows or is refused. Give
+  that condition a grouping with a smaller `min_size`, or use `:compare_anyway` if only the refusal is
+  in your way.
+- **With no `min_size`, a group that had records but no peers turns every later record away,** since
+  its cutoff is `:nobody`. Declare `min_size: 1`, and it borrows instead.
+- **A step that's large beside a group's values lets its rule take later records from the rules after
+  it,** as when 1,000 turns "coach: at most 120" into "at most 1000", ahead of gold. Use a smaller step,
+  or add an ordinary floor or ceiling to that rule, which is never rounded.
+- **When one record dominates, a share can take everyone or nobody, as its rounding says:** the bottom
+  5% of 10, 20 and 970 rounded up is all three, and the top 80% of 900, 60 and 40 rounded down is none.
+  Round the other way, or use a rank or a percentile.
+
 ## What's proved
 **Failures.** `classify` fails just in the cases under Results. The failure comes from the earliest
 condition that can't be applied. It names the first flawed record and its flaw, or else the first

@@ -1,4 +1,6 @@
 # Reviews
+The owner has decided all eleven cases below. The README now covers 3, and shows a way to load that
+refuses 4 and 10. Case 9 is fixed. The rest keep their answers, which README.md and NOTES.md give.
 
 ## 2027-01-08, at 990b78f
 **No bug found.**
