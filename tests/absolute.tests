@@ -1,5 +1,5 @@
 import peerrank { BadRecord, Rule, Scheme, at_least, at_most, classify }
-import ./helpers { categories, store, stores }
+import ./helpers { categories, one_rule, store, stores }
 
 fn bands() -> Scheme {
   Scheme {
@@ -20,7 +20,7 @@ test "a record gets the first rule whose conditions it all passes" {
 
 test "an unknown value passes neither a floor nor a ceiling" {
   condition = each(at_least("sales", Int.min_value()), at_most("sales", Int.max_value()))
-  scheme = Scheme { rules: [Rule { category: "A", conditions: [condition] }], otherwise: "-" }
+  scheme = one_rule([condition])
   expect categories([store("UK", "North", none), store("UK", "North", 0)], scheme) == "-A"
 }
 

@@ -4,10 +4,9 @@ import peerrank {
   classify, percent, top,
 }
 import ./helpers {
-  categories, cutoffs_of, full_year, later_categories, one_rule, rep, reps, three_regions,
+  best_of, by_region, categories, cutoffs_of, full_year, later_categories, one_rule, only_sales,
+  rep, reps, three_regions, threes,
 }
-
-const by_region = Grouping { by: ["region"] }
 
 fn team() -> List<Record> {
   reps("North", [900, 700, 500, 300]) + [rep("North", 40, 2), rep("North", 10, none)]
@@ -77,21 +76,19 @@ test "a bottom share takes only the zeros that are peers" {
     == [`North: at most 0, for 2 places among 2 peers in ["North"]`]
 }
 
-fn star(min_size: Size) -> Scheme {
-  one_rule([top("sales", :rank(1), Grouping { ..by_region, min_size }, :include, full_year)])
-}
-
 test "only peers count toward a group's size, and a group with none borrows" {
-  expect categories(three_regions(), star(3)) == "A--A---"
-  expect cutoffs_of(0, three_regions(), star(3)) == [
+  scheme = best_of(threes, full_year)
+  expect categories(three_regions(), scheme) == "A--A---"
+  expect cutoffs_of(0, three_regions(), scheme) == [
     `North: at least 900, for 1 place among 3 peers in ["North"]`,
     "Isles: at least 950, for 1 place among 4 peers in all",
     "West: at least 950, for 1 place among 4 peers in all",
   ]
 
   later = [rep("East", 950), rep("East", 949), rep("East", 5000, 1)]
-  expect later_categories(later, three_regions(), star(3)) == "A--"
-  expect classify(three_regions(), star(5)) fails TooFewPeers {
+  expect later_categories(later, three_regions(), scheme) == "A--"
+  fives = Grouping { ..by_region, min_size: 5 }
+  expect classify(three_regions(), best_of(fives, full_year)) fails TooFewPeers {
     measure: "sales",
     group: ["North"],
     peer_count: 4,
@@ -99,7 +96,6 @@ test "only peers count toward a group's size, and a group with none borrows" {
   }
 }
 
-fn only_sales(sales: Int?) -> Record { Record {}.with_value("sales", sales) }
 fn without_months() -> Record { only_sales(none).with_label("region", "North") }
 fn without_region() -> Record { only_sales(300).with_value("months", 2) }
 

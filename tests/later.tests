@@ -1,11 +1,9 @@
 // `Scheme.assign`, on records that weren't among those classified.
-import peerrank { Grouping, Record, Rule, Scheme, at_least, bottom, classify, percent, top }
-import ./helpers { one_rule, store, stores }
-
-const by_region = Grouping { by: ["country", "region"] }
+import peerrank { Record, Rule, Scheme, at_least, bottom, classify, percent, top }
+import ./helpers { best_of, by_country_and_region, by_region, one_rule, only_sales, store, stores }
 
 fn tiers() -> Scheme {
-  best = top("sales", :rank(1), by_region, ties: :include)
+  best = top("sales", :rank(1), by_country_and_region, ties: :include)
   Scheme {
     rules: [
       Rule { category: "A", conditions: [at_least("sales", 100)] },
@@ -21,7 +19,13 @@ fn category(later: Record, scheme: Scheme) -> Text {
   scheme.assign(later, classify(records, scheme).cutoffs).category
 }
 
-fn only_sales(sales: Int?) -> Record { Record {}.with_value("sales", sales) }
+test "the cutoffs apply to a later record, if its group has them" {
+  scheme = best_of(by_region)
+  cutoffs = classify(stores("UK", "North", [10, 30]), scheme).cutoffs
+  expect scheme.assign(store("UK", "North", 30), cutoffs).category == "A"
+  expect scheme.assign(store("UK", "North", 29), cutoffs).category == "-"
+  expect scheme.assign(store("UK", "West", 99), cutoffs) fails :no_cutoff(["West"])
+}
 
 test "nothing is read for the rules after the one that's met" {
   expect category(only_sales(100), tiers()) == "A"
@@ -43,14 +47,14 @@ test "the first thing that's needed and missing is named" {
 }
 
 test "an unknown value needs no labels and no cutoff" {
-  scheme = one_rule([top("sales", :rank(1), by_region, ties: :include)])
+  scheme = best_of(by_country_and_region)
   expect category(each(only_sales(none), store("UK", "West", none)), scheme) == "-"
 }
 
 test "a negative value is accepted against a share's cutoff" {
   refunds = store("UK", "North", each(-1, Int.min_value()))
-  most = top("sales", :share(percent(75), :round_up), by_region, ties: :include)
-  tail = bottom("sales", :share(percent(25), :round_up), by_region, ties: :include)
+  most = top("sales", :share(percent(75), :round_up), by_country_and_region, ties: :include)
+  tail = bottom("sales", :share(percent(25), :round_up), by_country_and_region, ties: :include)
   expect category(refunds, one_rule([most])) == "-"
   expect category(refunds, one_rule([tail])) == "A"
 }

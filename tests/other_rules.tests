@@ -1,10 +1,9 @@
 // `Scheme.assign`, with cutoffs that were made before the scheme was edited.
 import peerrank {
-  Condition, Fraction, Grouping, Record, Rule, Scheme, at_least, bottom, classify, percent, top,
+  Condition, Fraction, Record, Rule, Scheme, at_least, bottom, classify, percent, top,
 }
-import ./helpers { store, stores }
+import ./helpers { by_region, store, uk_north }
 
-const by_region = Grouping { by: ["region"] }
 const best = top("sales", :rank(1), by_region, ties: :include)
 const worst = bottom("sales", :rank(1), by_region, ties: :include)
 
@@ -16,7 +15,7 @@ fn swapped() -> Scheme { scheme_of([close(), star([best])]) }
 
 // Applies the original scheme's cutoffs.
 fn category(later: Record, scheme: Scheme) -> Text {
-  found = classify(stores("UK", "North", [900, 400, 100]), original())
+  found = classify(uk_north(), original())
   scheme.assign(later, found.cutoffs).category
 }
 

@@ -1,9 +1,9 @@
 // Which failure `classify` reports, when there are several to choose from.
 import peerrank { BadRecord, Grouping, Record, TooFewPeers, at_least, classify, percent, top }
-import ./helpers { categories, one_rule, store, stores }
+import ./helpers { categories, one_rule, only_sales, store, stores }
 
-const pairs = Grouping { within: ["country"], by: ["region"], min_size: 2 }
-const most_sales = top("sales", :share(percent(80), :round_up), pairs, ties: :include)
+const pairs_at_home = Grouping { within: ["country"], by: ["region"], min_size: 2 }
+const most_sales = top("sales", :share(percent(80), :round_up), pairs_at_home, ties: :include)
 
 test "the earliest condition's failure is reported, and not the earliest record's" {
   records = stores("UK", "North", [5, -1])
@@ -32,12 +32,12 @@ test "a condition reports its first flawed record, before any group that's too s
 test "a record's measure is checked first, then its sign, and then its labels" {
   scheme = one_rule([most_sales])
   expect classify([Record {}], scheme) fails BadRecord { index: 0, flaw: :no_measure("sales") }
-  expect classify([Record {}.with_value("sales", -1)], scheme) fails BadRecord {
+  expect classify([only_sales(-1)], scheme) fails BadRecord {
     index: 0,
     flaw: :negative_share("sales"),
   }
 
-  expect classify([Record {}.with_value("sales", none)], scheme) fails BadRecord {
+  expect classify([only_sales(none)], scheme) fails BadRecord {
     index: 0,
     flaw: :no_label("country"),
   }

@@ -2,10 +2,7 @@ import peerrank {
   BadRecord, CutoffKey, Grouping, Rounding, Rule, Scheme, Ties, at_least, bottom, classify, percent,
   top,
 }
-import ./helpers { categories, one_rule, store, stores }
-
-const by_region = Grouping { by: ["region"] }
-const everyone = Grouping { by: [] }
+import ./helpers { by_region, categories, categories_under, everyone, one_rule, store, stores }
 
 test "each group gets its own cutoff" {
   records = stores("UK", "North", [10, 30, 20]) + stores("UK", "South", [300, 100, 200])
@@ -57,7 +54,7 @@ test "a later value between the last one in and the first one out stays out" {
   cutoffs = classify(records, scheme).cutoffs
   expect cutoffs.listed.map((_, cutoff) => cutoff.threshold) == [:at_least(30), :at_most(10)]
   later = stores("UK", "North", [9, 10, 11, 19, 21, 29, 30, 31])
-  expect later.map(record => scheme.assign(record, cutoffs).category).join("") == "BB----TT"
+  expect categories_under(cutoffs, later, scheme) == "BB----TT"
 }
 
 test "the best of a weak group doesn't get past a floor" {
@@ -113,12 +110,4 @@ test "a record that lacks a label is refused" {
     index: 0,
     flaw: :no_label("city"),
   }
-}
-
-test "the cutoffs apply to a later record, if its group has them" {
-  scheme = one_rule([top("sales", :rank(1), by_region, ties: :include)])
-  cutoffs = classify(stores("UK", "North", [10, 30]), scheme).cutoffs
-  expect scheme.assign(store("UK", "North", 30), cutoffs).category == "A"
-  expect scheme.assign(store("UK", "North", 29), cutoffs).category == "-"
-  expect scheme.assign(store("UK", "West", 99), cutoffs) fails :no_cutoff(["West"])
 }

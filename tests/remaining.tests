@@ -1,31 +1,20 @@
 // Conditions that only rank the records that no earlier rule took.
 import peerrank {
-  BadRecord, Condition, Grouping, Limit, Record, Rule, Scheme, Ties, TooFewPeers, at_least, at_most,
-  classify, percent, top,
+  BadRecord, Condition, Grouping, Record, Scheme, Ties, TooFewPeers, at_least, at_most, classify,
+  percent, top,
 }
-import ./helpers { categories, cutoffs_of, full_year, later_categories, rep, reps, two_regions }
+import ./helpers {
+  by_region, categories, cutoffs_of, everyone, full_year, later_categories, lettered, only_sales,
+  regional_medals, rep, reps, threes, two_regions,
+}
 
-const everyone = Grouping { by: [] }
-const by_region = Grouping { by: ["region"] }
-const threes = Grouping { ..by_region, min_size: 3 }
 const top_two = top("sales", :rank(2), everyone, :include)
 const next_two = top("sales", :rank(2), everyone, :include, only_remaining: true)
-
-// Names the rules A, B, C and so on.
-fn scheme_of(rules: [List<Condition>]) -> Scheme {
-  Scheme {
-    rules: List.filled_by(rules.size, at => Rule {
-      category: "ABCD"[at..at + 1],
-      conditions: rules[at],
-    }),
-    otherwise: "-",
-  }
-}
 
 fn field() -> List<Record> { reps("North", [900, 800, 800, 700, 600, 600, 100]) }
 
 fn medals(ties: Ties) -> Scheme {
-  scheme_of([[top("sales", :rank(2), everyone, ties)], [next_two]])
+  lettered([[top("sales", :rank(2), everyone, ties)], [next_two]])
 }
 
 test "the next places start after a tie that was included" {
@@ -43,19 +32,19 @@ test "they start with a tie that was excluded" {
 }
 
 test "earlier conditions of the same rule leave nobody out" {
-  expect categories(field(), scheme_of([[at_most("sales", 700), next_two]])) == "-------"
-  expect categories(field(), scheme_of([[top_two, next_two]])) == "AAA----"
+  expect categories(field(), lettered([[at_most("sales", 700), next_two]])) == "-------"
+  expect categories(field(), lettered([[top_two, next_two]])) == "AAA----"
 }
 
 test "other conditions keep their own peers" {
   top_four = top("sales", :rank(4), everyone, :include)
-  expect categories(field(), scheme_of([[top_two], [next_two, top_four]])) == "AAAB---"
-  expect categories(field(), scheme_of([[top_two], [next_two], [top_four]])) == "AAABBB-"
+  expect categories(field(), lettered([[top_two], [next_two, top_four]])) == "AAAB---"
+  expect categories(field(), lettered([[top_two], [next_two], [top_four]])) == "AAABBB-"
 }
 
 test "every earlier rule takes its records, whatever their category" {
   var scheme =
-    scheme_of([[at_least("sales", 900)], [at_least("sales", 800)], [next_two], [next_two]])
+    lettered([[at_least("sales", 900)], [at_least("sales", 800)], [next_two], [next_two]])
   expect categories(field(), scheme) == "ABBCCCD"
   scheme.rules[0].category = "-"
   scheme.rules[1].category = "C"
@@ -63,7 +52,7 @@ test "every earlier rule takes its records, whatever their category" {
 }
 
 test "a group that has nobody left still has its cutoff listed" {
-  expect cutoffs_of(1, field(), scheme_of([[], [next_two]]))
+  expect cutoffs_of(1, field(), lettered([[], [next_two]]))
     == [": nobody, for 0 places among 0 peers in all"]
 }
 
@@ -74,13 +63,13 @@ fn share(part: Int, only_remaining: Bool = true) -> Condition {
 test "a negative value that an earlier rule took only refuses a share of everyone" {
   items = reps("North", [600, 250, 100, 50, -40])
   returns = at_most("sales", -1)
-  abc = scheme_of([[returns], [share(80)], [share(50)]])
+  abc = lettered([[returns], [share(80)], [share(50)]])
   expect categories(items, abc) == "BBC-A"
   expect cutoffs_of(2, items, abc) == [": at least 100, for 1 place among 2 peers in all"]
 
   refused = each(
-    scheme_of([[returns], [share(80, only_remaining: false)]]),
-    scheme_of([[at_most("sales", -41)], [share(80)]]),
+    lettered([[returns], [share(80, only_remaining: false)]]),
+    lettered([[at_most("sales", -41)], [share(80)]]),
   )
 
   expect classify(items, refused) fails BadRecord { index: 4, flaw: :negative_share("sales") }
@@ -88,18 +77,11 @@ test "a negative value that an earlier rule took only refuses a share of everyon
 
 test "a record that was taken still needs each measure and label" {
   next = top("sales", :rank(1), by_region, :include, only_remaining: true)
-  records = field() + [Record {}.with_value("sales", 1000)]
-  expect classify(records, scheme_of([[top_two], [next]])) fails BadRecord {
+  records = field() + [only_sales(1000)]
+  expect classify(records, lettered([[top_two], [next]])) fails BadRecord {
     index: 7,
     flaw: :no_label("region"),
   }
-}
-
-fn regional_medals(eligibility: [Limit], min_size: Size = 3) -> Scheme {
-  gold = top("sales", :rank(1), by_region, :include)
-  widening = Grouping { ..by_region, min_size }
-  silver = top("sales", :rank(1), widening, :include, eligibility, only_remaining: true)
-  scheme_of([[gold], [silver]])
 }
 
 test "a borrower competes with those whose own groups' cutoffs left them" {
@@ -128,7 +110,7 @@ test "a condition can rank only the remaining that are eligible" {
 fn threes_of(silver_among: Grouping) -> Scheme {
   gold = top("sales", :rank(3), threes, :include)
   silver = top("sales", :rank(3), silver_among, :include, only_remaining: true)
-  scheme_of([[gold], [silver]])
+  lettered([[gold], [silver]])
 }
 
 test "a refusal says how many peers are left, and doesn't call them the group's values" {

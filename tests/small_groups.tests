@@ -1,8 +1,6 @@
-import peerrank { Grouping, Record, Scheme, TooFewPeers, bottom, classify, percent, top }
-import ./helpers { categories, one_rule, store, stores }
-
-fn best_of(grouping: Grouping) -> Scheme {
-  one_rule([top("sales", :rank(1), grouping, ties: :include)])
+import peerrank { Grouping, Record, TooFewPeers, bottom, classify, percent, top }
+import ./helpers {
+  best_of, by_country_and_region, categories, nested_threes, one_rule, store, stores,
 }
 
 fn comparisons(records: [Record], grouping: Grouping) -> List<Text> {
@@ -10,31 +8,33 @@ fn comparisons(records: [Record], grouping: Grouping) -> List<Text> {
     .map((_, cutoff) => cutoff.compared_with.join("/"))
 }
 
-fn chain() -> List<Record> {
+// Three regions, with three stores, one and two.
+fn uneven() -> List<Record> {
   stores("UK", "North", [10, 20, 30]) + stores("UK", "Isles", [40]) + stores("FR", "North", [5, 35])
 }
 
-const regions = Grouping { by: ["country", "region"], min_size: 3 }
-const regions_at_home = Grouping { within: ["country"], by: ["region"], min_size: 3 }
+const threes_at_home = Grouping { within: ["country"], by: ["region"], min_size: 3 }
 
 test "a small group borrows the narrowest group that's large enough" {
-  expect comparisons(chain(), regions) == ["UK/North", "UK", ""]
-  expect comparisons(chain(), Grouping { ..regions, min_size: 2 }) == ["UK/North", "UK", "FR/North"]
-  expect comparisons(chain(), Grouping { ..regions, min_size: 4 }) == ["UK", "UK", ""]
+  expect comparisons(uneven(), nested_threes) == ["UK/North", "UK", ""]
+  expect comparisons(uneven(), Grouping { ..by_country_and_region, min_size: 2 })
+    == ["UK/North", "UK", "FR/North"]
+  expect comparisons(uneven(), Grouping { ..by_country_and_region, min_size: 4 })
+    == ["UK", "UK", ""]
 }
 
 test "a group that's large enough keeps its own cutoff when a neighbor borrows it" {
-  expect categories(chain(), best_of(regions)) == "--AA--"
+  expect categories(uneven(), best_of(nested_threes)) == "--AA--"
 }
 
 test "unknown values don't make a group large enough" {
-  records = chain() + [store("FR", "North", none), store("UK", "West", none)]
-  expect comparisons(records, regions) == ["UK/North", "UK", "", "UK"]
+  records = uneven() + [store("FR", "North", none), store("UK", "West", none)]
+  expect comparisons(records, nested_threes) == ["UK/North", "UK", "", "UK"]
 }
 
 test "by default, a group that can't widen enough is refused" {
   problem = TooFewPeers { measure: "sales", group: ["FR", "North"], peer_count: 2, min_size: 3 }
-  expect classify(chain(), best_of(regions_at_home)) fails TooFewPeers {
+  expect classify(uneven(), best_of(threes_at_home)) fails TooFewPeers {
     measure: "sales",
     group: ["FR", "North"],
     peer_count: 2,
@@ -46,20 +46,20 @@ test "by default, a group that can't widen enough is refused" {
 }
 
 test "a group that can't widen enough may admit nobody, or compare anyway" {
-  closed = Grouping { ..regions_at_home, if_still_too_small: :admit_nobody }
-  open = Grouping { ..regions_at_home, if_still_too_small: :compare_anyway }
-  expect categories(chain(), best_of(closed)) == "--AA--"
-  expect categories(chain(), best_of(open)) == "--AA-A"
+  closed = Grouping { ..threes_at_home, if_still_too_small: :admit_nobody }
+  open = Grouping { ..threes_at_home, if_still_too_small: :compare_anyway }
+  expect categories(uneven(), best_of(closed)) == "--AA--"
+  expect categories(uneven(), best_of(open)) == "--AA-A"
 
   grouping = each(closed, open)
-  expect comparisons(chain(), grouping) == ["UK/North", "UK", "FR"]
-  cutoffs = classify(chain(), best_of(grouping)).cutoffs
+  expect comparisons(uneven(), grouping) == ["UK/North", "UK", "FR"]
+  cutoffs = classify(uneven(), best_of(grouping)).cutoffs
   expect cutoffs.listed.map((_, cutoff) => cutoff.is_too_small) == [false, false, true]
 }
 
 test "a cutoff's text says who was compared, and whether they were too few" {
-  closed = Grouping { ..regions_at_home, if_still_too_small: :admit_nobody }
-  expect classify(chain(), best_of(closed)).cutoffs.listed.map((_, cutoff) => "{cutoff}") == [
+  closed = Grouping { ..threes_at_home, if_still_too_small: :admit_nobody }
+  expect classify(uneven(), best_of(closed)).cutoffs.listed.map((_, cutoff) => "{cutoff}") == [
     `at least 30, for 1 place among 3 peers in ["UK", "North"]`,
     `at least 40, for 1 place among 4 peers in ["UK"]`,
     `nobody, for 0 places among 2 peers in ["FR"], which is too few`,
@@ -67,7 +67,7 @@ test "a cutoff's text says who was compared, and whether they were too few" {
 }
 
 test "the worst of a small group is also found without leaving `within`" {
-  at_home = Grouping { ..regions_at_home, if_still_too_small: :compare_anyway }
+  at_home = Grouping { ..threes_at_home, if_still_too_small: :compare_anyway }
   records = stores("UK", "North", [10, 20, 30]) + stores("JP", "North", [2000, 4000])
   expect categories(records, one_rule([bottom("sales", :rank(1), at_home, ties: :include)]))
     == "A--A-"
@@ -75,18 +75,18 @@ test "the worst of a small group is also found without leaving `within`" {
 
 test "labels that would read the same when joined are different groups" {
   records = stores("a/b", "c", [1]) + stores("a", "b/c", [2]) + stores("a", "", [3])
-  expect categories(records, best_of(Grouping { ..regions, min_size: 1 })) == "AAA"
+  expect categories(records, best_of(Grouping { ..by_country_and_region, min_size: 1 })) == "AAA"
 }
 
 test "labels that differ only in case or spaces are different groups" {
   records = stores("UK", "North", [1]) + stores("UK", "north", [2]) + stores("UK", "North ", [3])
-  expect categories(records, best_of(Grouping { ..regions, min_size: 1 })) == "AAA"
+  expect categories(records, best_of(Grouping { ..by_country_and_region, min_size: 1 })) == "AAA"
 }
 
 // The random cases are small. This one would run out of time if each borrower sorted its country.
 test "thousands of small groups can borrow the same large one" {
   records = List.filled_by(20_000, index => store("UK", "{index}", index * 7919 % 20_000))
-  tenth = top("sales", :percentile(percent(10), :round_up), regions, ties: :include)
+  tenth = top("sales", :percentile(percent(10), :round_up), nested_threes, ties: :include)
   found = classify(records, one_rule([tenth]))
   expect found.assignments.count(assignment => assignment.category == "A") == 2000
   expect found.cutoffs.listed.size == 20_000

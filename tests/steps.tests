@@ -1,11 +1,11 @@
-// Publishing cutoffs as round numbers.
+// Rounding cutoffs to a step.
 import peerrank {
-  CutoffKey, Grouping, Rule, Scheme, Step, Ties, at_least, bottom, classify, percent, top,
+  CutoffKey, Grouping, Scheme, Step, Ties, at_least, bottom, classify, percent, top,
 }
-import ./helpers { categories, cutoffs_of, full_year, later_categories, one_rule, rep, reps }
-
-const by_region = Grouping { by: ["region"] }
-const threes = Grouping { ..by_region, min_size: 3 }
+import ./helpers {
+  best_of, by_region, categories, cutoffs_of, full_year, later_categories, lettered,
+  north_and_isles, one_rule, rep, reps, threes,
+}
 
 fn best(places: Size, step: Step, grouping: Grouping = by_region, ties: Ties = :include) -> Scheme {
   one_rule([top("sales", :rank(places), grouping, ties, step: step)])
@@ -58,7 +58,7 @@ test "a number whose multiple isn't a value stays" {
 }
 
 test "borrowed cutoffs are rounded, even for a new group" {
-  records = reps("North", [940, 420, 110]) + [rep("Isles", 1270)]
+  records = north_and_isles()
   scheme = best(1, 100, threes)
   expect categories(records, scheme) == "A--A"
   expect cutoffs_of(0, records, scheme) == [
@@ -86,25 +86,22 @@ test "an ordinary floor isn't rounded, and nor is a cutoff of nobody" {
   expect threshold_of([870, 870, 300], excluded) == "nobody"
 }
 
-fn medals(gold_step: Step, silver_step: Step) -> Scheme {
+fn stepped_medals(gold_step: Step, silver_step: Step) -> Scheme {
   gold = top("sales", :rank(1), by_region, :include, step: gold_step)
   half = top("sales", :share(percent(50), :round_up), by_region, :include, [], true, silver_step)
-  Scheme {
-    rules: [Rule { category: "G", conditions: [gold] }, Rule { category: "S", conditions: [half] }],
-    otherwise: "-",
-  }
+  lettered([[gold], [half]])
 }
 
 test "each condition has its own step" {
   records = reps("North", [950, 720, 480, 130])
-  scheme = medals(100, 250)
-  expect categories(records, scheme) == "GS--"
+  scheme = stepped_medals(100, 250)
+  expect categories(records, scheme) == "AB--"
   expect cutoffs_of(0, records, scheme) + cutoffs_of(1, records, scheme) == [
     `North: at least 900, for 1 place among 4 peers in ["North"]`,
     `North: at least 500, for 1 place among 3 peers in ["North"]`,
   ]
 
-  expect later_categories(reps("North", [900, 899, 500, 499]), records, scheme) == "GSS-"
+  expect later_categories(reps("North", [900, 899, 500, 499]), records, scheme) == "ABB-"
 }
 
 test "a floor above zero isn't rounded to zero, so a later rep who sold nothing misses it" {
@@ -149,14 +146,14 @@ test "a cutoff that would admit a peer with no place stays exact, and reproduces
 
 test "that peer remains for the next rule, whose cutoff is still rounded" {
   records = reps("North", [950, 920, 480, 130])
-  expect categories(records, medals(100, 250)) == "GS--"
-  expect cutoffs_of(1, records, medals(100, 250))
+  expect categories(records, stepped_medals(100, 250)) == "AB--"
+  expect cutoffs_of(1, records, stepped_medals(100, 250))
     == [`North: at least 750, for 1 place among 3 peers in ["North"]`]
 }
 
 test "a record that isn't a peer, or is in another group, doesn't stop the rounding" {
   records = reps("North", [940, 420]) + [rep("North", 920, 3)] + reps("South", [930, 910])
-  scheme = one_rule([top("sales", :rank(1), by_region, :include, full_year, step: 100)])
+  scheme = best_of(by_region, full_year, step: 100)
   expect categories(records, scheme) == "A--A-"
   expect cutoffs_of(0, records, scheme) == [
     `North: at least 900, for 1 place among 2 peers in ["North"]`,
@@ -168,8 +165,7 @@ test "a record that isn't a peer, or is in another group, doesn't stop the round
 }
 
 test "any peer in the wider group keeps a borrowed cutoff exact, for a new group too" {
-  records =
-    reps("North", [940, 420, 110]) + [rep("Isles", 1270), rep(each("Isles", "West", "North"), 1250)]
+  records = north_and_isles() + [rep(each("Isles", "West", "North"), 1250)]
   scheme = best(1, 100, threes)
   expect later_categories(reps(each("Isles", "East"), [1270, 1269]), records, scheme) == "A-"
 }

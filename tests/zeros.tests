@@ -2,9 +2,7 @@
 import peerrank {
   Condition, CutoffKey, Grouping, Record, Rounding, Ties, bottom, classify, percent, top,
 }
-import ./helpers { categories, one_rule, store, stores }
-
-const by_region = Grouping { by: ["region"] }
+import ./helpers { by_region, categories, one_rule, store, stores }
 
 fn dead_stock() -> List<Record> {
   stores("UK", "North", [0, 0, 0]) + [store("UK", "North", none)]

@@ -1,30 +1,20 @@
-// Each limit that README.md lists, and the way around it.
-import peerrank { Condition, Grouping, Rounding, Rule, Scheme, at_most, bottom, percent, top }
-import ./helpers { categories, later_categories, one_rule, rep, reps }
-
-const by_region = Grouping { by: ["region"] }
-
-fn two_rules(first: [Condition], second: Condition) -> Scheme {
-  Scheme {
-    rules: [
-      Rule { category: "A", conditions: first },
-      Rule { category: "B", conditions: [second] },
-    ],
-    otherwise: "-",
-  }
+// Each caveat that README.md lists, and the way around it.
+import peerrank { Grouping, Rounding, at_most, bottom, percent, top }
+import ./helpers {
+  best_of, by_region, categories, everyone, later_categories, lettered, one_rule, rep, reps, threes,
 }
 
 test "the remaining of a group borrow if they're too few, unless their min_size is smaller" {
   (min_size, expected) = each((3, "A--AB--"), (2, "AB-AB--"))
-  best = top("sales", :rank(1), Grouping { ..by_region, min_size: 3 }, :include)
+  best = top("sales", :rank(1), threes, :include)
   next = top("sales", :rank(1), Grouping { ..by_region, min_size }, :include, only_remaining: true)
   records = reps("North", [9, 8, 7]) + reps("South", [90, 80, 70, 60])
-  expect categories(records, two_rules([best], next)) == expected
+  expect categories(records, lettered([[best], [next]])) == expected
 }
 
 test "a group with no peers turns every later record away, unless it has a min_size" {
   (min_size, expected) = each((0, "-"), (1, "A"))
-  scheme = one_rule([top("sales", :rank(1), Grouping { ..by_region, min_size }, :include)])
+  scheme = best_of(Grouping { ..by_region, min_size })
   records = [rep("North", none), rep("South", 900)]
   expect later_categories([rep("North", 999_999)], records, scheme) == expected
 }
@@ -32,12 +22,14 @@ test "a group with no peers turns every later record away, unless it has a min_s
 test "a large step takes a later record from the next rule, unless a ceiling stops it" {
   coarse = bottom("sales", :rank(1), by_region, :include, step: 1000)
   fine = bottom("sales", :rank(1), by_region, :include, step: 100)
-  gold = top("sales", :rank(1), Grouping { by: [] }, :include)
+  gold = top("sales", :rank(1), everyone, :include)
   records = [rep("North", 120)] + reps("South", [900, 300])
   later = [rep("North", 950)]
-  expect later_categories(later, records, two_rules([coarse], gold)) == "A"
-  expect later_categories(later, records, two_rules([fine], gold)) == "B"
-  expect later_categories(later, records, two_rules([coarse, at_most("sales", 500)], gold)) == "B"
+  expect later_categories(later, records, lettered([[coarse], [gold]])) == "A"
+  expect later_categories(later, records, lettered([[fine], [gold]])) == "B"
+
+  capped = lettered([[coarse, at_most("sales", 500)], [gold]])
+  expect later_categories(later, records, capped) == "B"
 }
 
 test "a share takes everyone or nobody when one record dominates, unless it rounds the other way" {
