@@ -1,6 +1,9 @@
 // The records, groupings and schemes that more than one file of tests uses, and short ways to read
 // a result.
-import peerrank { Condition, Cutoffs, Grouping, Limit, Record, Rule, Scheme, Step, classify, top }
+import json
+import peerrank {
+  Classification, Condition, Cutoffs, Grouping, Limit, Record, Rule, Scheme, Step, classify, top,
+}
 
 pub const everyone = Grouping { by: [] }
 pub const by_region = Grouping { by: ["region"] }
@@ -60,6 +63,11 @@ pub fn best_of(grouping: Grouping, eligibility: [Limit] = [], step: Step = 1) ->
   one_rule([top("sales", :rank(1), grouping, :include, eligibility, step: step)])
 }
 
+// Its step is larger than most of the tests' sales.
+pub fn coarse_top_two() -> Scheme {
+  one_rule([top("sales", :rank(2), pairs, :include, step: 1000)])
+}
+
 // Gives A to the best of each region, and B to the next, who may come from a wider group.
 pub fn regional_medals(
   eligibility: [Limit],
@@ -94,4 +102,11 @@ pub fn cutoffs_of(rule: Size, records: [Record], scheme: Scheme) -> List<Text> {
   } else {
     none
   })
+}
+
+// What README.md has a user keep.
+pub data Saved is json.Json { scheme: Scheme, found: Classification }
+
+pub fn save(records: [Record], scheme: Scheme) -> Text {
+  json.encode(Saved { scheme, found: classify(records, scheme) })
 }
