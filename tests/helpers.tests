@@ -2,7 +2,8 @@
 // a result.
 import json
 import peerrank {
-  Classification, Condition, Cutoffs, Grouping, Limit, Record, Rule, Scheme, Step, classify, top,
+  Classification, Condition, Cutoffs, Grouping, LastResort, Limit, Record, Rule, Scheme, Step,
+  classify, top,
 }
 
 pub const everyone = Grouping { by: [] }
@@ -13,6 +14,11 @@ pub const by_country_and_region = Grouping { by: ["country", "region"] }
 pub const pairs = Grouping { ..by_region, min_size: 2 }
 pub const threes = Grouping { ..by_region, min_size: 3 }
 pub const nested_threes = Grouping { ..by_country_and_region, min_size: 3 }
+
+// By region, and never compared with another country.
+pub fn at_home(min_size: Size, if_still_too_small: LastResort = :refuse) -> Grouping {
+  Grouping { within: ["country"], by: ["region"], min_size, if_still_too_small }
+}
 
 pub const full_year: List<Limit> = [Limit.at_least("months", 12)]
 

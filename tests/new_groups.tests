@@ -1,12 +1,8 @@
 // `Scheme.assign`, on records in a group that no classified record was in.
 import peerrank { Cutoff, CutoffKey, Grouping, LastResort, Record, at_least, classify, top }
 import ./helpers {
-  best_of, by_country_and_region, later_categories, nested_threes, one_rule, store, stores, threes,
-  two_countries, uk_north,
-}
-
-fn at_home(min_size: Size, if_still_too_small: LastResort) -> Grouping {
-  Grouping { within: ["country"], by: ["region"], min_size, if_still_too_small }
+  at_home, best_of, by_country_and_region, categories, categories_under, later_categories, lettered,
+  nested_threes, one_rule, rep, store, stores, threes, two_countries, uk_north,
 }
 
 test "a new group borrows, as it does if it had a record whose value is unknown" {
@@ -63,6 +59,25 @@ test "a borrowed cutoff can be looked up, but isn't listed" {
     peer_count: 5,
     places: 1,
   }
+}
+
+fn rated(region: Str, sales: Int, rating: Int) -> Record {
+  rep(region, sales).with_value("rating", rating)
+}
+
+test "a new group borrows for each condition of a later rule" {
+  selling = top("sales", :rank(2), threes, :include)
+  liked = top("rating", :rank(2), threes, :include)
+  scheme = lettered([[at_least("sales", 1000)], [selling, liked]])
+  records = [rated("North", 900, 60), rated("North", 400, 90), rated("North", 100, 80)]
+  expect categories(records, scheme) == "-B-"
+
+  cutoffs = classify(records, scheme).cutoffs
+  east = cutoffs.get(CutoffKey { rule: 1, condition: 1, group: ["East"] }) else panic("it borrows")
+  expect "{east}" == "at least 80, for 2 places among 3 peers in all"
+
+  later = [rated("East", 400, 80), rated("East", 400, 79), rated("East", 399, 80)]
+  expect categories_under(cutoffs, later, scheme) == "B--"
 }
 
 test "a new group whose widest group had no records is compared with nobody" {

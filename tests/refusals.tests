@@ -1,9 +1,10 @@
 // Which failure `classify` reports, when there are several to choose from.
 import peerrank { BadRecord, Grouping, Record, TooFewPeers, at_least, classify, percent, top }
-import ./helpers { categories, one_rule, only_sales, store, stores }
+import ./helpers {
+  at_home, best_of, by_region, categories, full_year, one_rule, only_sales, rep, store, stores,
+}
 
-const pairs_at_home = Grouping { within: ["country"], by: ["region"], min_size: 2 }
-const most_sales = top("sales", :share(percent(80), :round_up), pairs_at_home, ties: :include)
+const most_sales = top("sales", :share(percent(80), :round_up), at_home(2), ties: :include)
 
 test "the earliest condition's failure is reported, and not the earliest record's" {
   records = stores("UK", "North", [5, -1])
@@ -51,6 +52,17 @@ test "the first group that's too small is reported, even if its values are all u
     peer_count: 0,
     min_size: 2,
   }
+}
+
+test "a group whose records are all ineligible is refused as having 0 peers" {
+  scheme = best_of(Grouping { ..by_region, min_size: 1 }, full_year)
+  _ = classify([rep("North", 900, 2), rep("North", 400, 2)], scheme) catch TooFewPeers(refusal) {
+    expect "{refusal}"
+      == `the widest comparison for ["North"] has 0 peers for sales, and min_size is 1`
+    return
+  }
+
+  panic("nobody is a peer")
 }
 
 test "with no records, there's no group to be too small" {

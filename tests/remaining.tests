@@ -1,7 +1,7 @@
 // Conditions that only rank the records that no earlier rule took.
 import peerrank {
-  BadRecord, Condition, Grouping, Record, Scheme, Ties, TooFewPeers, at_least, at_most, classify,
-  percent, top,
+  BadRecord, Condition, Grouping, Quota, Record, Scheme, Ties, TooFewPeers, at_least, at_most,
+  bottom, classify, percent, top,
 }
 import ./helpers {
   by_region, categories, cutoffs_of, everyone, full_year, later_categories, lettered, only_sales,
@@ -40,6 +40,34 @@ test "other conditions keep their own peers" {
   top_four = top("sales", :rank(4), everyone, :include)
   expect categories(field(), lettered([[top_two], [next_two, top_four]])) == "AAAB---"
   expect categories(field(), lettered([[top_two], [next_two], [top_four]])) == "AAABBB-"
+}
+
+test "the bottom half of the remaining is rounded down before its tie is settled" {
+  (ties, expected, ceiling, of_later) =
+    each((Ties.exclude, "AB----", 20, "B-"), (Ties.include, "ABBB--", 30, "BB"))
+  close = bottom("sales", :rank(1), by_region, :include)
+  half: Quota = :percentile(percent(50), :round_down)
+  scheme = lettered([[close], [bottom("sales", half, by_region, ties, only_remaining: true)]])
+  records = reps("North", [10, 20, 30, 30, 50, 60])
+  expect categories(records, scheme) == expected
+  expect cutoffs_of(1, records, scheme)
+    == ["North: at most {ceiling}, for 2 places among 5 peers in [\"North\"]"]
+  expect later_categories(reps("North", [15, 25]), records, scheme) == of_later
+}
+
+test "a rule that ranks everyone still takes its records from those that remain after it" {
+  gold = top("sales", :rank(1), by_region, :include)
+  silver = top("sales", :rank(1), by_region, :include, only_remaining: true)
+  watch = bottom("sales", :rank(1), by_region, :include)
+  half: Quota = :percentile(percent(50), :round_up)
+  bronze = top("sales", half, by_region, :include, only_remaining: true)
+  scheme = lettered([[gold], [silver], [watch], [bronze]])
+  records = reps("North", [900, 800, 700, 600, 100])
+  expect categories(records, scheme) == "ABD-C"
+  expect cutoffs_of(2, records, scheme) + cutoffs_of(3, records, scheme) == [
+    `North: at most 100, for 1 place among 5 peers in ["North"]`,
+    `North: at least 700, for 1 place among 2 peers in ["North"]`,
+  ]
 }
 
 test "every earlier rule takes its records, whatever their category" {

@@ -5,9 +5,10 @@ import peerrank {
   Classification, CutoffKey, Limit, Quota, Record, Scheme, at_least, bottom, classify, percent, top,
 }
 import ./helpers {
-  Saved, best_of, by_country_and_region, categories, categories_under, coarse_top_two, full_year,
-  nested_threes, north_and_isles, one_rule, pairs, regional_medals, rep, reps, save, store, stores,
-  three_regions, threes, two_countries, two_regions,
+  Saved, at_home, best_of, by_country_and_region, by_region, categories, categories_under,
+  coarse_top_two, cutoffs_of, full_year, later_categories, nested_threes, north_and_isles, one_rule,
+  pairs, regional_medals, rep, reps, save, store, stores, three_regions, threes, two_countries,
+  two_regions,
 }
 
 // It declares everything that a condition's JSON can leave out.
@@ -88,6 +89,24 @@ test "a borrowed floor isn't rounded to zero, fresh or loaded" {
   east = cutoffs.get(CutoffKey { rule: 0, condition: 0, group: ["East"] }) else panic("it borrows")
   expect "{east}" == "at least 420, for 2 places among 2 peers in all"
   expect coarse_top_two().assign(rep("East", 0), cutoffs).category == "-"
+}
+
+test "a group that's too few but compared anyway has a round cutoff, fresh or loaded" {
+  scheme = best_of(at_home(3, :compare_anyway), step: 100)
+  records = stores("FR", "South", [1270, 300])
+  expect cutoffs_of(0, records, scheme)
+    == [`FR/South: at least 1200, for 1 place among 2 peers in ["FR"], which is too few`]
+
+  later = stores("FR", "Paris", [1200, 1199]) + [store("DE", "East", 5000)]
+  expect later_categories(later, records, scheme) == "A--"
+  expect after_loading(later, records, scheme, scheme) == "A--"
+}
+
+test "labels that are empty or have quotation marks keep their own cutoffs" {
+  scheme = best_of(by_region)
+  records = reps("", [5, 3]) + reps(`"Île"`, [9, 7])
+  later = reps("", [5, 4]) + reps(`"Île"`, [9, 8])
+  expect after_loading(later, records, scheme, scheme) == "A-A-"
 }
 
 test "a save loads with its names in another order" {
@@ -188,6 +207,31 @@ test "a step below 1 fails to load" {
   found = json.encode(classify(north_and_isles(), hundreds)).replace(`"step":100`, edited)
   expect json.decode<Classification>(found) fails json.Error { .. }
   expect json.decode_strict<Classification>(found) fails json.Error { .. }
+}
+
+fn save_with_step() -> Text {
+  gold = top("sales", :rank(2), by_region, :include, step: 1000)
+  save(reps("North", [870, 420]), one_rule([gold]))
+}
+
+test "a save doesn't load with an unknown case, or a step that's repeated or isn't whole" {
+  (written, edited) = each(
+    (`"include"`, `"inclde"`),
+    (`"refuse"`, `"ignore"`),
+    (`"step":1000`, `"step":1000,"step":1000`),
+    (`"step":1000`, `"step":1.5`),
+    (`"step":1000`, `"step":null`),
+  )
+
+  text = save_with_step()
+  expect text.contains(written)
+  expect json.decode_strict<Saved>(text.replace(written, edited)) fails json.Error { .. }
+}
+
+test "a save doesn't load without its last character" {
+  text = save_with_step()
+  expect json.decode_strict<Saved>(text) succeeds
+  expect json.decode_strict<Saved>(text[..text.size - 1]) fails json.Error { .. }
 }
 
 test "a scheme with a misspelled name doesn't load, and the error says where" {

@@ -1,6 +1,7 @@
-import peerrank { Grouping, Record, TooFewPeers, bottom, classify, percent, top }
+import peerrank { CutoffKey, Grouping, Record, TooFewPeers, bottom, classify, percent, top }
 import ./helpers {
-  best_of, by_country_and_region, categories, nested_threes, one_rule, store, stores,
+  at_home, best_of, by_country_and_region, categories, cutoffs_of, nested_threes, one_rule, store,
+  stores,
 }
 
 fn comparisons(records: [Record], grouping: Grouping) -> List<Text> {
@@ -13,14 +14,43 @@ fn uneven() -> List<Record> {
   stores("UK", "North", [10, 20, 30]) + stores("UK", "Isles", [40]) + stores("FR", "North", [5, 35])
 }
 
-const threes_at_home = Grouping { within: ["country"], by: ["region"], min_size: 3 }
-
 test "a small group borrows the narrowest group that's large enough" {
   expect comparisons(uneven(), nested_threes) == ["UK/North", "UK", ""]
   expect comparisons(uneven(), Grouping { ..by_country_and_region, min_size: 2 })
     == ["UK/North", "UK", "FR/North"]
   expect comparisons(uneven(), Grouping { ..by_country_and_region, min_size: 4 })
     == ["UK", "UK", ""]
+}
+
+fn shop(city: [Text], sales: Int) -> Record {
+  store(city[0], city[1], sales).with_label("city", city[2])
+}
+
+test "widening stops at whichever of three levels is large enough, for a new group too" {
+  records = [900, 400, 100].map(sales => shop(["UK", "North", "Leeds"], sales)) + [
+    shop(["UK", "North", "York"], 950),
+    shop(["UK", "South", "Bath"], 1000),
+    shop(["FR", "South", "Nice"], 2000),
+  ]
+
+  scheme = best_of(Grouping { by: ["country", "region", "city"], min_size: 3 })
+  expect categories(records, scheme) == "A--AAA"
+  expect cutoffs_of(0, records, scheme) == [
+    `UK/North/Leeds: at least 900, for 1 place among 3 peers in ["UK", "North", "Leeds"]`,
+    `UK/North/York: at least 950, for 1 place among 4 peers in ["UK", "North"]`,
+    `UK/South/Bath: at least 1000, for 1 place among 5 peers in ["UK"]`,
+    "FR/South/Nice: at least 2000, for 1 place among 6 peers in all",
+  ]
+
+  (new, small): (List<Text>, List<Text>) = each(
+    (["UK", "North", "Hull"], ["UK", "North", "York"]),
+    (["UK", "West", "Truro"], ["UK", "South", "Bath"]),
+    (["FR", "South", "Arles"], ["FR", "South", "Nice"]),
+  )
+
+  cutoffs = classify(records, scheme).cutoffs
+  expect cutoffs.get(CutoffKey { rule: 0, condition: 0, group: new })
+    == cutoffs.listed[CutoffKey { rule: 0, condition: 0, group: small }]
 }
 
 test "a group that's large enough keeps its own cutoff when a neighbor borrows it" {
@@ -34,7 +64,7 @@ test "unknown values don't make a group large enough" {
 
 test "by default, a group that can't widen enough is refused" {
   problem = TooFewPeers { measure: "sales", group: ["FR", "North"], peer_count: 2, min_size: 3 }
-  expect classify(uneven(), best_of(threes_at_home)) fails TooFewPeers {
+  expect classify(uneven(), best_of(at_home(3))) fails TooFewPeers {
     measure: "sales",
     group: ["FR", "North"],
     peer_count: 2,
@@ -46,8 +76,8 @@ test "by default, a group that can't widen enough is refused" {
 }
 
 test "a group that can't widen enough may admit nobody, or compare anyway" {
-  closed = Grouping { ..threes_at_home, if_still_too_small: :admit_nobody }
-  open = Grouping { ..threes_at_home, if_still_too_small: :compare_anyway }
+  closed = at_home(3, :admit_nobody)
+  open = at_home(3, :compare_anyway)
   expect categories(uneven(), best_of(closed)) == "--AA--"
   expect categories(uneven(), best_of(open)) == "--AA-A"
 
@@ -58,7 +88,7 @@ test "a group that can't widen enough may admit nobody, or compare anyway" {
 }
 
 test "a cutoff's text says who was compared, and whether they were too few" {
-  closed = Grouping { ..threes_at_home, if_still_too_small: :admit_nobody }
+  closed = at_home(3, :admit_nobody)
   expect classify(uneven(), best_of(closed)).cutoffs.listed.map((_, cutoff) => "{cutoff}") == [
     `at least 30, for 1 place among 3 peers in ["UK", "North"]`,
     `at least 40, for 1 place among 4 peers in ["UK"]`,
@@ -67,10 +97,9 @@ test "a cutoff's text says who was compared, and whether they were too few" {
 }
 
 test "the worst of a small group is also found without leaving `within`" {
-  at_home = Grouping { ..threes_at_home, if_still_too_small: :compare_anyway }
+  open = at_home(3, :compare_anyway)
   records = stores("UK", "North", [10, 20, 30]) + stores("JP", "North", [2000, 4000])
-  expect categories(records, one_rule([bottom("sales", :rank(1), at_home, ties: :include)]))
-    == "A--A-"
+  expect categories(records, one_rule([bottom("sales", :rank(1), open, ties: :include)])) == "A--A-"
 }
 
 test "labels that would read the same when joined are different groups" {
