@@ -4,7 +4,7 @@ import ./eligibility { Limit }
 import ./peers { Group, Grouping, Member, Pools, are_pooled, values_in }
 import ./quota { Quota, count_places, fills }
 import ./ranking { End, Ties, ends_at_a_peer, has_place, is_ranked, rank, threshold_for }
-import ./step { Step, published, round_among }
+import ./step { Step, rounded_or_exact, round_among }
 import ./threshold { Threshold }
 
 // Who counts as a peer for a relative test, which of those peers it takes, and how round its
@@ -81,7 +81,9 @@ pub fn cutoffs_by_group(
     any member in members { member.group == group }
   }
 
-  claim every group, cutoff in result { is_cutoff_for(cutoff, group, members, selection, grouping) }
+  claim every group, cutoff in result {
+    is_cutoff_of_members(cutoff, group, members, selection, grouping)
+  }
 
   claim are_in_order(result.keys(), members)
 
@@ -90,7 +92,7 @@ pub fn cutoffs_by_group(
     invariant every done in members[..at] { cutoffs.has(done.group) }
     invariant are_in_order(cutoffs.keys(), members)
     invariant every group, cutoff in cutoffs {
-      is_cutoff_for(cutoff, group, members, selection, grouping)
+      is_cutoff_of_members(cutoff, group, members, selection, grouping)
     }
 
     if cutoffs.has(member.group) { continue }
@@ -98,7 +100,7 @@ pub fn cutoffs_by_group(
     // Many small groups may borrow the same large one, which should only be sorted once.
     compared_with = grouping.comparison_group(member.group, pools)
     cutoffs[member.group] = wider.get(compared_with)
-      else cutoff_among(compared_with, pools.get(compared_with) else [], selection, grouping)
+      else cutoff_of_values(compared_with, pools.get(compared_with) else [], selection, grouping)
   }
 
   cutoffs
@@ -125,7 +127,7 @@ pub fn wider_cutoffs(
     prove values == values_in(members, group)
     kept = group.size - grouping.within.size  // How many of the labels for `by` it still has.
     if 0 <= kept < grouping.by.size and (kept == 0 or values.size >= grouping.min_size) {
-      wider[group] = cutoff_among(group, values, selection, grouping)
+      wider[group] = cutoff_of_values(group, values, selection, grouping)
     }
   }
 
@@ -157,26 +159,26 @@ pub fn borrow_cutoff(
   }
 
   // The widest group is only missing if it had no peer.
-  cutoff = wider.get(group[..depth]) else cutoff_among(group[..depth], [], selection, grouping)
+  cutoff = wider.get(group[..depth]) else cutoff_of_values(group[..depth], [], selection, grouping)
 
   // Widening passed only groups that are too small, so this is what a small group would get.
   prove every members: List<Member> {
     if are_wider(wider, members, selection, grouping) and values_in(members, group).size == 0 {
-      is_cutoff_for(cutoff, group, members, selection, grouping)
+      is_cutoff_of_members(cutoff, group, members, selection, grouping)
     }
   }
 
   if cutoff.is_too_small and grouping.if_still_too_small is :refuse { none } else { cutoff }
 }
 
-fn cutoff_among(
+fn cutoff_of_values(
   compared_with: Group,
   values: [Int],
   selection: Selection,
   grouping: Grouping,
 ) -> Cutoff {
   claim result.compared_with == compared_with
-  claim is_cutoff_among(result, values, selection, grouping)
+  claim is_cutoff_of_values(result, values, selection, grouping)
 
   is_too_small = values.size < grouping.min_size
   can_compare = not is_too_small or grouping.if_still_too_small is :compare_anyway
@@ -210,7 +212,7 @@ spec fn is_wider(
 ) -> Bool {
   cutoff.compared_with == group
     and (not cutoff.is_too_small or group.size == grouping.within.size)
-    and is_cutoff_among(cutoff, values_in(members, group), selection, grouping)
+    and is_cutoff_of_values(cutoff, values_in(members, group), selection, grouping)
 }
 
 // The group is a wider one that's large enough, or it's the widest and has some peer.
@@ -237,7 +239,7 @@ pub spec fn is_borrowed(
   match found {
     none => refuses and values_in(members, group[..grouping.within.size]).size < grouping.min_size
     some(cutoff) => not (refuses and cutoff.is_too_small)
-      and is_cutoff_for(cutoff, group, members, selection, grouping)
+      and is_cutoff_of_members(cutoff, group, members, selection, grouping)
   }
 }
 
@@ -253,7 +255,7 @@ spec fn are_in_order(groups: [Group], members: [Member]) -> Bool {
 
 // The cutoff comes from the narrowest group around this one that's large enough, or else the
 // widest.
-pub spec fn is_cutoff_for(
+pub spec fn is_cutoff_of_members(
   cutoff: Cutoff,
   group: [Text],
   members: [Member],
@@ -264,7 +266,7 @@ pub spec fn is_cutoff_for(
   used.is_prefix_of(group)
     and used.size >= grouping.within.size
     and (not cutoff.is_too_small or used.size == grouping.within.size)
-    and is_cutoff_among(cutoff, values_in(members, used), selection, grouping)
+    and is_cutoff_of_values(cutoff, values_in(members, used), selection, grouping)
     and every depth in used.size + 1..group.size + 1 {
       values_in(members, group[..depth]).size < grouping.min_size
     }
@@ -272,7 +274,7 @@ pub spec fn is_cutoff_for(
 
 // The cutoff has the places that its quota asks for, admits just the values that have one, and
 // names the last of them, rounded to its step.
-pub spec fn is_cutoff_among(
+pub spec fn is_cutoff_of_values(
   cutoff: Cutoff,
   values: [Int],
   selection: Selection,
@@ -294,7 +296,7 @@ pub spec fn is_cutoff_among(
     and has_right_places
     and (any exact: Threshold {
       ends_at_a_peer(exact, values, selection.end)
-        and cutoff.threshold == published(exact, values, selection.step)
+        and cutoff.threshold == rounded_or_exact(exact, values, selection.step)
     })
     and every value: Int {
       if values.has(value) {

@@ -2,7 +2,8 @@
 import ./record { Flaw, Record, known_value }
 import ./threshold { Threshold }
 
-// One test of eligibility. Unlike a Condition, it can't be relative.
+// One test of eligibility, which is all that "limit" means in this package. Unlike a Condition, it
+// can't be relative.
 pub data Limit { measure: Text, threshold: Threshold }
 
 // The value is `floor` or more.

@@ -5,36 +5,38 @@ pub module
 
 import json { Json }
 import ./cutoff
-import ./eligibility as eligibility_types
+import ./eligibility
 import ./peers
 import ./quota
 import ./ranking
-import ./record as record_types
-import ./report { come_from, covers, find_cutoffs, is_right, is_right_lookup, lookup_is_right }
-import ./scheme as scheme_types { follows_from }
-import ./step as step_types
+import ./record
+import ./report {
+  come_from, covers, find_cutoffs, belongs_in_listing, answers_lookup, get_answers_lookup,
+}
+import ./scheme { follows_from }
+import ./step
 import ./threshold
 import ./validity { is_first_bad_record, is_first_small_group, is_valid }
 
-pub type Record = record_types.Record
-pub type Flaw = record_types.Flaw
-pub type BadRecord = record_types.BadRecord
-pub type Scheme = scheme_types.Scheme
-pub type Rule = scheme_types.Rule
-pub type Condition = scheme_types.Condition
-pub type Criterion = scheme_types.Criterion
-pub type Assignment = scheme_types.Assignment
+pub type Record = record.Record
+pub type Flaw = record.Flaw
+pub type BadRecord = record.BadRecord
+pub type Scheme = scheme.Scheme
+pub type Rule = scheme.Rule
+pub type Condition = scheme.Condition
+pub type Criterion = scheme.Criterion
+pub type Assignment = scheme.Assignment
 pub type Threshold = threshold.Threshold
 pub type Grouping = peers.Grouping
 pub type LastResort = peers.LastResort
 pub type Selection = cutoff.Selection
-pub type Limit = eligibility_types.Limit
+pub type Limit = eligibility.Limit
 pub type End = ranking.End
 pub type Ties = ranking.Ties
 pub type Quota = quota.Quota
 pub type Fraction = quota.Fraction
 pub type Rounding = quota.Rounding
-pub type Step = step_types.Step
+pub type Step = step.Step
 pub type Cutoffs = report.Cutoffs
 pub type CutoffKey = cutoff.CutoffKey
 pub type Cutoff = cutoff.Cutoff
@@ -60,7 +62,7 @@ pub fn classify(records: [Record], scheme: Scheme) -> Classification fails BadRe
   // Each cutoff comes from the right peers, fills its quota, settles ties as declared and names the
   // last value that got in, rounded to its step.
   claim if succeeds {
-    every key, found in result.cutoffs.listed { is_right(key, found, records, scheme) }
+    every key, found in result.cutoffs.listed { belongs_in_listing(key, found, records, scheme) }
   }
 
   // No group is left out of the report.
@@ -74,7 +76,7 @@ pub fn classify(records: [Record], scheme: Scheme) -> Classification fails BadRe
   // peers.
   claim if succeeds {
     every key: CutoffKey {
-      is_right_lookup(key, result.cutoffs.get(key), records, scheme)
+      answers_lookup(key, result.cutoffs.get(key), records, scheme)
     }
   }
 
@@ -91,12 +93,14 @@ pub fn classify(records: [Record], scheme: Scheme) -> Classification fails BadRe
   claim terminates
 
   cutoffs = find_cutoffs(records, scheme)
-  prove every key: CutoffKey { is_right_lookup(key, cutoffs.get(key), records, scheme) } by {
-    lookup_is_right(cutoffs, key, records, scheme)
+  prove every key: CutoffKey { answers_lookup(key, cutoffs.get(key), records, scheme) } by {
+    get_answers_lookup(cutoffs, key, records, scheme)
   }
 
   assignments = records.map(record => {
-    scheme.apply_own(record, cutoffs) catch _ { panic("finding the cutoffs checked every record") }
+    scheme.assign_first_rule_met(record, cutoffs) catch _ {
+      panic("finding the cutoffs checked every record")
+    }
   })
 
   Classification { assignments, cutoffs }
@@ -105,8 +109,8 @@ pub fn classify(records: [Record], scheme: Scheme) -> Classification fails BadRe
 // The value is `floor` or more.
 pub fn at_least(measure: Str, floor: Int) -> Condition {
   claim result.measure == measure
-  claim result.criterion is :absolute(limit)
-    and every value: Int { limit.admits(value) == (value >= floor) }
+  claim result.criterion is :absolute(fixed)
+    and every value: Int { fixed.admits(value) == (value >= floor) }
 
   Condition { measure, criterion: :absolute(:at_least(floor)) }
 }
@@ -114,8 +118,8 @@ pub fn at_least(measure: Str, floor: Int) -> Condition {
 // The value is `ceiling` or less.
 pub fn at_most(measure: Str, ceiling: Int) -> Condition {
   claim result.measure == measure
-  claim result.criterion is :absolute(limit)
-    and every value: Int { limit.admits(value) == (value <= ceiling) }
+  claim result.criterion is :absolute(fixed)
+    and every value: Int { fixed.admits(value) == (value <= ceiling) }
 
   Condition { measure, criterion: :absolute(:at_most(ceiling)) }
 }

@@ -12,7 +12,7 @@ import ./proofs/steps { steps_keep_lookups, steps_keep_taken, steps_keep_validit
 import ./proofs/unique { widest_is_under }
 import ./proofs/zeros { zero_gets_in }
 import ./record { Record, known_value }
-import ./report { Cutoffs, cutoffs_take_as_peers_do, is_right_for }
+import ./report { Cutoffs, cutoffs_take_as_peers_do, is_cutoff_of_key }
 import ./scheme { Assignment, Condition, Rule, Scheme, follows_from, passes }
 import ./standing { is_peer, is_taken, peers_of, values_under }
 import ./step { Step, agree_on_zero, is_within_a_step }
@@ -63,20 +63,20 @@ spec fn have_same_conditions(a: Scheme, b: Scheme) -> Bool {
 }
 
 // However a record ranks, it never gets a rule whose floor or ceiling it misses.
-pub proof fn limits_are_never_waived(
+pub proof fn floors_are_never_waived(
   records: [Record],
   scheme: Scheme,
   i: Size,
   measure: Text,
-  limit: Int,
+  bound: Int,
 ) {
   require i < records.size
   claim if classify(records, scheme) returns found and found.assignments[i].rule is some(chosen) {
     every condition in scheme.rules[chosen].conditions {
-      if condition == at_least(measure, limit) {
-        known_value(records[i], measure) is some(value) and value >= limit
-      } else if condition == at_most(measure, limit) {
-        known_value(records[i], measure) is some(value) and value <= limit
+      if condition == at_least(measure, bound) {
+        known_value(records[i], measure) is some(value) and value >= bound
+      } else if condition == at_most(measure, bound) {
+        known_value(records[i], measure) is some(value) and value <= bound
       }
     }
   }
@@ -280,7 +280,7 @@ pub proof fn steps_change_no_category(records: [Record], scheme: Scheme, stepped
 // Take any cutoff, listed or borrowed, of a condition with no step. Declaring steps changes only
 // its number, never makes it stricter, and moves it by less than that condition's step. No
 // change of step makes a number zero, or decides whether a value of zero passes.
-pub proof fn steps_only_tidy_numbers(
+pub proof fn steps_only_round_numbers(
   records: [Record],
   scheme: Scheme,
   stepped: Scheme,
@@ -291,7 +291,7 @@ pub proof fn steps_only_tidy_numbers(
     match found.cutoffs.get(key) {
       none => again.cutoffs.get(key) is none
       some(cutoff) => again.cutoffs.get(key) is some(rounded)
-        and is_tidied(
+        and differs_only_by_rounding(
           rounded,
           cutoff,
           stepped.rules[key.rule].conditions[key.condition],
@@ -312,7 +312,9 @@ pub proof fn steps_only_tidy_numbers(
   }
 }
 
-pub spec fn is_tidied(
+// Only the number differs, and not in what it does with zero. If `condition` has no step, the
+// number is no stricter, and has moved by less than the step of `stepped`.
+pub spec fn differs_only_by_rounding(
   rounded: Cutoff,
   cutoff: Cutoff,
   stepped: Condition,
@@ -475,7 +477,7 @@ proof fn better_passes(
 ) {
   require rule < scheme.rules.size, index < scheme.rules[rule].conditions.size
   require every key: CutoffKey {
-    if cutoffs.get(key) is some(cutoff) { is_right_for(key, cutoff, records, scheme) }
+    if cutoffs.get(key) is some(cutoff) { is_cutoff_of_key(key, cutoff, records, scheme) }
   }
 
   spec condition = scheme.rules[rule].conditions[index]

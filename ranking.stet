@@ -31,7 +31,7 @@ pub fn threshold_for(ranked: [Int], end: End, places: Size, ties: Ties) -> Thres
     result.admits(value) == has_place(value, ranked, end, places, ties)
   }
 
-  // Users publish the number and apply it to later records, so it can't lie in a gap between peers.
+  // Users apply the number to later records, so it can't lie in a gap between peers.
   claim ends_at_a_peer(result, ranked, end)
 
   // Excluding ties never gives out too many places, and including them never leaves one empty.

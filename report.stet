@@ -4,13 +4,13 @@ part proofs/report
 import json { Json }
 import ./cutoff {
   Cutoff, CutoffKey, Listing, TooFewPeers, are_wider, borrow_cutoff, is_borrowed, cutoffs_by_group,
-  is_cutoff_for, wider_cutoffs,
+  is_cutoff_of_members, wider_cutoffs,
 }
 import ./peers { Group, Grouping, Member, is_in, is_under, pool_values, values_in }
-import ./proofs/unique { peers_can_count, widest_is_under, right_cutoffs_agree }
+import ./proofs/unique { readable_peers_can_rank, widest_is_under, right_cutoffs_agree }
 import ./record { BadRecord, Record, known_value }
 import ./scheme { Condition, Rule, Scheme, can_decide, can_test, meets, passes }
-import ./standing { is_cutoff_from, is_peer, is_taken, peers_of, qualifies, values_under }
+import ./standing { is_cutoff_of_peers, is_peer, is_taken, peers_of, qualifies, values_under }
 import ./threshold { Threshold }
 import ./validity {
   all_apply, applies, are_readable, have_enough_peers, is_first_bad_record, is_first_flaw,
@@ -74,7 +74,7 @@ pub fn find_cutoffs(records: [Record], scheme: Scheme) -> Cutoffs {
   }
 
   claim if succeeds {
-    every key, cutoff in result.listed { is_right(key, cutoff, records, scheme) }
+    every key, cutoff in result.listed { belongs_in_listing(key, cutoff, records, scheme) }
   }
 
   claim if succeeds {
@@ -142,13 +142,13 @@ fn list_cutoffs(
   spec declared = rules[rule_index].conditions[index]
   spec peers = peers_of(declared, records, rules, rule_index)
   proved require not declared.ranks_remaining() or are_marked(taken, records, rules, rule_index)
-  proved require every key, cutoff in listed { is_right(key, cutoff, records, scheme) }
+  proved require every key, cutoff in listed { belongs_in_listing(key, cutoff, records, scheme) }
 
   claim if succeeds {
     result.condition == declared and is_ranked_from(result, records, rules, rule_index)
   }
 
-  claim every key, cutoff in listed { is_right(key, cutoff, records, scheme) }
+  claim every key, cutoff in listed { belongs_in_listing(key, cutoff, records, scheme) }
   claim every key, _ in old listed { listed.has(key) }
   claim if succeeds {
     covers_condition(listed, records, rule_index, index, declared)
@@ -181,14 +181,19 @@ fn list_cutoffs(
   by_group = cutoffs_by_group(members, pools, wider, selection, grouping)
   proof too_small_when_widest_is(by_group, members, records, peers, condition)
   prove every group, found in by_group {
-    is_right(CutoffKey { rule: rule_index, condition: index, group }, found, records, scheme)
+    belongs_in_listing(
+      CutoffKey { rule: rule_index, condition: index, group },
+      found,
+      records,
+      scheme,
+    )
   } by {
-    cutoff_is_from_peers(found, group, members, peers, condition)
+    members_cutoff_is_of_peers(found, group, members, peers, condition)
   }
 
   spec var seen: [Group] = []
   for group, found in by_group {
-    invariant every key, cutoff in listed { is_right(key, cutoff, records, scheme) }
+    invariant every key, cutoff in listed { belongs_in_listing(key, cutoff, records, scheme) }
     invariant every key, _ in old listed { listed.has(key) }
     invariant every done, _ in by_group {
       _rest.has(done) or listed.has(CutoffKey { rule: rule_index, condition: index, group: done })
@@ -293,7 +298,7 @@ pub spec fn are_listed_before(
   scheme: Scheme,
   count: Int,
 ) -> Bool {
-  (every key, cutoff in listed { is_right(key, cutoff, records, scheme) })
+  (every key, cutoff in listed { belongs_in_listing(key, cutoff, records, scheme) })
     and every rule_index, rule in scheme.rules {
       if rule_index < count { covers(listed, records, rule_index, rule.conditions) }
     }
@@ -326,12 +331,17 @@ spec fn is_ranked_from(origin: Origin, records: [Record], rules: [Rule], rule_in
 }
 
 // The key names a relative condition and some record's group, and the cutoff is right for those.
-pub spec fn is_right(key: CutoffKey, cutoff: Cutoff, records: [Record], scheme: Scheme) -> Bool {
-  is_classified(key, records, scheme) and is_right_for(key, cutoff, records, scheme)
+pub spec fn belongs_in_listing(
+  key: CutoffKey,
+  cutoff: Cutoff,
+  records: [Record],
+  scheme: Scheme,
+) -> Bool {
+  is_classified(key, records, scheme) and is_cutoff_of_key(key, cutoff, records, scheme)
 }
 
 // Just the classified groups and those that may borrow have a cutoff, and it's the right one.
-pub spec fn is_right_lookup(
+pub spec fn answers_lookup(
   key: CutoffKey,
   found: Cutoff?,
   records: [Record],
@@ -340,7 +350,7 @@ pub spec fn is_right_lookup(
   has_one = is_classified(key, records, scheme) or may_borrow(key, records, scheme)
   match found {
     none => not has_one
-    some(cutoff) => has_one and is_right_for(key, cutoff, records, scheme)
+    some(cutoff) => has_one and is_cutoff_of_key(key, cutoff, records, scheme)
   }
 }
 
@@ -364,14 +374,19 @@ pub spec fn may_borrow(key: CutoffKey, records: [Record], scheme: Scheme) -> Boo
 }
 
 // The cutoff is what the peers for the key's condition, and they alone, give the key's group.
-pub spec fn is_right_for(
+pub spec fn is_cutoff_of_key(
   key: CutoffKey,
   cutoff: Cutoff,
   records: [Record],
   scheme: Scheme,
 ) -> Bool {
   condition = condition_of(key, scheme) else return false
-  is_cutoff_from(cutoff, key.group, peers_of(condition, records, scheme.rules, key.rule), condition)
+  is_cutoff_of_peers(
+    cutoff,
+    key.group,
+    peers_of(condition, records, scheme.rules, key.rule),
+    condition,
+  )
 }
 
 spec fn condition_of(key: CutoffKey, scheme: Scheme) -> Condition? {

@@ -41,11 +41,13 @@ pub fn Scheme.assign(self, record: Record, cutoffs: Cutoffs) -> Assignment fails
   claim terminates
 
   if not cutoffs.are_made_by(self) { fail :other_rules }
-  @apply_own(record, cutoffs)
+  @assign_first_rule_met(record, cutoffs)
 }
 
-// The rest of `assign`, so that `classify` needn't compare the conditions for every record.
-internal fn Scheme.apply_own(self, record: Record, cutoffs: Cutoffs) -> Assignment fails Flaw {
+// `assign` for cutoffs that are known to be this scheme's own, so that `classify` needn't compare
+// the conditions for every record.
+internal fn Scheme.assign_first_rule_met(self, record: Record, cutoffs: Cutoffs) -> Assignment
+    fails Flaw {
   proved require come_from(cutoffs, self)
   claim if succeeds { follows_from(result, record, self, cutoffs) }
   claim succeeds == can_decide_rules(record, self, @rules.size, cutoffs)

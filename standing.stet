@@ -1,6 +1,6 @@
 // Says who a condition's peers are, and what cutoff they give a group. This is only for claims, and
 // is stated on the caller's own records, with none of the code that it judges.
-import ./cutoff { Cutoff, is_cutoff_among }
+import ./cutoff { Cutoff, is_cutoff_of_values }
 import ./eligibility { is_eligible }
 import ./peers { Group, Grouping, is_in, is_under }
 import ./record { Record, known_value }
@@ -48,7 +48,7 @@ pub spec fn qualifies(record: Record, condition: Condition, peers: [Record]) -> 
     :relative(selection, grouping) => is_eligible(record, selection.eligibility)
       and any group: Group {
         is_in(record, group, grouping) and any cutoff: Cutoff {
-          is_cutoff_from(cutoff, group, peers, condition) and cutoff.threshold.admits(value)
+          is_cutoff_of_peers(cutoff, group, peers, condition) and cutoff.threshold.admits(value)
         }
       }
   }
@@ -56,7 +56,7 @@ pub spec fn qualifies(record: Record, condition: Condition, peers: [Record]) -> 
 
 // The cutoff comes from the peers of the narrowest group around this one that has enough of them,
 // or else the widest. No other record has any part in it.
-pub spec fn is_cutoff_from(
+pub spec fn is_cutoff_of_peers(
   cutoff: Cutoff,
   group: [Text],
   peers: [Record],
@@ -68,7 +68,7 @@ pub spec fn is_cutoff_from(
   used.is_prefix_of(group)
     and used.size >= grouping.within.size
     and (not cutoff.is_too_small or used.size == grouping.within.size)
-    and is_cutoff_among(
+    and is_cutoff_of_values(
       cutoff,
       values_under(used, peers, condition.measure, grouping),
       selection,

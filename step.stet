@@ -4,11 +4,11 @@ import ./threshold { Threshold }
 // In the measure's own units. A step of 1 rounds nothing.
 pub type Step = Int where it >= 1
 
-// Rounds the threshold, unless that would let in a peer that it keeps out. The published number has
+// Rounds the threshold, unless that would let in a peer that it keeps out. The reported number has
 // to reproduce the assignments, and a step mustn't change those. Nor does it round to zero, which
 // would let in a later record that sold nothing.
 pub fn round_among(exact: Threshold, peers: [Int], step: Step) -> Threshold {
-  claim result == published(exact, peers, step)
+  claim result == rounded_or_exact(exact, peers, step)
 
   rounded = round_outward(exact, step)
   if rounded == exact or rounded is :at_least(0) | :at_most(0) { return exact }
@@ -24,9 +24,9 @@ fn round_outward(threshold: Threshold, step: Step) -> Threshold {
   }
 }
 
-// The number is the next multiple outward, unless that's zero or isn't an Int, or a peer lies in
-// the way.
-pub spec fn published(exact: Threshold, peers: [Int], step: Step) -> Threshold {
+// The number is the next multiple outward. It stays exact if that's zero or isn't an Int, or a peer
+// lies in the way, so it may be a peer's own value and not fit to publish.
+pub spec fn rounded_or_exact(exact: Threshold, peers: [Int], step: Step) -> Threshold {
   opaque
 
   claim every value: Int {

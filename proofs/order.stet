@@ -5,13 +5,14 @@ import /peers { Group, is_in }
 import /proved { adds_blank, always_borrows }
 import /record { Record }
 import /report {
-  Cutoffs, come_from, covers, is_classified, is_right, is_right_for, is_right_lookup, may_borrow,
+  Cutoffs, come_from, covers, is_classified, belongs_in_listing, is_cutoff_of_key, answers_lookup,
+  may_borrow,
 }
 import /scheme { Assignment, Condition, Rule, Scheme, can_decide_rules, follows_from }
-import /standing { is_cutoff_from, is_peer, is_taken, peers_of, qualifies }
+import /standing { is_cutoff_of_peers, is_peer, is_taken, peers_of, qualifies }
 import /validity { applies, are_readable, is_valid }
 import ./unique {
-  cutoff_carries_over, peers_can_count, pools_agree, right_cutoffs_agree, widest_is_under,
+  cutoff_carries_over, readable_peers_can_rank, pools_agree, right_cutoffs_agree, widest_is_under,
 }
 
 pub proof fn reports_agree(
@@ -44,7 +45,7 @@ pub proof fn reordered_lookups_agree(
   scheme: Scheme,
 ) {
   require is_permutation(records, reordered), is_valid(records, scheme.rules)
-  require is_right_lookup(key, a, records, scheme), is_right_lookup(key, b, reordered, scheme)
+  require answers_lookup(key, a, records, scheme), answers_lookup(key, b, reordered, scheme)
   claim a == b
 
   borrowers_agree(key, records, reordered, scheme)
@@ -63,7 +64,7 @@ pub proof fn padded_lookups_agree(
 ) {
   require adds_blank(padded, records), always_borrows(scheme)
   require is_valid(records, scheme.rules), is_valid(padded, scheme.rules)
-  require is_right_lookup(key, a, records, scheme), is_right_lookup(key, b, padded, scheme)
+  require answers_lookup(key, a, records, scheme), answers_lookup(key, b, padded, scheme)
   claim a == b
 
   borrowers_agree(key, records, padded, scheme)
@@ -114,7 +115,7 @@ pub proof fn assignments_agree(
 }
 
 spec fn is_report(cutoffs: Cutoffs, records: [Record], scheme: Scheme) -> Bool {
-  (every key, cutoff in cutoffs.listed { is_right(key, cutoff, records, scheme) })
+  (every key, cutoff in cutoffs.listed { belongs_in_listing(key, cutoff, records, scheme) })
     and every index, rule in scheme.rules {
       covers(cutoffs.listed, records, index, rule.conditions)
     }
@@ -129,7 +130,7 @@ proof fn key_is_reported(
   scheme: Scheme,
 ) {
   require is_permutation(records, reordered)
-  require is_right(key, cutoff, records, scheme), is_report(report, reordered, scheme)
+  require belongs_in_listing(key, cutoff, records, scheme), is_report(report, reordered, scheme)
   claim report.listed.has(key)
 
   rule = scheme.rules[key.rule]
@@ -149,11 +150,11 @@ proof fn lookups_agree(
 ) {
   require is_permutation(records, changed) or adds_blank(changed, records)
   require is_valid(records, scheme.rules)
-  require is_right_for(key, a, records, scheme), is_right_for(key, b, changed, scheme)
+  require is_cutoff_of_key(key, a, records, scheme), is_cutoff_of_key(key, b, changed, scheme)
   claim a == b
 
   condition = scheme.rules[key.rule].conditions[key.condition]
-  peers_can_count(condition, records, scheme.rules, key.rule)
+  readable_peers_can_rank(condition, records, scheme.rules, key.rule)
   peers_agree(condition, records, changed, scheme.rules, key.rule)
   right_cutoffs_agree(
     a,
@@ -223,7 +224,7 @@ proof fn peers_agree(
 // too.
 proof fn taken_agree(records: [Record], changed: [Record], rules: [Rule], count: Size) {
   require is_permutation(records, changed) or adds_blank(changed, records)
-  claim take_the_same(records, changed, rules, count)
+  claim batches_take_the_same(records, changed, rules, count)
 
   if 0 < count <= rules.size {
     taken_agree(records, changed, rules, count - 1)
@@ -246,7 +247,13 @@ proof fn taken_agree(records: [Record], changed: [Record], rules: [Rule], count:
   }
 }
 
-spec fn take_the_same(records: [Record], changed: [Record], rules: [Rule], count: Int) -> Bool {
+// The first `count` rules of one scheme take the same records, whichever of two batches is ranked.
+spec fn batches_take_the_same(
+  records: [Record],
+  changed: [Record],
+  rules: [Rule],
+  count: Int,
+) -> Bool {
   every record: Record {
     is_taken(record, records, rules, count) == is_taken(record, changed, rules, count)
   }
@@ -260,7 +267,7 @@ proof fn same_taken_same_peers(
   rule_index: Int,
 ) {
   require is_permutation(records, changed) or adds_blank(changed, records)
-  require take_the_same(records, changed, rules, rule_index)
+  require batches_take_the_same(records, changed, rules, rule_index)
   claim is_permutation(
     peers_of(condition, records, rules, rule_index),
     peers_of(condition, changed, rules, rule_index),
@@ -285,16 +292,16 @@ proof fn qualifiers_agree(record: Record, condition: Condition, peers: [Record],
 
   prove every group: Group {
     every cutoff: Cutoff {
-      is_cutoff_from(cutoff, group, peers, condition)
-        == is_cutoff_from(cutoff, group, others, condition)
+      is_cutoff_of_peers(cutoff, group, peers, condition)
+        == is_cutoff_of_peers(cutoff, group, others, condition)
     }
   } by {
-    if is_cutoff_from(cutoff, group, peers, condition) {
+    if is_cutoff_of_peers(cutoff, group, peers, condition) {
       cutoff_carries_over(cutoff, group, peers, others, condition)
     }
 
     // The same argument runs the other way.
-    if is_cutoff_from(cutoff, group, others, condition) {
+    if is_cutoff_of_peers(cutoff, group, others, condition) {
       cutoff_carries_over(cutoff, group, others, peers, condition)
     }
   }

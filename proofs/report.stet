@@ -61,7 +61,7 @@ proof fn same_values(
   }
 }
 
-proof fn cutoff_is_from_peers(
+proof fn members_cutoff_is_of_peers(
   cutoff: Cutoff,
   group: Group,
   members: [Member],
@@ -70,8 +70,8 @@ proof fn cutoff_is_from_peers(
 ) {
   require condition.criterion is :relative(selection, grouping)
     and stand_for(members, peers, condition.measure, grouping)
-    and is_cutoff_for(cutoff, group, members, selection, grouping)
-  claim is_cutoff_from(cutoff, group, peers, condition)
+    and is_cutoff_of_members(cutoff, group, members, selection, grouping)
+  claim is_cutoff_of_peers(cutoff, group, peers, condition)
 }
 
 // A group has only one right cutoff, so the listed ones take just the records that `is_taken` says.
@@ -120,7 +120,7 @@ proof fn passes_as_peers_say(
 
   require applies(condition, records, scheme.rules, rule_index)
   require covers_condition(cutoffs.listed, records, rule_index, index, condition)
-  require every key, cutoff in cutoffs.listed { is_right(key, cutoff, records, scheme) }
+  require every key, cutoff in cutoffs.listed { belongs_in_listing(key, cutoff, records, scheme) }
 
   claim can_test(record, condition, rule_index, index, cutoffs)
   claim passes(record, condition, rule_index, index, cutoffs) == qualifies(record, condition, peers)
@@ -133,14 +133,14 @@ proof fn passes_as_peers_say(
             == qualifies(record, condition, peers)
       }
     } by {
-      peers_can_count(condition, records, scheme.rules, rule_index)
-      prove cutoffs.get(key) == listed and is_cutoff_from(listed, key.group, peers, condition)
+      readable_peers_can_rank(condition, records, scheme.rules, rule_index)
+      prove cutoffs.get(key) == listed and is_cutoff_of_peers(listed, key.group, peers, condition)
       prove every group: Group {
         if is_in(record, group, grouping) { group == key.group }
       }
 
       prove every cutoff: Cutoff {
-        if is_cutoff_from(cutoff, key.group, peers, condition) { cutoff == listed }
+        if is_cutoff_of_peers(cutoff, key.group, peers, condition) { cutoff == listed }
       } by {
         right_cutoffs_agree(cutoff, listed, key.group, peers, peers, condition)
       }
@@ -159,7 +159,7 @@ proof fn too_small_when_widest_is(
     and are_grouped(members, records, grouping)
     and stand_for(members, peers, condition.measure, grouping)
     and every group, cutoff in by_group {
-      is_cutoff_for(cutoff, group, members, selection, grouping)
+      is_cutoff_of_members(cutoff, group, members, selection, grouping)
     }
 
   require every member in members { by_group.has(member.group) }
@@ -204,14 +204,22 @@ proof fn wider_is_no_smaller(members: [Member], wide: [Text], narrow: [Text]) {
 }
 
 // Whichever group is looked up, `get` gives what's right for it.
-pub proof fn lookup_is_right(cutoffs: Cutoffs, key: CutoffKey, records: [Record], scheme: Scheme) {
+pub proof fn get_answers_lookup(
+  cutoffs: Cutoffs,
+  key: CutoffKey,
+  records: [Record],
+  scheme: Scheme,
+) {
   require come_from(cutoffs, scheme), can_lend(cutoffs, records, scheme)
-  require every listed, cutoff in cutoffs.listed { is_right(listed, cutoff, records, scheme) }
+  require every listed, cutoff in cutoffs.listed {
+    belongs_in_listing(listed, cutoff, records, scheme)
+  }
+
   require every index, rule in scheme.rules {
     covers(cutoffs.listed, records, index, rule.conditions)
   }
 
-  claim is_right_lookup(key, cutoffs.get(key), records, scheme)
+  claim answers_lookup(key, cutoffs.get(key), records, scheme)
 
   if not cutoffs.listed.has(key)
       and condition_of(key, scheme) is some(condition)
@@ -225,7 +233,7 @@ pub proof fn lookup_is_right(cutoffs: Cutoffs, key: CutoffKey, records: [Record]
       prove every members: List<Member> {
         if stand_for(members, peers, condition.measure, grouping)
             and are_wider(origin.wider, members, selection, grouping) {
-          is_right_lookup(key, cutoffs.get(key), records, scheme)
+          answers_lookup(key, cutoffs.get(key), records, scheme)
         }
       } by {
         widest = key.group[..grouping.within.size]
@@ -234,7 +242,7 @@ pub proof fn lookup_is_right(cutoffs: Cutoffs, key: CutoffKey, records: [Record]
         prove is_borrowed(cutoffs.get(key), key.group, members, selection, grouping)
         if cutoffs.get(key) is some(cutoff) {
           wider_is_no_smaller(members, widest, cutoff.compared_with)
-          cutoff_is_from_peers(cutoff, key.group, members, peers, condition)
+          members_cutoff_is_of_peers(cutoff, key.group, members, peers, condition)
         }
       }
     }

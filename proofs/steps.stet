@@ -1,17 +1,17 @@
 // Shows that schemes which differ only in their steps have the same peers, rule by rule, since a
 // cutoff admits the same peers whatever it's rounded to.
-import /cutoff { Cutoff, CutoffKey, is_cutoff_among }
+import /cutoff { Cutoff, CutoffKey, is_cutoff_of_values }
 import /peers { Group, is_in, is_under }
-import /proved { differ_only_in_step, differ_only_in_steps, is_tidied }
+import /proved { differ_only_in_step, differ_only_in_steps, differs_only_by_rounding }
 import /ranking { ends_at_a_peer }
 import /record { Record, known_value }
-import /report { is_right_lookup }
+import /report { answers_lookup }
 import /scheme { Condition, Rule, Scheme }
-import /standing { is_cutoff_from, is_peer, is_taken, peers_of, qualifies, values_under }
-import /step { published }
+import /standing { is_cutoff_of_peers, is_peer, is_taken, peers_of, qualifies, values_under }
+import /step { rounded_or_exact }
 import /threshold { Threshold }
 import /validity { applies, is_valid }
-import ./unique { peers_can_count, right_cutoffs_agree }
+import ./unique { readable_peers_can_rank, right_cutoffs_agree }
 
 pub proof fn steps_keep_validity(records: [Record], a: [Rule], b: [Rule]) {
   require differ_only_in_steps(a, b), is_valid(records, a)
@@ -35,10 +35,10 @@ pub proof fn steps_keep_lookups(
   b: Scheme,
 ) {
   require differ_only_in_steps(a.rules, b.rules), is_valid(records, b.rules)
-  require is_right_lookup(key, found, records, a), is_right_lookup(key, again, records, b)
+  require answers_lookup(key, found, records, a), answers_lookup(key, again, records, b)
   claim (found is none) == (again is none)
   claim if found is some(cutoff) and again is some(rounded) {
-    is_tidied(
+    differs_only_by_rounding(
       rounded,
       cutoff,
       b.rules[key.rule].conditions[key.condition],
@@ -52,10 +52,10 @@ pub proof fn steps_keep_lookups(
     steps_keep_taken(records, a.rules, b.rules, key.rule)
     steps_keep_peers(condition, stepped, records, a.rules, b.rules, key.rule)
     if found is some(cutoff) and again is some(rounded) {
-      peers_can_count(stepped, records, b.rules, key.rule)
+      readable_peers_can_rank(stepped, records, b.rules, key.rule)
       cutoff_takes_step(cutoff, key.group, peers, condition, stepped)
       prove every other: Cutoff {
-        if is_cutoff_from(other, key.group, peers, stepped) { other == rounded }
+        if is_cutoff_of_peers(other, key.group, peers, stepped) { other == rounded }
       } by {
         right_cutoffs_agree(other, rounded, key.group, peers, peers, stepped)
       }
@@ -67,7 +67,7 @@ pub proof fn steps_keep_lookups(
 // in.
 pub proof fn steps_keep_taken(records: [Record], a: [Rule], b: [Rule], count: Size) {
   require differ_only_in_steps(a, b)
-  claim take_alike(records, a, b, count)
+  claim schemes_take_the_same(records, a, b, count)
 
   if 0 < count <= a.size {
     last = count - 1
@@ -94,7 +94,8 @@ pub proof fn steps_keep_taken(records: [Record], a: [Rule], b: [Rule], count: Si
   }
 }
 
-spec fn take_alike(records: [Record], a: [Rule], b: [Rule], count: Int) -> Bool {
+// The first `count` rules of two schemes take the same records of one batch.
+spec fn schemes_take_the_same(records: [Record], a: [Rule], b: [Rule], count: Int) -> Bool {
   every record in records {
     is_taken(record, records, a, count) == is_taken(record, records, b, count)
   }
@@ -108,7 +109,7 @@ proof fn steps_keep_peers(
   b: [Rule],
   rule_index: Int,
 ) {
-  require differ_only_in_step(condition, stepped), take_alike(records, a, b, rule_index)
+  require differ_only_in_step(condition, stepped), schemes_take_the_same(records, a, b, rule_index)
   claim identical(
     peers_of(condition, records, a, rule_index),
     peers_of(stepped, records, b, rule_index),
@@ -137,7 +138,7 @@ proof fn qualifier_takes_step(
     prove every group: Group {
       every cutoff: Cutoff {
         if is_in(record, group, grouping)
-            and is_cutoff_from(cutoff, group, peers, condition)
+            and is_cutoff_of_peers(cutoff, group, peers, condition)
             and cutoff.threshold.admits(value) {
           qualifies(record, stepped, peers)
         }
@@ -157,10 +158,11 @@ proof fn cutoff_takes_step(
   condition: Condition,
   stepped: Condition,
 ) {
-  require differ_only_in_step(condition, stepped), is_cutoff_from(cutoff, group, peers, condition)
+  require differ_only_in_step(condition, stepped),
+    is_cutoff_of_peers(cutoff, group, peers, condition)
   claim condition.criterion is :relative(_, grouping) and any rounded: Cutoff {
-    is_cutoff_from(rounded, group, peers, stepped)
-      and is_tidied(rounded, cutoff, stepped, condition)
+    is_cutoff_of_peers(rounded, group, peers, stepped)
+      and differs_only_by_rounding(rounded, cutoff, stepped, condition)
       and admit_alike(
         rounded.threshold,
         cutoff.threshold,
@@ -173,11 +175,11 @@ proof fn cutoff_takes_step(
     values = values_under(cutoff.compared_with, peers, condition.measure, grouping)
     prove every exact: Threshold {
       if ends_at_a_peer(exact, values, selection.end)
-          and cutoff.threshold == published(exact, values, selection.step) {
-        rounded = Cutoff { ..cutoff, threshold: published(exact, values, other.step) }
-        is_cutoff_among(rounded, values, other, grouping)
-          and is_cutoff_from(rounded, group, peers, stepped)
-          and is_tidied(rounded, cutoff, stepped, condition)
+          and cutoff.threshold == rounded_or_exact(exact, values, selection.step) {
+        rounded = Cutoff { ..cutoff, threshold: rounded_or_exact(exact, values, other.step) }
+        is_cutoff_of_values(rounded, values, other, grouping)
+          and is_cutoff_of_peers(rounded, group, peers, stepped)
+          and differs_only_by_rounding(rounded, cutoff, stepped, condition)
           and admit_alike(rounded.threshold, cutoff.threshold, values)
       }
     }

@@ -1,11 +1,11 @@
 // Shows that the peers give a group only one right cutoff, whatever order they're in.
-import ../cutoff { Cutoff, Selection, gives_places, is_cutoff_among }
+import ../cutoff { Cutoff, Selection, gives_places, is_cutoff_of_values }
 import ../peers { Group, Grouping, is_in, is_under }
 import ../quota { Quota }
 import ../ranking { End, is_ranked }
 import ../record { Record, known_value }
 import ../scheme { Condition, Rule }
-import ../standing { is_cutoff_from, peers_of, values_under }
+import ../standing { is_cutoff_of_peers, peers_of, values_under }
 import ../validity { are_readable, widest_count }
 
 pub proof fn right_cutoffs_agree(
@@ -17,7 +17,8 @@ pub proof fn right_cutoffs_agree(
   condition: Condition,
 ) {
   require is_permutation(peers, others), can_rank(peers, condition)
-  require is_cutoff_from(a, group, peers, condition), is_cutoff_from(b, group, others, condition)
+  require is_cutoff_of_peers(a, group, peers, condition),
+    is_cutoff_of_peers(b, group, others, condition)
   claim a == b
 
   if condition.criterion is :relative(selection, grouping) {
@@ -26,7 +27,7 @@ pub proof fn right_cutoffs_agree(
 
     // The pools have the same sizes, so widening stops at the same one.
     prove a.compared_with == b.compared_with
-    cutoffs_among_agree(
+    cutoffs_of_values_agree(
       a,
       b,
       values_under(a.compared_with, peers, condition.measure, grouping),
@@ -44,8 +45,8 @@ pub proof fn cutoff_carries_over(
   others: [Record],
   condition: Condition,
 ) {
-  require is_permutation(peers, others), is_cutoff_from(cutoff, group, peers, condition)
-  claim is_cutoff_from(cutoff, group, others, condition)
+  require is_permutation(peers, others), is_cutoff_of_peers(cutoff, group, peers, condition)
+  claim is_cutoff_of_peers(cutoff, group, others, condition)
 
   if condition.criterion is :relative(selection, grouping) {
     prove every depth in 0..group.size + 1 {
@@ -55,7 +56,7 @@ pub proof fn cutoff_carries_over(
       pools_agree(group[..depth], peers, others, condition.measure, grouping)
     }
 
-    cutoff_among_carries_over(
+    cutoff_of_values_carries_over(
       cutoff,
       values_under(cutoff.compared_with, peers, condition.measure, grouping),
       values_under(cutoff.compared_with, others, condition.measure, grouping),
@@ -65,15 +66,15 @@ pub proof fn cutoff_carries_over(
   }
 }
 
-proof fn cutoff_among_carries_over(
+proof fn cutoff_of_values_carries_over(
   cutoff: Cutoff,
   values: [Int],
   others: [Int],
   selection: Selection,
   grouping: Grouping,
 ) {
-  require is_permutation(values, others), is_cutoff_among(cutoff, values, selection, grouping)
-  claim is_cutoff_among(cutoff, others, selection, grouping)
+  require is_permutation(values, others), is_cutoff_of_values(cutoff, values, selection, grouping)
+  claim is_cutoff_of_values(cutoff, others, selection, grouping)
 }
 
 pub proof fn pools_agree(
@@ -130,7 +131,7 @@ pub proof fn widest_is_under(
   }
 }
 
-pub proof fn peers_can_count(
+pub proof fn readable_peers_can_rank(
   condition: Condition,
   records: [Record],
   rules: [Rule],
@@ -147,7 +148,7 @@ pub spec fn can_rank(peers: [Record], condition: Condition) -> Bool {
   }
 }
 
-proof fn cutoffs_among_agree(
+proof fn cutoffs_of_values_agree(
   a: Cutoff,
   b: Cutoff,
   values: [Int],
@@ -156,8 +157,8 @@ proof fn cutoffs_among_agree(
   grouping: Grouping,
 ) {
   require is_permutation(values, others), can_count(values, selection.quota)
-  require is_cutoff_among(a, values, selection, grouping)
-  require is_cutoff_among(b, others, selection, grouping)
+  require is_cutoff_of_values(a, values, selection, grouping)
+  require is_cutoff_of_values(b, others, selection, grouping)
   require a.compared_with == b.compared_with
   claim a == b
 

@@ -1,12 +1,12 @@
 // Shows that giving each zero a place gets it past the threshold, however ties are settled.
-import /cutoff { Cutoff, CutoffKey, Selection, gives_places, is_cutoff_among }
+import /cutoff { Cutoff, CutoffKey, Selection, gives_places, is_cutoff_of_values }
 import /peers { Grouping, is_under }
 import /record { Record, known_value }
-import /report { is_right_for }
+import /report { is_cutoff_of_key }
 import /scheme { Scheme }
 import /standing { is_peer, is_taken, peers_of, values_under }
 import /validity { applies, is_valid }
-import ./unique { peers_can_count }
+import ./unique { readable_peers_can_rank }
 
 pub proof fn zero_gets_in(
   key: CutoffKey,
@@ -17,7 +17,7 @@ pub proof fn zero_gets_in(
 ) {
   require i < records.size,
     is_valid(records, scheme.rules),
-    is_right_for(key, cutoff, records, scheme)
+    is_cutoff_of_key(key, cutoff, records, scheme)
 
   spec condition = scheme.rules[key.rule].conditions[key.condition]
   claim if condition.criterion is :relative(selection, grouping)
@@ -34,7 +34,7 @@ pub proof fn zero_gets_in(
       and is_under(records[i], cutoff.compared_with, grouping)
       and known_value(records[i], condition.measure) == 0 {
     peers = peers_of(condition, records, scheme.rules, key.rule)
-    peers_can_count(condition, records, scheme.rules, key.rule)
+    readable_peers_can_rank(condition, records, scheme.rules, key.rule)
     zero_has_a_place(
       cutoff,
       values_under(cutoff.compared_with, peers, condition.measure, grouping),
@@ -45,7 +45,7 @@ pub proof fn zero_gets_in(
 }
 
 proof fn zero_has_a_place(cutoff: Cutoff, values: [Int], selection: Selection, grouping: Grouping) {
-  require is_cutoff_among(cutoff, values, selection, grouping),
+  require is_cutoff_of_values(cutoff, values, selection, grouping),
     compares_zeros(cutoff, selection, grouping)
   require values.has(0), every value in values { value >= 0 }
   claim cutoff.threshold.admits(0)
