@@ -4,7 +4,7 @@ import ./eligibility { Limit }
 import ./peers { Group, Grouping, Member, Pools, are_pooled, values_in }
 import ./quota { Quota, count_places, fills }
 import ./ranking { End, Ties, ends_at_a_peer, has_place, is_ranked, rank, threshold_for }
-import ./step { Step, rounded_or_exact, round_among }
+import ./step { Step, round_among, rounded_or_exact }
 import ./threshold { Threshold }
 
 // Who counts as a peer for a relative test, which of those peers it takes, and how round its

@@ -1,6 +1,7 @@
 // The floors and ceilings that a record has to pass to be a peer.
-import ./record { Flaw, Record, known_value }
+import ./record { Flaw, Record }
 import ./threshold { Threshold }
+import ./definitions/records { blocks_limits, can_test_limits, is_eligible }
 
 // One test of eligibility, which is all that "limit" means in this package. Unlike a Condition, it
 // can't be relative.
@@ -39,45 +40,4 @@ pub fn passes_limits(record: Record, limits: [Limit]) -> Bool fails Flaw {
 
 internal fn Limit.admits(self, record: Record) -> Bool fails Flaw {
   record.value(@measure) is some(value) and @threshold.admits(value)
-}
-
-pub spec fn is_eligible(record: Record, limits: [Limit]) -> Bool {
-  every limit in limits { is_within(record, limit) }
-}
-
-// An unknown value is within no limit.
-spec fn is_within(record: Record, limit: Limit) -> Bool {
-  known_value(record, limit.measure) is some(value) and limit.threshold.admits(value)
-}
-
-// Going through the limits until one is missed needs no measure that the record lacks.
-pub spec fn can_test_limits(record: Record, limits: [Limit]) -> Bool {
-  every at, limit in limits {
-    if reaches_limit(record, limits, at) { record.values.has(limit.measure) }
-  }
-}
-
-// The record lacks this measure, and passes all the limits before one that needs it.
-pub spec fn blocks_limits(measure: Text, record: Record, limits: [Limit]) -> Bool {
-  not record.values.has(measure) and any at, limit in limits {
-    limit.measure == measure and reaches_limit(record, limits, at)
-  }
-}
-
-spec fn reaches_limit(record: Record, limits: [Limit], at: Int) -> Bool {
-  every earlier, limit in limits {
-    if earlier < at { is_within(record, limit) }
-  }
-}
-
-pub spec fn has_measures(record: Record, limits: [Limit]) -> Bool {
-  every limit in limits { record.values.has(limit.measure) }
-}
-
-// Of the measures that the limits name, this is the first that the record lacks.
-pub spec fn is_first_lacking(measure: Text, record: Record, limits: [Limit]) -> Bool {
-  not record.values.has(measure) and any at, limit in limits {
-    limit.measure == measure
-      and every earlier in 0..at { record.values.has(limits[earlier].measure) }
-  }
 }

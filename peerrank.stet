@@ -11,12 +11,13 @@ import ./quota
 import ./ranking
 import ./record
 import ./report {
-  come_from, covers, find_cutoffs, belongs_in_listing, answers_lookup, get_answers_lookup,
+  answers_lookup, belongs_in_listing, come_from, covers, find_cutoffs, get_answers_lookup,
 }
-import ./scheme { follows_from }
+import ./scheme
 import ./step
 import ./threshold
-import ./validity { is_first_bad_record, is_first_small_group, is_valid }
+import ./definitions/assigning { follows_from }
+import ./definitions/validity { is_first_bad_record, is_first_small_group, is_valid }
 
 pub type Record = record.Record
 pub type Flaw = record.Flaw

@@ -1,5 +1,6 @@
 // Decides who each record is compared with.
 import ./record { Flaw, Record }
+import ./definitions/records { is_first_missing, is_in }
 
 // Records are in the same group if they have the same label for each name in `within` and `by`.
 // With no names at all, everyone is in one group.
@@ -80,29 +81,9 @@ pub spec fn are_pooled(pools: Pools, members: [Member]) -> Bool {
   every group: Group { pool_of(pools, group) == values_in(members, group) }
 }
 
-// The group is the record's own, and not a wider one.
-pub spec fn is_in(record: Record, group: [Text], grouping: Grouping) -> Bool {
-  names = grouping.within + grouping.by
-  group.size == names.size and every at, name in names { record.labels.get(name) == group[at] }
-}
-
-// The group is the record's own, or a wider one around it.
-pub spec fn is_under(record: Record, group: [Text], grouping: Grouping) -> Bool {
-  names = grouping.within + grouping.by
-  group.size <= names.size and every at, label in group { record.labels.get(names[at]) == label }
-}
-
-// Of the labels that the grouping names, this is the first that the record lacks.
-pub spec fn is_first_missing(name: Text, record: Record, grouping: Grouping) -> Bool {
-  names = grouping.within + grouping.by
-  not record.labels.has(name) and any at in 0..names.size {
-    names[at] == name and every earlier in 0..at { record.labels.has(names[earlier]) }
-  }
-}
-
 // The known values of the members of a group, including those of its narrower groups.
 pub spec fn values_in(members: [Member], group: [Text]) -> [Int] {
   members.filter_map(member => if group.is_prefix_of(member.group) { member.value } else { none })
 }
 
-pub spec fn pool_of(pools: Pools, group: [Text]) -> [Int] { pools.get(group) else [] }
+spec fn pool_of(pools: Pools, group: [Text]) -> [Int] { pools.get(group) else [] }

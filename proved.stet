@@ -1,9 +1,17 @@
 // Laws that span several calls or records. This file is only here for its proofs.
 import json
 import ./cutoff { Cutoff, CutoffKey, Selection }
-import ./eligibility { Limit, is_eligible }
+import ./eligibility { Limit }
 import ./peerrank { Classification, at_least, at_most, classify }
-import ./peers { Group, Grouping, is_in, is_under }
+import ./peers { Group }
+import ./record { Record }
+import ./report { Cutoffs, cutoffs_take_as_peers_do, is_cutoff_of_key }
+import ./scheme { Assignment, Condition, Rule, Scheme }
+import ./step { Step, agree_on_zero, is_within_a_step }
+import ./definitions/assigning { follows_from, passes }
+import ./definitions/records { is_eligible, is_in, is_under, known_value }
+import ./definitions/standing { is_peer, is_taken, peers_of, values_under }
+import ./definitions/validity { is_valid, lacks_peers, widest_count }
 import ./proofs/order {
   assign_agrees, assignments_agree, padded_lookups_agree, reordered_lookups_agree,
   reordering_is_valid, reports_agree,
@@ -11,12 +19,6 @@ import ./proofs/order {
 import ./proofs/steps { steps_keep_lookups, steps_keep_taken, steps_keep_validity }
 import ./proofs/unique { widest_is_under }
 import ./proofs/zeros { zero_gets_in }
-import ./record { Record, known_value }
-import ./report { Cutoffs, cutoffs_take_as_peers_do, is_cutoff_of_key }
-import ./scheme { Assignment, Condition, Rule, Scheme, follows_from, passes }
-import ./standing { is_peer, is_taken, peers_of, values_under }
-import ./step { Step, agree_on_zero, is_within_a_step }
-import ./validity { is_valid, lacks_peers, widest_count }
 
 // Given the reported cutoffs, `assign` accepts every classified record and agrees with `classify`.
 pub proof fn assign_reproduces(records: [Record], scheme: Scheme, i: Size) {

@@ -73,5 +73,3 @@ expect "{Flaw.no_measure("sales")}" == "it has no measure named sales"
 expect "{Flaw.negative_share("sales")}" == "its value for sales is negative, so it has no share"
 expect "{Flaw.no_cutoff(["UK", "West"])}" == `there's no cutoff for its group, ["UK", "West"]`
 expect "{Flaw.other_rules}" == "the cutoffs were made by other rules"
-
-pub spec fn known_value(record: Record, measure: Text) -> Int? { try record.values.get(measure) }

@@ -3,20 +3,24 @@ part proofs/report
 
 import json { Json }
 import ./cutoff {
-  Cutoff, CutoffKey, Listing, TooFewPeers, are_wider, borrow_cutoff, is_borrowed, cutoffs_by_group,
+  Cutoff, CutoffKey, Listing, TooFewPeers, are_wider, borrow_cutoff, cutoffs_by_group, is_borrowed,
   is_cutoff_of_members, wider_cutoffs,
 }
-import ./peers { Group, Grouping, Member, is_in, is_under, pool_values, values_in }
-import ./proofs/unique { readable_peers_can_rank, widest_is_under, right_cutoffs_agree }
-import ./record { BadRecord, Record, known_value }
-import ./scheme { Condition, Rule, Scheme, can_decide, can_test, meets, passes }
-import ./standing { is_cutoff_of_peers, is_peer, is_taken, peers_of, qualifies, values_under }
+import ./peers { Group, Grouping, Member, pool_values, values_in }
+import ./record { BadRecord, Record }
+import ./scheme { Condition, Rule, Scheme }
 import ./threshold { Threshold }
-import ./validity {
+import ./definitions/assigning { can_decide, can_test, meets, passes }
+import ./definitions/records { is_in, is_under, known_value }
+import ./definitions/standing {
+  is_cutoff_of_peers, is_peer, is_taken, peers_of, qualifies, values_under,
+}
+import ./definitions/validity {
   all_apply, applies, are_readable, have_enough_peers, is_first_bad_record, is_first_flaw,
   is_first_small_group, is_first_too_small, is_first_unreadable, is_readable, is_valid,
-  is_valid_before, lacks_peers, shares_labels, widest_count,
+  is_valid_before, lacks_peers, widest_count,
 }
+import ./proofs/unique { readable_peers_can_rank, right_cutoffs_agree, widest_is_under }
 
 // What `classify` found out about the groups, which is all that later records need.
 pub type Cutoffs {
@@ -292,12 +296,7 @@ spec fn are_marked(taken: [Bool], records: [Record], rules: [Rule], count: Int) 
 }
 
 // Every cutoff that's listed is right, and none is missing for the first `count` rules.
-pub spec fn are_listed_before(
-  listed: Listing,
-  records: [Record],
-  scheme: Scheme,
-  count: Int,
-) -> Bool {
+spec fn are_listed_before(listed: Listing, records: [Record], scheme: Scheme, count: Int) -> Bool {
   (every key, cutoff in listed { belongs_in_listing(key, cutoff, records, scheme) })
     and every rule_index, rule in scheme.rules {
       if rule_index < count { covers(listed, records, rule_index, rule.conditions) }
@@ -314,7 +313,7 @@ pub spec fn come_from(cutoffs: Cutoffs, scheme: Scheme) -> Bool {
 }
 
 // The wider groups' cutoffs are all there, and are right for these records.
-pub spec fn can_lend(cutoffs: Cutoffs, records: [Record], scheme: Scheme) -> Bool {
+spec fn can_lend(cutoffs: Cutoffs, records: [Record], scheme: Scheme) -> Bool {
   every rule_index, of_rule in cutoffs.origins {
     every origin in of_rule { is_ranked_from(origin, records, scheme.rules, rule_index) }
   }

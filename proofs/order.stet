@@ -1,18 +1,20 @@
 // Shows that only one cutoff is right for a group, whatever order the records are in, and whether
 // or not there's one more with no known value. So the claims of `classify` leave no field open.
 import /cutoff { Cutoff, CutoffKey }
-import /peers { Group, is_in }
+import /peers { Group }
 import /proved { adds_blank, always_borrows }
 import /record { Record }
 import /report {
-  Cutoffs, come_from, covers, is_classified, belongs_in_listing, is_cutoff_of_key, answers_lookup,
+  Cutoffs, answers_lookup, belongs_in_listing, come_from, covers, is_classified, is_cutoff_of_key,
   may_borrow,
 }
-import /scheme { Assignment, Condition, Rule, Scheme, can_decide_rules, follows_from }
-import /standing { is_cutoff_of_peers, is_peer, is_taken, peers_of, qualifies }
-import /validity { applies, are_readable, is_valid }
+import /scheme { Assignment, Condition, Rule, Scheme }
+import /definitions/assigning { can_decide_rules, follows_from }
+import /definitions/records { is_in }
+import /definitions/standing { is_cutoff_of_peers, is_peer, is_taken, peers_of, qualifies }
+import /definitions/validity { applies, are_readable, is_valid }
 import ./unique {
-  cutoff_carries_over, readable_peers_can_rank, pools_agree, right_cutoffs_agree, widest_is_under,
+  cutoff_carries_over, pools_agree, readable_peers_can_rank, right_cutoffs_agree, widest_is_under,
 }
 
 pub proof fn reports_agree(

@@ -1,12 +1,13 @@
 // Shows that the peers give a group only one right cutoff, whatever order they're in.
-import ../cutoff { Cutoff, Selection, gives_places, is_cutoff_of_values }
-import ../peers { Group, Grouping, is_in, is_under }
-import ../quota { Quota }
-import ../ranking { End, is_ranked }
-import ../record { Record, known_value }
-import ../scheme { Condition, Rule }
-import ../standing { is_cutoff_of_peers, peers_of, values_under }
-import ../validity { are_readable, widest_count }
+import /cutoff { Cutoff, Selection, gives_places, is_cutoff_of_values }
+import /peers { Grouping }
+import /quota { Quota }
+import /ranking { End, is_ranked }
+import /record { Record }
+import /scheme { Condition, Rule }
+import /definitions/records { is_in, is_under, known_value }
+import /definitions/standing { is_cutoff_of_peers, peers_of, values_under }
+import /definitions/validity { are_readable, widest_count }
 
 pub proof fn right_cutoffs_agree(
   a: Cutoff,
@@ -142,7 +143,7 @@ pub proof fn readable_peers_can_rank(
 }
 
 // No peer has a negative value where a share is taken.
-pub spec fn can_rank(peers: [Record], condition: Condition) -> Bool {
+spec fn can_rank(peers: [Record], condition: Condition) -> Bool {
   if condition.criterion is :relative(selection, _) and selection.quota is :share(_, _) {
     every peer in peers { (known_value(peer, condition.measure) else 0) >= 0 }
   }

@@ -1,11 +1,12 @@
 // Shows that giving each zero a place gets it past the threshold, however ties are settled.
 import /cutoff { Cutoff, CutoffKey, Selection, gives_places, is_cutoff_of_values }
-import /peers { Grouping, is_under }
-import /record { Record, known_value }
+import /peers { Grouping }
+import /record { Record }
 import /report { is_cutoff_of_key }
 import /scheme { Scheme }
-import /standing { is_peer, is_taken, peers_of, values_under }
-import /validity { applies, is_valid }
+import /definitions/records { is_under, known_value }
+import /definitions/standing { is_peer, is_taken, peers_of, values_under }
+import /definitions/validity { is_valid }
 import ./unique { readable_peers_can_rank }
 
 pub proof fn zero_gets_in(

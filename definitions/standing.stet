@@ -1,10 +1,10 @@
-// Says who a condition's peers are, and what cutoff they give a group. This is only for claims, and
-// is stated on the caller's own records, with none of the code that it judges.
-import ./cutoff { Cutoff, is_cutoff_of_values }
-import ./eligibility { is_eligible }
-import ./peers { Group, Grouping, is_in, is_under }
-import ./record { Record, known_value }
-import ./scheme { Condition, Rule }
+// Who a condition's peers are, and which records the rules take. It's stated on the caller's own
+// records, with none of the code that it judges.
+import /cutoff { Cutoff, is_cutoff_of_values }
+import /peers { Group, Grouping }
+import /record { Record }
+import /scheme { Condition, Rule }
+import ./records { is_eligible, is_in, is_under, known_value }
 
 pub spec fn is_peer(record: Record, condition: Condition, was_taken: Bool) -> Bool {
   :relative(selection, _) = condition.criterion else return false

@@ -1,10 +1,12 @@
-// Says which input `classify` has to accept, and what it reports of the rest. This is only for
-// claims, and is stated on the caller's own records, with none of the code that it judges.
-import ./cutoff { TooFewPeers }
-import ./eligibility { has_measures, is_first_lacking }
-import ./peers { Grouping, is_first_missing, is_in }
-import ./record { BadRecord, Flaw, Record, known_value }
-import ./scheme { Condition, Rule }
+// Which input `classify` has to accept, and what it reports of the rest. It's stated on the
+// caller's own records, with none of the code that it judges.
+import /cutoff { TooFewPeers }
+import /peers { Grouping }
+import /record { BadRecord, Flaw, Record }
+import /scheme { Condition, Rule }
+import ./records {
+  has_measures, is_first_lacking, is_first_missing, is_in, known_value, shares_labels,
+}
 import ./standing { is_peer, is_taken, peers_of }
 
 // Every condition of every rule can be applied to these records.
@@ -88,10 +90,6 @@ pub spec fn widest_count(
     other => known_value(other, measure) is not none
       and shares_labels(other, record, grouping.within)
   )
-}
-
-pub spec fn shares_labels(a: Record, b: Record, names: [Text]) -> Bool {
-  every name in names { a.labels.get(name) == b.labels.get(name) }
 }
 
 // The failure is about the earliest condition that can't be applied.
