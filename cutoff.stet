@@ -1,11 +1,16 @@
 // Turns a relative test into a concrete cutoff for each group.
 import json { Json }
 import ./eligibility { Limit }
-import ./peers { Group, Grouping, Member, Pools, are_pooled, values_in }
-import ./quota { Quota, count_places, fills }
-import ./ranking { End, Ties, ends_at_a_peer, has_place, is_ranked, rank, threshold_for }
-import ./step { Step, round_among, rounded_or_exact }
+import ./peers { Group, Grouping, Member, Pools }
+import ./quota { Quota, count_places }
+import ./ranking { End, Ties, rank, threshold_for }
+import ./step { Step, round_among }
 import ./threshold { Threshold }
+import ./definitions/cutoffs { is_cutoff_of_values }
+import ./definitions/working {
+  are_in_order, are_pooled, are_wider, is_borrowed, is_cutoff_of_members, is_wider, stops_at,
+  values_in,
+}
 
 // Who counts as a peer for a relative test, which of those peers it takes, and how round its
 // cutoffs are.
@@ -188,132 +193,4 @@ fn cutoff_of_values(
   exact = threshold_for(ranked, selection.end, places, selection.ties)
   threshold = round_among(exact, values, selection.step)
   Cutoff { threshold, compared_with, is_too_small, peer_count: values.size, places }
-}
-
-// Each cutoff is right for its group, and a group has one if widening could stop there.
-pub spec fn are_wider(
-  wider: Map<Group, Cutoff>,
-  members: [Member],
-  selection: Selection,
-  grouping: Grouping,
-) -> Bool {
-  (every group, cutoff in wider { is_wider(cutoff, group, members, selection, grouping) })
-    and every group: Group {
-      if stops_at(group, members, grouping) { wider.has(group) }
-    }
-}
-
-spec fn is_wider(
-  cutoff: Cutoff,
-  group: [Text],
-  members: [Member],
-  selection: Selection,
-  grouping: Grouping,
-) -> Bool {
-  cutoff.compared_with == group
-    and (not cutoff.is_too_small or group.size == grouping.within.size)
-    and is_cutoff_of_values(cutoff, values_in(members, group), selection, grouping)
-}
-
-// The group is a wider one that's large enough, or it's the widest and has some peer.
-spec fn stops_at(group: [Text], members: [Member], grouping: Grouping) -> Bool {
-  widest = grouping.within.size
-  grouping.min_size > 0
-    and widest <= group.size < widest + grouping.by.size
-    and values_in(members, group).size >= if group.size == widest { 1 } else { grouping.min_size }
-}
-
-// A new group gets what any small group would, and none where `classify` would refuse one.
-pub spec fn is_borrowed(
-  found: Cutoff?,
-  group: [Text],
-  members: [Member],
-  selection: Selection,
-  grouping: Grouping,
-) -> Bool {
-  if grouping.min_size == 0 or group.size != grouping.within.size + grouping.by.size {
-    return found is none
-  }
-
-  refuses = grouping.if_still_too_small is :refuse
-  match found {
-    none => refuses and values_in(members, group[..grouping.within.size]).size < grouping.min_size
-    some(cutoff) => not (refuses and cutoff.is_too_small)
-      and is_cutoff_of_members(cutoff, group, members, selection, grouping)
-  }
-}
-
-// The groups are in the order that they first appear among the members.
-spec fn are_in_order(groups: [Group], members: [Member]) -> Bool {
-  every index, group in groups {
-    any at, member in members {
-      member.group == group
-        and every earlier in members[..at] { groups[..index].has(earlier.group) }
-    }
-  }
-}
-
-// The cutoff comes from the narrowest group around this one that's large enough, or else the
-// widest.
-pub spec fn is_cutoff_of_members(
-  cutoff: Cutoff,
-  group: [Text],
-  members: [Member],
-  selection: Selection,
-  grouping: Grouping,
-) -> Bool {
-  used = cutoff.compared_with
-  used.is_prefix_of(group)
-    and used.size >= grouping.within.size
-    and (not cutoff.is_too_small or used.size == grouping.within.size)
-    and is_cutoff_of_values(cutoff, values_in(members, used), selection, grouping)
-    and every depth in used.size + 1..group.size + 1 {
-      values_in(members, group[..depth]).size < grouping.min_size
-    }
-}
-
-// The cutoff has the places that its quota asks for, admits just the values that have one, and
-// names the last of them, rounded to its step.
-pub spec fn is_cutoff_of_values(
-  cutoff: Cutoff,
-  values: [Int],
-  selection: Selection,
-  grouping: Grouping,
-) -> Bool {
-  opaque
-  has_right_places = if cutoff.is_too_small and grouping.if_still_too_small is not :compare_anyway {
-    cutoff.places == 0
-  } else {
-    any ranked: List<Int> {
-      is_permutation(ranked, values)
-        and is_ranked(ranked, selection.end)
-        and gives_places(cutoff.places, ranked, selection)
-    }
-  }
-
-  cutoff.peer_count == values.size
-    and cutoff.is_too_small == (values.size < grouping.min_size)
-    and has_right_places
-    and (any exact: Threshold {
-      ends_at_a_peer(exact, values, selection.end)
-        and cutoff.threshold == rounded_or_exact(exact, values, selection.step)
-    })
-    and every value: Int {
-      if values.has(value) {
-        cutoff.threshold.admits(value)
-          == has_place(value, values, selection.end, cutoff.places, selection.ties)
-      }
-    }
-}
-
-// There are the places that the quota asks for, and in a bottom share above 0%, one for each zero.
-pub spec fn gives_places(places: Int, ranked: [Int], selection: Selection) -> Bool {
-  zeros = match (selection.end, selection.quota) {
-    (:bottom, :share(fraction, _)) if fraction.part > 0 => ranked.count(value => value == 0)
-    else => 0
-  }
-
-  any asked: Size {
-    fills(asked, ranked, selection.quota) and places == max(asked, zeros)
-  }
 }

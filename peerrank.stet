@@ -10,13 +10,13 @@ import ./peers
 import ./quota
 import ./ranking
 import ./record
-import ./report {
-  answers_lookup, belongs_in_listing, come_from, covers, find_cutoffs, get_answers_lookup,
-}
+import ./report { come_from, find_cutoffs, get_answers_lookup }
 import ./scheme
 import ./step
 import ./threshold
 import ./definitions/assigning { follows_from }
+import ./definitions/cutoffs { answers_lookup, belongs_in_listing, covers }
+import ./definitions/schemes { asks_for }
 import ./definitions/validity { is_first_bad_record, is_first_small_group, is_valid }
 
 pub type Record = record.Record
@@ -164,22 +164,4 @@ pub fn percent(part: Int) -> Fraction {
   claim result.part * 100 == part * result.whole
 
   Fraction { part, whole: 100 }
-}
-
-// The condition keeps all that its caller declared. The claims of `classify` start from there.
-spec fn asks_for(
-  condition: Condition,
-  end: End,
-  measure: Str,
-  quota: Quota,
-  grouping: Grouping,
-  ties: Ties,
-  eligibility: [Limit],
-  only_remaining: Bool,
-  step: Step,
-) -> Bool {
-  :relative(selection, among) = condition.criterion else return false
-  condition.measure == measure
-    and among == grouping
-    and selection == Selection { end, quota, ties, eligibility, only_remaining, step }
 }

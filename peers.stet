@@ -1,6 +1,7 @@
 // Decides who each record is compared with.
 import ./record { Flaw, Record }
 import ./definitions/records { is_first_missing, is_in }
+import ./definitions/working { are_pooled, pool_of, values_in }
 
 // Records are in the same group if they have the same label for each name in `within` and `by`.
 // With no names at all, everyone is in one group.
@@ -76,14 +77,3 @@ internal fn Grouping.comparison_group(self, group: Group, pools: Pools) -> Group
   while depth > @within.size and (pools.get(group[..depth])?.size else 0) < @min_size { depth -= 1 }
   group[..depth]
 }
-
-pub spec fn are_pooled(pools: Pools, members: [Member]) -> Bool {
-  every group: Group { pool_of(pools, group) == values_in(members, group) }
-}
-
-// The known values of the members of a group, including those of its narrower groups.
-pub spec fn values_in(members: [Member], group: [Text]) -> [Int] {
-  members.filter_map(member => if group.is_prefix_of(member.group) { member.value } else { none })
-}
-
-spec fn pool_of(pools: Pools, group: [Text]) -> [Int] { pools.get(group) else [] }

@@ -5,11 +5,13 @@ import ./eligibility { Limit }
 import ./peerrank { Classification, at_least, at_most, classify }
 import ./peers { Group }
 import ./record { Record }
-import ./report { Cutoffs, cutoffs_take_as_peers_do, is_cutoff_of_key }
+import ./report { Cutoffs, cutoffs_take_as_peers_do }
 import ./scheme { Assignment, Condition, Rule, Scheme }
-import ./step { Step, agree_on_zero, is_within_a_step }
+import ./step { Step }
 import ./definitions/assigning { follows_from, passes }
+import ./definitions/cutoffs { is_cutoff_of_key }
 import ./definitions/records { is_eligible, is_in, is_under, known_value }
+import ./definitions/rounding { agree_on_zero, is_within_a_step }
 import ./definitions/standing { is_peer, is_taken, peers_of, values_under }
 import ./definitions/validity { is_valid, lacks_peers, widest_count }
 import ./proofs/order {

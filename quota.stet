@@ -1,4 +1,5 @@
 // Works out how many places a rank, a percentile or a cumulative share comes to in a group.
+import ./definitions/places { fills, fills_share }
 
 // An exact ratio, so that a third of nine records is three however it's rounded.
 pub data Fraction { part: Int, whole: Int } where 0 <= part <= whole and whole >= 1
@@ -54,28 +55,4 @@ fn portion(amount: i128, fraction: Fraction, rounding: Rounding) -> i128 {
 
   direction: Round = if rounding is :round_up { :ceiling } else { :floor }
   amount.mul_div(fraction.part, fraction.whole, direction) else never
-}
-
-// What it means for a number of places to be the one that a quota asks for.
-pub spec fn fills(places: Int, ranked: [Int], quota: Quota) -> Bool {
-  match quota {
-    :rank(wanted) => places == min(wanted, ranked.size)
-    :percentile(fraction, :round_up) =>
-      (places - 1) * fraction.whole < ranked.size * fraction.part <= places * fraction.whole
-    :percentile(fraction, :round_down) =>
-      places * fraction.whole <= ranked.size * fraction.part < (places + 1) * fraction.whole
-    :share(fraction, rounding) => fills_share(places, ranked, fraction, rounding)
-  }
-}
-
-// The share wasn't reached before the last place. Rounding up, that place reaches it. Rounding
-// down, that place meets it exactly, or falls short when one more would overshoot.
-spec fn fills_share(places: Int, ranked: [Int], fraction: Fraction, rounding: Rounding) -> Bool {
-  if not 0 <= places <= ranked.size { return false }
-  share = ranked.sum() * fraction.part
-  reached = ranked[..places].sum() * fraction.whole
-  if places > 0 and ranked[..places - 1].sum() * fraction.whole >= share { return false }
-  if rounding is :round_up { return reached >= share }
-  reached == share
-    or (places < ranked.size and reached < share < ranked[..places + 1].sum() * fraction.whole)
 }

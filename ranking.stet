@@ -1,5 +1,6 @@
 // Ranks a group's values, and finds the threshold that fills a number of places.
 import ./threshold { Threshold }
+import ./definitions/places { beats, ends_at_a_peer, has_place, is_ranked }
 
 // Where the places are counted from: the highest value or the lowest.
 pub type End = top | bottom
@@ -59,34 +60,5 @@ fn reaching(value: Int, end: End) -> Threshold {
   match end {
     :top => :at_least(value)
     :bottom => :at_most(value)
-  }
-}
-
-pub spec fn is_ranked(values: [Int], end: End) -> Bool {
-  every j in 0..values.size {
-    every i in 0..j { not beats(values[j], values[i], end) }
-  }
-}
-
-spec fn beats(value: Int, other: Int, end: End) -> Bool {
-  if end is :top { value > other } else { value < other }
-}
-
-// What it means to be among the first `places`, whatever order the peers are in. An included tie
-// needs a place for one of its members, and an excluded tie needs places for them all.
-pub spec fn has_place(value: Int, peers: [Int], end: End, places: Int, ties: Ties) -> Bool {
-  match ties {
-    :include => peers.count(peer => beats(peer, value, end)) < places
-    :exclude => peers.count(peer => not beats(value, peer, end)) <= places
-  }
-}
-
-// The threshold faces the right end, and its number is a peer's value. Since it admits its own
-// number and nothing behind that, the number is the last value that got in.
-pub spec fn ends_at_a_peer(threshold: Threshold, peers: [Int], end: End) -> Bool {
-  match threshold {
-    :at_least(floor) => end is :top and peers.has(floor)
-    :at_most(ceiling) => end is :bottom and peers.has(ceiling)
-    :nobody => true
   }
 }

@@ -1,24 +1,28 @@
 // Finds the cutoffs for a whole scheme.
-part proofs/report
+part definitions/origins, proofs/report
 
 import json { Json }
 import ./cutoff {
-  Cutoff, CutoffKey, Listing, TooFewPeers, are_wider, borrow_cutoff, cutoffs_by_group, is_borrowed,
-  is_cutoff_of_members, wider_cutoffs,
+  Cutoff, CutoffKey, Listing, TooFewPeers, borrow_cutoff, cutoffs_by_group, wider_cutoffs,
 }
-import ./peers { Group, Grouping, Member, pool_values, values_in }
+import ./peers { Group, Grouping, Member, pool_values }
 import ./record { BadRecord, Record }
 import ./scheme { Condition, Rule, Scheme }
 import ./threshold { Threshold }
 import ./definitions/assigning { can_decide, can_test, meets, passes }
-import ./definitions/records { is_in, is_under, known_value }
-import ./definitions/standing {
-  is_cutoff_of_peers, is_peer, is_taken, peers_of, qualifies, values_under,
+import ./definitions/cutoffs {
+  answers_lookup, are_listed_before, belongs_in_listing, condition_of, covers, covers_condition,
+  is_classified, is_cutoff_of_peers,
 }
+import ./definitions/records { is_in, is_under, known_value }
+import ./definitions/standing { is_peer, is_taken, peers_of, qualifies, values_under }
 import ./definitions/validity {
   all_apply, applies, are_readable, have_enough_peers, is_first_bad_record, is_first_flaw,
   is_first_small_group, is_first_too_small, is_first_unreadable, is_readable, is_valid,
   is_valid_before, lacks_peers, widest_count,
+}
+import ./definitions/working {
+  are_grouped, are_marked, are_wider, is_borrowed, is_cutoff_of_members, stand_for, values_in,
 }
 import ./proofs/unique { readable_peers_can_rank, right_cutoffs_agree, widest_is_under }
 
@@ -287,147 +291,4 @@ fn read_members(records: [Record], condition: Condition, taken: [Bool]) -> List<
       fail BadRecord { index, flaw }
     }
   })
-}
-
-// Just the records that the first `count` rules take are marked.
-spec fn are_marked(taken: [Bool], records: [Record], rules: [Rule], count: Int) -> Bool {
-  taken.size == records.size
-    and every at, record in records { taken[at] == is_taken(record, records, rules, count) }
-}
-
-// Every cutoff that's listed is right, and none is missing for the first `count` rules.
-spec fn are_listed_before(listed: Listing, records: [Record], scheme: Scheme, count: Int) -> Bool {
-  (every key, cutoff in listed { belongs_in_listing(key, cutoff, records, scheme) })
-    and every rule_index, rule in scheme.rules {
-      if rule_index < count { covers(listed, records, rule_index, rule.conditions) }
-    }
-}
-
-// The scheme has just the conditions that made the cutoffs, in the same rules and order.
-pub spec fn come_from(cutoffs: Cutoffs, scheme: Scheme) -> Bool {
-  cutoffs.origins.size == scheme.rules.size and every rule_index, rule in scheme.rules {
-    origins = cutoffs.origins[rule_index]
-    origins.size == rule.conditions.size
-      and every index, condition in rule.conditions { origins[index].condition == condition }
-  }
-}
-
-// The wider groups' cutoffs are all there, and are right for these records.
-spec fn can_lend(cutoffs: Cutoffs, records: [Record], scheme: Scheme) -> Bool {
-  every rule_index, of_rule in cutoffs.origins {
-    every origin in of_rule { is_ranked_from(origin, records, scheme.rules, rule_index) }
-  }
-}
-
-spec fn is_ranked_from(origin: Origin, records: [Record], rules: [Rule], rule_index: Int) -> Bool {
-  opaque
-  :relative(selection, grouping) = origin.condition.criterion else return true
-  peers = peers_of(origin.condition, records, rules, rule_index)
-  any members: List<Member> {
-    stand_for(members, peers, origin.condition.measure, grouping)
-      and are_wider(origin.wider, members, selection, grouping)
-  }
-}
-
-// The key names a relative condition and some record's group, and the cutoff is right for those.
-pub spec fn belongs_in_listing(
-  key: CutoffKey,
-  cutoff: Cutoff,
-  records: [Record],
-  scheme: Scheme,
-) -> Bool {
-  is_classified(key, records, scheme) and is_cutoff_of_key(key, cutoff, records, scheme)
-}
-
-// Just the classified groups and those that may borrow have a cutoff, and it's the right one.
-pub spec fn answers_lookup(
-  key: CutoffKey,
-  found: Cutoff?,
-  records: [Record],
-  scheme: Scheme,
-) -> Bool {
-  has_one = is_classified(key, records, scheme) or may_borrow(key, records, scheme)
-  match found {
-    none => not has_one
-    some(cutoff) => has_one and is_cutoff_of_key(key, cutoff, records, scheme)
-  }
-}
-
-pub spec fn is_classified(key: CutoffKey, records: [Record], scheme: Scheme) -> Bool {
-  condition = condition_of(key, scheme) else return false
-  :relative(_, grouping) = condition.criterion else return false
-  any record in records { is_in(record, key.group, grouping) }
-}
-
-// The grouping has small groups borrow, and wouldn't refuse this one as too small.
-pub spec fn may_borrow(key: CutoffKey, records: [Record], scheme: Scheme) -> Bool {
-  condition = condition_of(key, scheme) else return false
-  :relative(_, grouping) = condition.criterion else return false
-  grouping.min_size >= 1
-    and key.group.size == grouping.within.size + grouping.by.size
-    and if grouping.if_still_too_small is :refuse {
-      peers = peers_of(condition, records, scheme.rules, key.rule)
-      values_under(key.group[..grouping.within.size], peers, condition.measure, grouping).size
-        >= grouping.min_size
-    }
-}
-
-// The cutoff is what the peers for the key's condition, and they alone, give the key's group.
-pub spec fn is_cutoff_of_key(
-  key: CutoffKey,
-  cutoff: Cutoff,
-  records: [Record],
-  scheme: Scheme,
-) -> Bool {
-  condition = condition_of(key, scheme) else return false
-  is_cutoff_of_peers(
-    cutoff,
-    key.group,
-    peers_of(condition, records, scheme.rules, key.rule),
-    condition,
-  )
-}
-
-spec fn condition_of(key: CutoffKey, scheme: Scheme) -> Condition? {
-  (try scheme.rules.get(key.rule)).conditions.get(key.condition)
-}
-
-// Each relative condition among these has a cutoff for every record's group.
-pub spec fn covers(
-  cutoffs: Listing,
-  records: [Record],
-  rule_index: Int,
-  conditions: [Condition],
-) -> Bool {
-  every index, condition in conditions {
-    covers_condition(cutoffs, records, rule_index, index, condition)
-  }
-}
-
-spec fn covers_condition(
-  cutoffs: Listing,
-  records: [Record],
-  rule_index: Int,
-  index: Int,
-  condition: Condition,
-) -> Bool {
-  if condition.criterion is :relative(_, grouping) {
-    every record in records {
-      any key, _ in cutoffs {
-        key.rule == rule_index and key.condition == index and is_in(record, key.group, grouping)
-      }
-    }
-  }
-}
-
-spec fn are_grouped(members: [Member], records: [Record], grouping: Grouping) -> Bool {
-  members.size == records.size
-    and every index, record in records { is_in(record, members[index].group, grouping) }
-}
-
-// In every group, the members have just the peers' values.
-spec fn stand_for(members: [Member], peers: [Record], measure: Text, grouping: Grouping) -> Bool {
-  every group: Group {
-    values_in(members, group) == values_under(group, peers, measure, grouping)
-  }
 }

@@ -1,9 +1,10 @@
 // Who a condition's peers are, and which records the rules take. It's stated on the caller's own
 // records, with none of the code that it judges.
-import /cutoff { Cutoff, is_cutoff_of_values }
+import /cutoff { Cutoff }
 import /peers { Group, Grouping }
 import /record { Record }
 import /scheme { Condition, Rule }
+import ./cutoffs { is_cutoff_of_peers }
 import ./records { is_eligible, is_in, is_under, known_value }
 
 pub spec fn is_peer(record: Record, condition: Condition, was_taken: Bool) -> Bool {
@@ -52,31 +53,6 @@ pub spec fn qualifies(record: Record, condition: Condition, peers: [Record]) -> 
         }
       }
   }
-}
-
-// The cutoff comes from the peers of the narrowest group around this one that has enough of them,
-// or else the widest. No other record has any part in it.
-pub spec fn is_cutoff_of_peers(
-  cutoff: Cutoff,
-  group: [Text],
-  peers: [Record],
-  condition: Condition,
-) -> Bool {
-  opaque
-  :relative(selection, grouping) = condition.criterion else return false
-  used = cutoff.compared_with
-  used.is_prefix_of(group)
-    and used.size >= grouping.within.size
-    and (not cutoff.is_too_small or used.size == grouping.within.size)
-    and is_cutoff_of_values(
-      cutoff,
-      values_under(used, peers, condition.measure, grouping),
-      selection,
-      grouping,
-    )
-    and every depth in used.size + 1..group.size + 1 {
-      values_under(group[..depth], peers, condition.measure, grouping).size < grouping.min_size
-    }
 }
 
 // The values of the peers in a group, including those of its narrower groups.

@@ -4,14 +4,15 @@ import /cutoff { Cutoff, CutoffKey }
 import /peers { Group }
 import /proved { adds_blank, always_borrows }
 import /record { Record }
-import /report {
-  Cutoffs, answers_lookup, belongs_in_listing, come_from, covers, is_classified, is_cutoff_of_key,
-  may_borrow,
-}
+import /report { Cutoffs, come_from }
 import /scheme { Assignment, Condition, Rule, Scheme }
 import /definitions/assigning { can_decide_rules, follows_from }
+import /definitions/cutoffs {
+  answers_lookup, belongs_in_listing, covers, is_classified, is_cutoff_of_key, is_cutoff_of_peers,
+  may_borrow,
+}
 import /definitions/records { is_in }
-import /definitions/standing { is_cutoff_of_peers, is_peer, is_taken, peers_of, qualifies }
+import /definitions/standing { is_peer, is_taken, peers_of, qualifies }
 import /definitions/validity { applies, are_readable, is_valid }
 import ./unique {
   cutoff_carries_over, pools_agree, readable_peers_can_rank, right_cutoffs_agree, widest_is_under,

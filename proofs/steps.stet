@@ -1,18 +1,16 @@
 // Shows that schemes which differ only in their steps have the same peers, rule by rule, since a
 // cutoff admits the same peers whatever it's rounded to.
-import /cutoff { Cutoff, CutoffKey, is_cutoff_of_values }
+import /cutoff { Cutoff, CutoffKey }
 import /peers { Group }
 import /proved { differ_only_in_step, differ_only_in_steps, differs_only_by_rounding }
-import /ranking { ends_at_a_peer }
 import /record { Record }
-import /report { answers_lookup }
 import /scheme { Condition, Rule, Scheme }
-import /step { rounded_or_exact }
 import /threshold { Threshold }
+import /definitions/cutoffs { answers_lookup, is_cutoff_of_peers, is_cutoff_of_values }
+import /definitions/places { ends_at_a_peer }
 import /definitions/records { is_in, is_under, known_value }
-import /definitions/standing {
-  is_cutoff_of_peers, is_peer, is_taken, peers_of, qualifies, values_under,
-}
+import /definitions/rounding { rounded_or_exact }
+import /definitions/standing { is_peer, is_taken, peers_of, qualifies, values_under }
 import /definitions/validity { applies, is_valid }
 import ./unique { readable_peers_can_rank, right_cutoffs_agree }
 

@@ -1,12 +1,14 @@
 // Shows that the peers give a group only one right cutoff, whatever order they're in.
-import /cutoff { Cutoff, Selection, gives_places, is_cutoff_of_values }
+import /cutoff { Cutoff, Selection }
 import /peers { Grouping }
 import /quota { Quota }
-import /ranking { End, is_ranked }
+import /ranking { End }
 import /record { Record }
 import /scheme { Condition, Rule }
+import /definitions/cutoffs { is_cutoff_of_peers, is_cutoff_of_values }
+import /definitions/places { gives_places, is_ranked }
 import /definitions/records { is_in, is_under, known_value }
-import /definitions/standing { is_cutoff_of_peers, peers_of, values_under }
+import /definitions/standing { peers_of, values_under }
 import /definitions/validity { are_readable, widest_count }
 
 pub proof fn right_cutoffs_agree(

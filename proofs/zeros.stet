@@ -1,9 +1,10 @@
 // Shows that giving each zero a place gets it past the threshold, however ties are settled.
-import /cutoff { Cutoff, CutoffKey, Selection, gives_places, is_cutoff_of_values }
+import /cutoff { Cutoff, CutoffKey, Selection }
 import /peers { Grouping }
 import /record { Record }
-import /report { is_cutoff_of_key }
 import /scheme { Scheme }
+import /definitions/cutoffs { is_cutoff_of_key, is_cutoff_of_values }
+import /definitions/places { gives_places }
 import /definitions/records { is_under, known_value }
 import /definitions/standing { is_peer, is_taken, peers_of, values_under }
 import /definitions/validity { is_valid }

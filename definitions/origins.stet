@@ -1,0 +1,28 @@
+// What a `Cutoffs` remembers of how it was made. This is a part, since it reads a private field.
+part of report
+
+// The scheme has just the conditions that made the cutoffs, in the same rules and order.
+pub spec fn come_from(cutoffs: Cutoffs, scheme: Scheme) -> Bool {
+  cutoffs.origins.size == scheme.rules.size and every rule_index, rule in scheme.rules {
+    origins = cutoffs.origins[rule_index]
+    origins.size == rule.conditions.size
+      and every index, condition in rule.conditions { origins[index].condition == condition }
+  }
+}
+
+// The wider groups' cutoffs are all there, and are right for these records.
+spec fn can_lend(cutoffs: Cutoffs, records: [Record], scheme: Scheme) -> Bool {
+  every rule_index, of_rule in cutoffs.origins {
+    every origin in of_rule { is_ranked_from(origin, records, scheme.rules, rule_index) }
+  }
+}
+
+spec fn is_ranked_from(origin: Origin, records: [Record], rules: [Rule], rule_index: Int) -> Bool {
+  opaque
+  :relative(selection, grouping) = origin.condition.criterion else return true
+  peers = peers_of(origin.condition, records, rules, rule_index)
+  any members: List<Member> {
+    stand_for(members, peers, origin.condition.measure, grouping)
+      and are_wider(origin.wider, members, selection, grouping)
+  }
+}

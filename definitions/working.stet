@@ -1,0 +1,125 @@
+// What the members, pools and wider cutoffs that `classify` works with have to hold. Only the
+// claims of its helpers use these words, and proofs/report.stet ties them to those in cutoffs.stet.
+import /cutoff { Cutoff, Selection }
+import /peers { Group, Grouping, Member, Pools }
+import /record { Record }
+import /scheme { Rule }
+import ./cutoffs { is_cutoff_of_values }
+import ./records { is_in }
+import ./standing { is_taken, values_under }
+
+// Just the records that the first `count` rules take are marked.
+pub spec fn are_marked(taken: [Bool], records: [Record], rules: [Rule], count: Int) -> Bool {
+  taken.size == records.size
+    and every at, record in records { taken[at] == is_taken(record, records, rules, count) }
+}
+
+pub spec fn are_grouped(members: [Member], records: [Record], grouping: Grouping) -> Bool {
+  members.size == records.size
+    and every index, record in records { is_in(record, members[index].group, grouping) }
+}
+
+// In every group, the members have just the peers' values.
+pub spec fn stand_for(
+  members: [Member],
+  peers: [Record],
+  measure: Text,
+  grouping: Grouping,
+) -> Bool {
+  every group: Group {
+    values_in(members, group) == values_under(group, peers, measure, grouping)
+  }
+}
+
+// The known values of the members of a group, including those of its narrower groups.
+pub spec fn values_in(members: [Member], group: [Text]) -> [Int] {
+  members.filter_map(member => if group.is_prefix_of(member.group) { member.value } else { none })
+}
+
+pub spec fn pool_of(pools: Pools, group: [Text]) -> [Int] { pools.get(group) else [] }
+
+pub spec fn are_pooled(pools: Pools, members: [Member]) -> Bool {
+  every group: Group { pool_of(pools, group) == values_in(members, group) }
+}
+
+// This is `is_cutoff_of_peers` for members: the cutoff comes from the narrowest group around this
+// one that's large enough, or else the widest.
+pub spec fn is_cutoff_of_members(
+  cutoff: Cutoff,
+  group: [Text],
+  members: [Member],
+  selection: Selection,
+  grouping: Grouping,
+) -> Bool {
+  used = cutoff.compared_with
+  used.is_prefix_of(group)
+    and used.size >= grouping.within.size
+    and (not cutoff.is_too_small or used.size == grouping.within.size)
+    and is_cutoff_of_values(cutoff, values_in(members, used), selection, grouping)
+    and every depth in used.size + 1..group.size + 1 {
+      values_in(members, group[..depth]).size < grouping.min_size
+    }
+}
+
+// The groups are in the order that they first appear among the members.
+pub spec fn are_in_order(groups: [Group], members: [Member]) -> Bool {
+  every index, group in groups {
+    any at, member in members {
+      member.group == group
+        and every earlier in members[..at] { groups[..index].has(earlier.group) }
+    }
+  }
+}
+
+// Each cutoff is right for its group, and a group has one if widening could stop there.
+pub spec fn are_wider(
+  wider: Map<Group, Cutoff>,
+  members: [Member],
+  selection: Selection,
+  grouping: Grouping,
+) -> Bool {
+  (every group, cutoff in wider { is_wider(cutoff, group, members, selection, grouping) })
+    and every group: Group {
+      if stops_at(group, members, grouping) { wider.has(group) }
+    }
+}
+
+pub spec fn is_wider(
+  cutoff: Cutoff,
+  group: [Text],
+  members: [Member],
+  selection: Selection,
+  grouping: Grouping,
+) -> Bool {
+  cutoff.compared_with == group
+    and (not cutoff.is_too_small or group.size == grouping.within.size)
+    and is_cutoff_of_values(cutoff, values_in(members, group), selection, grouping)
+}
+
+// The group is a wider one that's large enough, or it's the widest and has some peer.
+pub spec fn stops_at(group: [Text], members: [Member], grouping: Grouping) -> Bool {
+  widest = grouping.within.size
+  grouping.min_size > 0
+    and widest <= group.size < widest + grouping.by.size
+    and values_in(members, group).size >= if group.size == widest { 1 } else { grouping.min_size }
+}
+
+// A new group gets what any small group would, and none where `classify` would refuse one.
+pub spec fn is_borrowed(
+  found: Cutoff?,
+  group: [Text],
+  members: [Member],
+  selection: Selection,
+  grouping: Grouping,
+) -> Bool {
+  if grouping.min_size == 0 or group.size != grouping.within.size + grouping.by.size {
+    return found is none
+  }
+
+  refuses = grouping.if_still_too_small is :refuse
+  match found {
+    none => refuses and values_in(members, group[..grouping.within.size]).size < grouping.min_size
+    some(cutoff) => not (refuses and cutoff.is_too_small)
+      and is_cutoff_of_members(cutoff, group, members, selection, grouping)
+  }
+}
