@@ -1,16 +1,12 @@
-// Turns a relative test into a concrete cutoff for each group.
+// A relative test, and the concrete cutoff that it turns into for one group's values.
 import json { Json }
 import ./eligibility { Limit }
-import ./peers { Group, Grouping, Member, Pools }
+import ./peers { Group, Grouping }
 import ./quota { Quota, count_places }
 import ./ranking { End, Ties, rank, threshold_for }
 import ./step { Step, round_among }
 import ./threshold { Threshold }
 import ./definitions/cutoffs { is_cutoff_of_values }
-import ./definitions/working {
-  are_in_order, are_pooled, are_wider, is_borrowed, is_cutoff_of_members, is_wider, stops_at,
-  values_in,
-}
 
 // Who counts as a peer for a relative test, which of those peers it takes, and how round its
 // cutoffs are.
@@ -72,111 +68,8 @@ TooFewPeers is Shown {
   }
 }
 
-// Returns a cutoff for each member's group, in the order that the groups first appear.
-pub fn cutoffs_by_group(
-  members: [Member],
-  pools: Pools,
-  wider: Map<Group, Cutoff>,
-  selection: Selection,
-  grouping: Grouping,
-) -> Map<Group, Cutoff> {
-  proved require are_pooled(pools, members), are_wider(wider, members, selection, grouping)
-  claim every member in members { result.has(member.group) }
-  claim every group, _ in result {
-    any member in members { member.group == group }
-  }
-
-  claim every group, cutoff in result {
-    is_cutoff_of_members(cutoff, group, members, selection, grouping)
-  }
-
-  claim are_in_order(result.keys(), members)
-
-  var cutoffs = Map<Group, Cutoff>()
-  for at, member in members {
-    invariant every done in members[..at] { cutoffs.has(done.group) }
-    invariant are_in_order(cutoffs.keys(), members)
-    invariant every group, cutoff in cutoffs {
-      is_cutoff_of_members(cutoff, group, members, selection, grouping)
-    }
-
-    if cutoffs.has(member.group) { continue }
-
-    // Many small groups may borrow the same large one, which should only be sorted once.
-    compared_with = grouping.comparison_group(member.group, pools)
-    cutoffs[member.group] = wider.get(compared_with)
-      else cutoff_of_values(compared_with, pools.get(compared_with) else [], selection, grouping)
-  }
-
-  cutoffs
-}
-
-// Returns a cutoff for each wider group that a small or a new group could end up borrowing.
-pub fn wider_cutoffs(
-  members: [Member],
-  pools: Pools,
-  selection: Selection,
-  grouping: Grouping,
-) -> Map<Group, Cutoff> {
-  proved require are_pooled(pools, members)
-  claim are_wider(result, members, selection, grouping)
-
-  var wider = Map<Group, Cutoff>()
-  if grouping.min_size == 0 { return wider }
-  for group, values in pools {
-    invariant every done, cutoff in wider { is_wider(cutoff, done, members, selection, grouping) }
-    invariant every done, _ in pools {
-      _rest.has(done) or wider.has(done) or not stops_at(done, members, grouping)
-    }
-
-    prove values == values_in(members, group)
-    kept = group.size - grouping.within.size  // How many of the labels for `by` it still has.
-    if 0 <= kept < grouping.by.size and (kept == 0 or values.size >= grouping.min_size) {
-      wider[group] = cutoff_of_values(group, values, selection, grouping)
-    }
-  }
-
-  wider
-}
-
-// Returns the cutoff for a group that had no member, or none if the grouping doesn't give it one.
-pub fn borrow_cutoff(
-  group: Group,
-  wider: Map<Group, Cutoff>,
-  selection: Selection,
-  grouping: Grouping,
-) -> Cutoff? {
-  claim if group.size != grouping.within.size + grouping.by.size { result is none }
-  claim every members: List<Member> {
-    if are_wider(wider, members, selection, grouping) and values_in(members, group).size == 0 {
-      is_borrowed(result, group, members, selection, grouping)
-    }
-  }
-
-  if grouping.min_size == 0 or group.size != grouping.within.size + grouping.by.size { return none }
-
-  var depth = group.size
-  while depth > grouping.within.size and not wider.has(group[..depth]) {
-    invariant grouping.within.size <= depth <= group.size
-    invariant every passed in depth + 1..group.size + 1 { not wider.has(group[..passed]) }
-
-    depth -= 1
-  }
-
-  // The widest group is only missing if it had no peer.
-  cutoff = wider.get(group[..depth]) else cutoff_of_values(group[..depth], [], selection, grouping)
-
-  // Widening passed only groups that are too small, so this is what a small group would get.
-  prove every members: List<Member> {
-    if are_wider(wider, members, selection, grouping) and values_in(members, group).size == 0 {
-      is_cutoff_of_members(cutoff, group, members, selection, grouping)
-    }
-  }
-
-  if cutoff.is_too_small and grouping.if_still_too_small is :refuse { none } else { cutoff }
-}
-
-fn cutoff_of_values(
+// Ranks the values of the peers in `compared_with`.
+pub fn cutoff_of_values(
   compared_with: Group,
   values: [Int],
   selection: Selection,

@@ -63,17 +63,3 @@ pub fn pool_values(members: [Member]) -> Pools {
 
   pools
 }
-
-// Returns the narrowest group that contains this one and is large enough, or else the widest.
-internal fn Grouping.comparison_group(self, group: Group, pools: Pools) -> Group {
-  require group.size >= @within.size
-  claim result.is_prefix_of(group) and result.size >= @within.size
-  claim pool_of(pools, result).size >= @min_size or result.size == @within.size
-  claim every depth in result.size + 1..group.size + 1 {
-    pool_of(pools, group[..depth]).size < @min_size
-  }
-
-  var depth = group.size
-  while depth > @within.size and (pools.get(group[..depth])?.size else 0) < @min_size { depth -= 1 }
-  group[..depth]
-}

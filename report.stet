@@ -2,13 +2,12 @@
 part definitions/origins, proofs/report
 
 import json { Json }
-import ./cutoff {
-  Cutoff, CutoffKey, Listing, TooFewPeers, borrow_cutoff, cutoffs_by_group, wider_cutoffs,
-}
+import ./cutoff { Cutoff, CutoffKey, Listing, TooFewPeers }
 import ./peers { Group, Grouping, Member, pool_values }
 import ./record { BadRecord, Record }
 import ./scheme { Condition, Rule, Scheme }
 import ./threshold { Threshold }
+import ./widening { borrow_cutoff, cutoffs_by_group, is_refused, wider_cutoffs }
 import ./definitions/assigning { can_decide, can_test, meets, passes }
 import ./definitions/cutoffs {
   answers_lookup, are_listed_before, belongs_in_listing, condition_of, covers, covers_condition,
@@ -214,7 +213,7 @@ fn list_cutoffs(
     invariant seen + _rest.keys() == by_group.keys()
     invariant every done in seen { by_group.has(done) and not _rest.has(done) }
 
-    if found.is_too_small and grouping.if_still_too_small is :refuse {
+    if is_refused(found, grouping) {
       // The records before this group's first are in groups that were seen, and weren't refused.
       prove by_group.keys()[seen.size] == group and by_group.keys()[..seen.size] == seen
       prove any at, member in members {

@@ -104,6 +104,17 @@ pub spec fn stops_at(group: [Text], members: [Member], grouping: Grouping) -> Bo
     and values_in(members, group).size >= if group.size == widest { 1 } else { grouping.min_size }
 }
 
+// The group has a label for each name in the grouping, so it isn't a wider one.
+pub spec fn is_whole(group: [Text], grouping: Grouping) -> Bool {
+  group.size == grouping.within.size + grouping.by.size
+}
+
+// The group has no peer, or has too few and can widen.
+pub spec fn has_to_borrow(group: [Text], members: [Member], grouping: Grouping) -> Bool {
+  count = values_in(members, group).size
+  count == 0 or (count < grouping.min_size and group.size > grouping.within.size)
+}
+
 // A new group gets what any small group would, and none where `classify` would refuse one.
 pub spec fn is_borrowed(
   found: Cutoff?,
