@@ -1,7 +1,7 @@
 // A relative test, and the concrete cutoff that it turns into for one group's values.
 import json { Json }
 import ./eligibility { Limit }
-import ./peers { Group, Grouping }
+import ./grouping { Group, Grouping }
 import ./quota { Quota, count_places }
 import ./ranking { End, Ties, rank, threshold_for }
 import ./step { Step, round_among }

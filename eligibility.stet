@@ -1,7 +1,9 @@
 // The floors and ceilings that a record has to pass to be a peer.
 import ./record { Flaw, Record }
 import ./threshold { Threshold }
-import ./definitions/records { blocks_limits, can_test_limits, is_eligible }
+import ./definitions/records {
+  blocks_limits, can_test_limits, has_measures, is_eligible, is_first_lacking,
+}
 
 // One test of eligibility, which is all that "limit" means in this package. Unlike a Condition, it
 // can't be relative.
@@ -24,7 +26,7 @@ pub fn Limit.at_most(measure: Str, ceiling: Int) -> Limit {
 }
 
 // Stops at the first limit that's missed, so a later record needs no measure after that.
-pub fn passes_limits(record: Record, limits: [Limit]) -> Bool fails Flaw {
+pub fn test_limits_until_missed(record: Record, limits: [Limit]) -> Bool fails Flaw {
   claim if succeeds { result == is_eligible(record, limits) }
   claim succeeds == can_test_limits(record, limits)
   claim if fails flaw {
@@ -38,6 +40,24 @@ pub fn passes_limits(record: Record, limits: [Limit]) -> Bool fails Flaw {
   true
 }
 
-internal fn Limit.admits(self, record: Record) -> Bool fails Flaw {
+// Goes on after a miss, since even a classified record that isn't a peer has to have every measure.
+pub fn test_every_limit(record: Record, limits: [Limit]) -> Bool fails Flaw {
+  claim if succeeds { result == is_eligible(record, limits) }
+  claim succeeds == has_measures(record, limits)
+  claim if fails flaw {
+    flaw is :no_measure(measure) and is_first_lacking(measure, record, limits)
+  }
+
+  var passes_all = true
+  for at, limit in limits {
+    invariant passes_all == is_eligible(record, limits[..at])
+
+    if not limit.admits(record) { passes_all = false }
+  }
+
+  passes_all
+}
+
+fn Limit.admits(self, record: Record) -> Bool fails Flaw {
   record.value(@measure) is some(value) and @threshold.admits(value)
 }

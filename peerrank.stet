@@ -6,7 +6,7 @@ pub module
 import json { Json }
 import ./cutoff
 import ./eligibility
-import ./peers
+import ./grouping
 import ./quota
 import ./ranking
 import ./record
@@ -28,8 +28,8 @@ pub type Condition = scheme.Condition
 pub type Criterion = scheme.Criterion
 pub type Assignment = scheme.Assignment
 pub type Threshold = threshold.Threshold
-pub type Grouping = peers.Grouping
-pub type LastResort = peers.LastResort
+pub type Grouping = grouping.Grouping
+pub type LastResort = grouping.LastResort
 pub type Selection = cutoff.Selection
 pub type Limit = eligibility.Limit
 pub type End = ranking.End

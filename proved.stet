@@ -2,8 +2,8 @@
 import json
 import ./cutoff { Cutoff, CutoffKey, Selection }
 import ./eligibility { Limit }
+import ./grouping { Group }
 import ./peerrank { Classification, at_least, at_most, classify }
-import ./peers { Group }
 import ./record { Record }
 import ./report { Cutoffs, cutoffs_take_as_peers_do }
 import ./scheme { Assignment, Condition, Rule, Scheme }

@@ -50,6 +50,19 @@ internal fn Record.label(self, name: Str) -> Text fails Flaw {
   @labels.get(name) else fail :no_label(name)
 }
 
+// Fails at the first record that lacks the measure. An unknown value isn't lacking.
+pub fn check_measure(records: [Record], measure: Text) fails BadRecord {
+  claim succeeds == every record in records { record.values.has(measure) }
+  claim if fails bad {
+    bad.flaw == :no_measure(measure)
+      and records.find_where(record => not record.values.has(measure)) == bad.index
+  }
+
+  for index, record in records {
+    if not record.values.has(measure) { fail BadRecord { index, flaw: :no_measure(measure) } }
+  }
+}
+
 Flaw is Shown {
   fn text(self) -> Text {
     match self {

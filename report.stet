@@ -3,8 +3,9 @@ part definitions/origins, proofs/report
 
 import json { Json }
 import ./cutoff { Cutoff, CutoffKey, Listing, TooFewPeers }
-import ./peers { Group, Grouping, Member, pool_values }
-import ./record { BadRecord, Record }
+import ./grouping { Group, Grouping }
+import ./peers { Member, pool_values, read_members }
+import ./record { BadRecord, Record, check_measure }
 import ./scheme { Condition, Rule, Scheme }
 import ./threshold { Threshold }
 import ./widening { borrow_cutoff, cutoffs_by_group, is_refused, wider_cutoffs }
@@ -16,12 +17,12 @@ import ./definitions/cutoffs {
 import ./definitions/records { is_in, is_under, known_value }
 import ./definitions/standing { is_peer, is_taken, peers_of, qualifies, values_under }
 import ./definitions/validity {
-  all_apply, applies, are_readable, have_enough_peers, is_first_bad_record, is_first_flaw,
-  is_first_small_group, is_first_too_small, is_first_unreadable, is_readable, is_valid,
-  is_valid_before, lacks_peers, widest_count,
+  all_apply, applies, are_readable, have_enough_peers, is_first_bad_record, is_first_small_group,
+  is_first_too_small, is_first_unreadable, is_valid, is_valid_before, lacks_peers, widest_count,
 }
 import ./definitions/working {
-  are_grouped, are_marked, are_wider, is_borrowed, is_cutoff_of_members, stand_for, values_in,
+  are_grouped, are_marked, are_wider, is_borrowed, is_cutoff_of_members, is_role_of, stand_for,
+  value_of, values_in,
 }
 import ./proofs/unique { readable_peers_can_rank, right_cutoffs_agree, widest_is_under }
 
@@ -177,10 +178,13 @@ fn list_cutoffs(
       == is_peer(record, condition, is_taken(record, records, rules, rule_index))
   }
 
-  members = read_members(records, condition, taken)
+  :relative(selection, grouping) = condition.criterion else {
+    check_measure(records, condition.measure)
+    return Origin { condition, wider: Map() }
+  }
+
+  members = read_members(records, taken, condition.measure, selection, grouping)
   prove are_readable(condition, records, rules, rule_index)
-  :relative(selection, grouping) = condition.criterion
-    else return Origin { condition, wider: Map() }
   proof members_stand_for_peers(members, condition, records, rules, rule_index)
 
   pools = pool_values(members)
@@ -263,31 +267,4 @@ fn mark_taken(
       panic("finding the rule's cutoffs checked every record")
     }
   }
-}
-
-fn read_members(records: [Record], condition: Condition, taken: [Bool]) -> List<Member> {
-  require taken.size == records.size
-  claim if succeeds and condition.criterion is :relative(_, grouping) {
-    are_grouped(result, records, grouping) and every at, record in records {
-      result[at].value
-        == if is_peer(record, condition, taken[at]) {
-          known_value(record, condition.measure)
-        } else {
-          none
-        }
-    }
-  }
-
-  claim succeeds == every at, record in records { is_readable(record, condition, taken[at]) }
-  claim if fails bad {
-    bad.index < records.size
-      and is_first_flaw(bad.flaw, records[bad.index], condition, taken[bad.index])
-      and every at in 0..bad.index { is_readable(records[at], condition, taken[at]) }
-  }
-
-  List.filled_by(records.size, index => {
-    condition.read_member(records[index], taken[index]) catch flaw {
-      fail BadRecord { index, flaw }
-    }
-  })
 }

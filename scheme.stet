@@ -1,17 +1,14 @@
 // Ordered rules, and how they give one record its category.
 import json { Json }
 import ./cutoff { CutoffKey, Selection }
-import ./eligibility { passes_limits }
-import ./peers { Grouping, Member }
+import ./eligibility { test_limits_until_missed }
+import ./grouping { Grouping }
 import ./record { Flaw, Record }
 import ./report { Cutoffs, come_from }
 import ./threshold { Threshold }
 import ./definitions/assigning {
   blocks_rule, blocks_scheme, can_decide, can_decide_rules, follows_from, meets,
 }
-import ./definitions/records { is_eligible, is_in, known_value }
-import ./definitions/standing { is_peer }
-import ./definitions/validity { is_first_flaw, is_readable }
 
 // A record gets the category of the first rule that it meets, or else `otherwise`.
 pub data Scheme is Json { rules: List<Rule>, otherwise: Text }
@@ -76,7 +73,7 @@ internal fn Rule.is_met(self, rule_index: Size, record: Record, cutoffs: Cutoffs
     threshold = match condition.criterion {
       :absolute(fixed) => fixed
       :relative(selection, grouping) => {
-        if not passes_limits(record, selection.eligibility) { return false }
+        if not test_limits_until_missed(record, selection.eligibility) { return false }
         key = CutoffKey { rule: rule_index, condition: index, group: grouping.group_of(record) }
         cutoffs.threshold(key) else fail Flaw.no_cutoff(key.group)
       }
@@ -90,35 +87,4 @@ internal fn Rule.is_met(self, rule_index: Size, record: Record, cutoffs: Cutoffs
 
 internal fn Condition.ranks_remaining(self) -> Bool {
   @criterion is :relative(selection, _) and selection.only_remaining
-}
-
-// Reads what this condition needs from a record, which an earlier rule may have taken.
-internal fn Condition.read_member(self, record: Record, was_taken: Bool) -> Member fails Flaw {
-  claim succeeds == is_readable(record, self, was_taken)
-  claim if fails flaw { is_first_flaw(flaw, record, self, was_taken) }
-  claim if succeeds and @criterion is :relative(_, grouping) {
-    is_in(record, result.group, grouping)
-      and result.value
-        == if is_peer(record, self, was_taken) { known_value(record, @measure) } else { none }
-  }
-
-  var value = record.value(@measure)
-  :relative(selection, grouping) = @criterion else return Member { group: [], value }
-
-  if selection.only_remaining and was_taken { value = none }
-
-  // This goes on after a miss, since even a record that isn't a peer has to have every measure.
-  spec before = value
-  for at, limit in selection.eligibility {
-    invariant value == if is_eligible(record, selection.eligibility[..at]) { before } else { none }
-
-    if not limit.admits(record) { value = none }
-  }
-
-  // With negative parts, a running total can cross the same share more than once.
-  if selection.quota is :share(_, _) and value is some(amount) and amount < 0 {
-    fail :negative_share(@measure)
-  }
-
-  Member { group: grouping.group_of(record), value }
 }

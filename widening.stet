@@ -5,7 +5,8 @@
 // new ones both take that walk, so they can't disagree. It looks at the cutoffs that were kept, and
 // doesn't count peers, because the peers' values aren't saved.
 import ./cutoff { Cutoff, Selection, cutoff_of_values }
-import ./peers { Group, Grouping, Member, Pools }
+import ./grouping { Group, Grouping }
+import ./peers { Member, Pools }
 import ./definitions/working {
   are_in_order, are_pooled, are_wider, has_to_borrow, is_borrowed, is_cutoff_of_members, is_whole,
   is_wider, stops_at, values_in,

@@ -1,7 +1,7 @@
 // Which cutoff is the right one. Each word builds on the one before: the cutoff of some values, of
 // a group among some peers, and of a key. The rest say which keys have one.
 import /cutoff { Cutoff, CutoffKey, Listing, Selection }
-import /peers { Grouping }
+import /grouping { Grouping }
 import /record { Record }
 import /scheme { Condition, Scheme }
 import /threshold { Threshold }

@@ -1,6 +1,6 @@
 // What one record holds and lacks: its values, its groups and whether it's eligible.
 import /eligibility { Limit }
-import /peers { Grouping }
+import /grouping { Grouping }
 import /record { Record }
 
 // None if the value is unknown, or the record lacks the measure.

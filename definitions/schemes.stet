@@ -1,7 +1,7 @@
 // What a condition or a scheme declares, and how two of them compare.
 import /cutoff { Selection }
 import /eligibility { Limit }
-import /peers { Grouping }
+import /grouping { Grouping }
 import /quota { Quota }
 import /ranking { End, Ties }
 import /scheme { Condition }

@@ -1,7 +1,7 @@
 // Who a condition's peers are, and which records the rules take. It's stated on the caller's own
 // records, with none of the code that it judges.
 import /cutoff { Cutoff }
-import /peers { Group, Grouping }
+import /grouping { Group, Grouping }
 import /record { Record }
 import /scheme { Condition, Rule }
 import ./cutoffs { is_cutoff_of_peers }

@@ -1,7 +1,7 @@
 // Which input `classify` has to accept, and what it reports of the rest. It's stated on the
 // caller's own records, with none of the code that it judges.
 import /cutoff { TooFewPeers }
-import /peers { Grouping }
+import /grouping { Grouping }
 import /record { BadRecord, Flaw, Record }
 import /scheme { Condition, Rule }
 import ./records {

@@ -1,12 +1,13 @@
 // What the members, pools and wider cutoffs that `classify` works with have to hold. Only the
 // claims of its helpers use these words, and proofs/report.stet ties them to those in cutoffs.stet.
 import /cutoff { Cutoff, Selection }
-import /peers { Group, Grouping, Member, Pools }
+import /grouping { Group, Grouping }
+import /peers { Member, Pools, Role }
 import /record { Record }
-import /scheme { Rule }
+import /scheme { Condition, Rule }
 import ./cutoffs { is_cutoff_of_values }
-import ./records { is_in }
-import ./standing { is_taken, values_under }
+import ./records { is_in, known_value }
+import ./standing { is_peer, is_taken, values_under }
 
 // Just the records that the first `count` rules take are marked.
 pub spec fn are_marked(taken: [Bool], records: [Record], rules: [Rule], count: Int) -> Bool {
@@ -31,9 +32,27 @@ pub spec fn stand_for(
   }
 }
 
-// The known values of the members of a group, including those of its narrower groups.
+// The values of the peers among a group's members, including those of its narrower groups.
 pub spec fn values_in(members: [Member], group: [Text]) -> [Int] {
-  members.filter_map(member => if group.is_prefix_of(member.group) { member.value } else { none })
+  members.filter_map(member => if group.is_prefix_of(member.group) {
+    value_of(member.role)
+  } else {
+    none
+  })
+}
+
+pub spec fn value_of(role: Role) -> Int? {
+  if role is :peer(value) { value } else { none }
+}
+
+// Just a peer has that role, and it holds the record's own value.
+pub spec fn is_role_of(role: Role, record: Record, condition: Condition, was_taken: Bool) -> Bool {
+  value_of(role)
+    == if is_peer(record, condition, was_taken) {
+      known_value(record, condition.measure)
+    } else {
+      none
+    }
 }
 
 pub spec fn pool_of(pools: Pools, group: [Text]) -> [Int] { pools.get(group) else [] }

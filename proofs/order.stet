@@ -1,7 +1,7 @@
 // Shows that only one cutoff is right for a group, whatever order the records are in, and whether
 // or not there's one more with no known value. So the claims of `classify` leave no field open.
 import /cutoff { Cutoff, CutoffKey }
-import /peers { Group }
+import /grouping { Group }
 import /proved { adds_blank, always_borrows }
 import /record { Record }
 import /report { Cutoffs, come_from }

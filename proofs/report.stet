@@ -11,12 +11,7 @@ proof fn members_stand_for_peers(
 ) {
   require condition.criterion is :relative(_, grouping) and are_grouped(members, records, grouping)
   require every at, record in records {
-    members[at].value
-      == if is_peer(record, condition, is_taken(record, records, rules, rule_index)) {
-        known_value(record, condition.measure)
-      } else {
-        none
-      }
+    is_role_of(members[at].role, record, condition, is_taken(record, records, rules, rule_index))
   }
 
   spec peers = peers_of(condition, records, rules, rule_index)
@@ -49,7 +44,7 @@ proof fn same_values(
 ) {
   require are_grouped(members, records, grouping)
   require every at, record in records {
-    members[at].value == if counts(record) { known_value(record, measure) } else { none }
+    value_of(members[at].role) == if counts(record) { known_value(record, measure) } else { none }
   }
 
   claim values_in(members, group) == values_under(group, records.filter(counts), measure, grouping)

@@ -1,7 +1,7 @@
 // Shows that schemes which differ only in their steps have the same peers, rule by rule, since a
 // cutoff admits the same peers whatever it's rounded to.
 import /cutoff { Cutoff, CutoffKey }
-import /peers { Group }
+import /grouping { Group }
 import /proved { differ_only_in_step, differ_only_in_steps, differs_only_by_rounding }
 import /record { Record }
 import /scheme { Condition, Rule, Scheme }

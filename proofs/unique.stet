@@ -1,6 +1,6 @@
 // Shows that the peers give a group only one right cutoff, whatever order they're in.
 import /cutoff { Cutoff, Selection }
-import /peers { Grouping }
+import /grouping { Grouping }
 import /quota { Quota }
 import /ranking { End }
 import /record { Record }

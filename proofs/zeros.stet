@@ -1,6 +1,6 @@
 // Shows that giving each zero a place gets it past the threshold, however ties are settled.
 import /cutoff { Cutoff, CutoffKey, Selection }
-import /peers { Grouping }
+import /grouping { Grouping }
 import /record { Record }
 import /scheme { Scheme }
 import /definitions/cutoffs { is_cutoff_of_key, is_cutoff_of_values }
