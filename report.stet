@@ -4,11 +4,11 @@ part definitions/origins, proofs/report
 import json { Json }
 import ./cutoff { Cutoff, CutoffKey, Listing, TooFewPeers }
 import ./grouping { Group, Grouping }
-import ./peers { Member, pool_values, read_members }
+import ./peers { Member, read_members }
 import ./record { BadRecord, Record, check_measure }
 import ./scheme { Condition, Rule, Scheme }
 import ./threshold { Threshold }
-import ./widening { borrow_cutoff, cutoffs_by_group, is_refused, wider_cutoffs }
+import ./widening { GroupCutoffs, borrow_cutoff, is_refused, rank_groups, refuse_small_groups }
 import ./definitions/assigning { can_decide, can_test, meets, passes }
 import ./definitions/cutoffs {
   answers_lookup, are_listed_before, belongs_in_listing, condition_of, covers, covers_condition,
@@ -18,11 +18,11 @@ import ./definitions/records { is_in, is_under, known_value }
 import ./definitions/standing { is_peer, is_taken, peers_of, qualifies, values_under }
 import ./definitions/validity {
   all_apply, applies, are_readable, have_enough_peers, is_first_bad_record, is_first_small_group,
-  is_first_too_small, is_first_unreadable, is_valid, is_valid_before, lacks_peers, widest_count,
+  is_first_too_small, is_first_unreadable, is_valid, is_valid_before, widest_count,
 }
 import ./definitions/working {
-  are_grouped, are_marked, are_wider, is_borrowed, is_cutoff_of_members, is_role_of, stand_for,
-  value_of, values_in,
+  are_grouped, are_marked, are_own, are_ready_to_list, are_wider, are_wider_of_peers, is_borrowed,
+  is_cutoff_of_members, is_first_refused, is_role_of, stand_for, value_of, values_in,
 }
 import ./proofs/unique { readable_peers_can_rank, right_cutoffs_agree, widest_is_under }
 
@@ -120,12 +120,14 @@ pub fn find_cutoffs(records: [Record], scheme: Scheme) -> Cutoffs {
     }
 
     var of_rule = List<Origin>()
-    for index in 0..rule.conditions.size {
+    for index, condition in rule.conditions {
       invariant are_listed_before(cutoffs.listed, records, scheme, rule_index)
       invariant covers(cutoffs.listed, records, rule_index, rule.conditions[..index])
       invariant all_apply(rule.conditions[..index], records, scheme.rules, rule_index)
 
-      of_rule.push(list_cutoffs(edit cutoffs.listed, records, scheme, rule_index, index, taken))
+      found = cutoffs_for_condition(records, scheme, rule_index, index, taken)
+      list_cutoffs(edit cutoffs.listed, rule_index, index, found.own)
+      of_rule.push(Origin { condition, wider: found.wider })
     }
 
     cutoffs.origins.push(of_rule)
@@ -134,15 +136,14 @@ pub fn find_cutoffs(records: [Record], scheme: Scheme) -> Cutoffs {
   cutoffs
 }
 
-// Lists one condition's cutoff for each group, and returns what later records need besides.
-fn list_cutoffs(
-  edit listed: Listing,
+// Checks the records against one condition, and finds its cutoffs. An absolute one has none.
+fn cutoffs_for_condition(
   records: [Record],
   scheme: Scheme,
   rule_index: Size,
   index: Size,
   taken: [Bool],
-) -> Origin fails BadRecord | TooFewPeers {
+) -> GroupCutoffs fails BadRecord | TooFewPeers {
   require rule_index < scheme.rules.size, index < scheme.rules[rule_index].conditions.size
   require taken.size == records.size
 
@@ -150,16 +151,10 @@ fn list_cutoffs(
   spec declared = rules[rule_index].conditions[index]
   spec peers = peers_of(declared, records, rules, rule_index)
   proved require not declared.ranks_remaining() or are_marked(taken, records, rules, rule_index)
-  proved require every key, cutoff in listed { belongs_in_listing(key, cutoff, records, scheme) }
 
   claim if succeeds {
-    result.condition == declared and is_ranked_from(result, records, rules, rule_index)
-  }
-
-  claim every key, cutoff in listed { belongs_in_listing(key, cutoff, records, scheme) }
-  claim every key, _ in old listed { listed.has(key) }
-  claim if succeeds {
-    covers_condition(listed, records, rule_index, index, declared)
+    are_ready_to_list(result.own, records, scheme, rule_index, index)
+      and are_wider_of_peers(result.wider, declared, peers)
   }
 
   claim succeeds == applies(declared, records, rules, rule_index)
@@ -173,76 +168,38 @@ fn list_cutoffs(
   }
 
   condition = scheme.rules[rule_index].conditions[index]
-  prove every at, record in records {
-    is_peer(record, condition, taken[at])
-      == is_peer(record, condition, is_taken(record, records, rules, rule_index))
-  }
-
   :relative(selection, grouping) = condition.criterion else {
     check_measure(records, condition.measure)
-    return Origin { condition, wider: Map() }
+    return GroupCutoffs {}
   }
 
+  proof marks_give_the_peers(taken, condition, records, rules, rule_index)
   members = read_members(records, taken, condition.measure, selection, grouping)
-  prove are_readable(condition, records, rules, rule_index)
   proof members_stand_for_peers(members, condition, records, rules, rule_index)
 
-  pools = pool_values(members)
-  wider = wider_cutoffs(members, pools, selection, grouping)
-  by_group = cutoffs_by_group(members, pools, wider, selection, grouping)
-  proof too_small_when_widest_is(by_group, members, records, peers, condition)
-  prove every group, found in by_group {
-    belongs_in_listing(
-      CutoffKey { rule: rule_index, condition: index, group },
-      found,
-      records,
-      scheme,
-    )
-  } by {
-    members_cutoff_is_of_peers(found, group, members, peers, condition)
+  found = rank_groups(members, selection, grouping)
+  proof own_cutoffs_are_ready(found.own, members, records, scheme, rule_index, index)
+  proof refused_when_peers_lack(found.own, members, records, peers, condition)
+
+  refuse_small_groups(found.own, condition.measure, grouping)
+  found
+}
+
+// Adds one condition's cutoffs to the listing.
+fn list_cutoffs(edit listed: Listing, rule_index: Size, index: Size, own: Map<Group, Cutoff>) {
+  claim every key, _ in old listed { listed.has(key) }
+  claim every group, _ in own {
+    listed.has(CutoffKey { rule: rule_index, condition: index, group })
   }
 
-  spec var seen: [Group] = []
-  for group, found in by_group {
-    invariant every key, cutoff in listed { belongs_in_listing(key, cutoff, records, scheme) }
-    invariant every key, _ in old listed { listed.has(key) }
-    invariant every done, _ in by_group {
-      _rest.has(done) or listed.has(CutoffKey { rule: rule_index, condition: index, group: done })
-    }
-
-    invariant every done, cutoff in by_group {
-      _rest.has(done) or not cutoff.is_too_small or grouping.if_still_too_small is not :refuse
-    }
-
-    invariant seen + _rest.keys() == by_group.keys()
-    invariant every done in seen { by_group.has(done) and not _rest.has(done) }
-
-    if is_refused(found, grouping) {
-      // The records before this group's first are in groups that were seen, and weren't refused.
-      prove by_group.keys()[seen.size] == group and by_group.keys()[..seen.size] == seen
-      prove any at, member in members {
-        member.group == group and every earlier in members[..at] { seen.has(earlier.group) }
-      }
-
-      prove any at, member in members {
-        member.group == group
-          and every earlier in 0..at { not lacks_peers(records[earlier], peers, condition) }
-      }
-
-      fail TooFewPeers {
-        measure: condition.measure,
-        group,
-        peer_count: found.peer_count,
-        min_size: grouping.min_size,
-      }
-    }
-
-    listed[CutoffKey { rule: rule_index, condition: index, group }] = found
-    spec seen = seen + [group]
+  claim every key, cutoff in listed {
+    (old listed).get(key) == cutoff
+      or (key.rule == rule_index and key.condition == index and own.get(key.group) == cutoff)
   }
 
-  prove have_enough_peers(records, peers, condition)
-  Origin { condition, wider }
+  for group, cutoff in own {
+    listed[CutoffKey { rule: rule_index, condition: index, group }] = cutoff
+  }
 }
 
 // Adds the records that this rule takes to those that the rules before it took.

@@ -4,12 +4,31 @@
 // wider group where it does, and `nearest_wider` walks out to the first of those. Small groups and
 // new ones both take that walk, so they can't disagree. It looks at the cutoffs that were kept, and
 // doesn't count peers, because the peers' values aren't saved.
-import ./cutoff { Cutoff, Selection, cutoff_of_values }
+import ./cutoff { Cutoff, Selection, TooFewPeers, cutoff_of_values }
 import ./grouping { Group, Grouping }
-import ./peers { Member, Pools }
+import ./peers { Member, Pools, pool_values }
 import ./definitions/working {
-  are_in_order, are_pooled, are_wider, has_to_borrow, is_borrowed, is_cutoff_of_members, is_whole,
-  is_wider, stops_at, values_in,
+  are_in_order, are_own, are_pooled, are_wider, has_to_borrow, is_borrowed, is_cutoff_of_members,
+  is_first_refused, is_whole, is_wider, stops_at, values_in,
+}
+
+// What one condition came to.
+pub data GroupCutoffs {
+  // For each member's group, in the order that the groups first appear.
+  own: Map<Group, Cutoff> = Map(),
+  // For the wider groups that a new group may borrow.
+  wider: Map<Group, Cutoff> = Map(),
+}
+
+pub fn rank_groups(members: [Member], selection: Selection, grouping: Grouping) -> GroupCutoffs {
+  proved require every member in members { is_whole(member.group, grouping) }
+  claim are_own(result.own, members, selection, grouping)
+  claim are_wider(result.wider, members, selection, grouping)
+
+  pools = pool_values(members)
+  wider = wider_cutoffs(members, pools, selection, grouping)
+  own = own_cutoffs(members, pools, wider, selection, grouping)
+  GroupCutoffs { own, wider }
 }
 
 // Widening stops at a group that has enough peers, or has no more labels to drop.
@@ -19,7 +38,7 @@ fn stops_widening(group: [Text], peer_count: Size, grouping: Grouping) -> Bool {
 
 // Returns a cutoff for each wider group that a small or a new group could end up borrowing. Many
 // may borrow the same large one, which is only sorted here.
-pub fn wider_cutoffs(
+fn wider_cutoffs(
   members: [Member],
   pools: Pools,
   selection: Selection,
@@ -72,8 +91,7 @@ fn nearest_wider(
   wider.get(group[..depth]) else cutoff_of_values(group[..depth], [], selection, grouping)
 }
 
-// Returns a cutoff for each member's group, in the order that the groups first appear.
-pub fn cutoffs_by_group(
+fn own_cutoffs(
   members: [Member],
   pools: Pools,
   wider: Map<Group, Cutoff>,
@@ -82,16 +100,7 @@ pub fn cutoffs_by_group(
 ) -> Map<Group, Cutoff> {
   proved require are_pooled(pools, members), are_wider(wider, members, selection, grouping)
   proved require every member in members { is_whole(member.group, grouping) }
-  claim every member in members { result.has(member.group) }
-  claim every group, _ in result {
-    any member in members { member.group == group }
-  }
-
-  claim every group, cutoff in result {
-    is_cutoff_of_members(cutoff, group, members, selection, grouping)
-  }
-
-  claim are_in_order(result.keys(), members)
+  claim are_own(result, members, selection, grouping)
 
   var cutoffs = Map<Group, Cutoff>()
   for at, member in members {
@@ -132,6 +141,32 @@ pub fn borrow_cutoff(
 
   cutoff = nearest_wider(group, wider, selection, grouping)
   if is_refused(cutoff, grouping) { none } else { cutoff }
+}
+
+// Fails at the first of these groups that's refused.
+pub fn refuse_small_groups(own: Map<Group, Cutoff>, measure: Text, grouping: Grouping)
+    fails TooFewPeers {
+  claim succeeds == every _, cutoff in own { not is_refused(cutoff, grouping) }
+  claim if fails small { is_first_refused(small, own, measure, grouping) }
+
+  spec var seen: [Group] = []
+  for group, cutoff in own {
+    invariant seen + _rest.keys() == own.keys()
+    invariant every done in seen { own.has(done) and not _rest.has(done) }
+    invariant every done, earlier in own { _rest.has(done) or not is_refused(earlier, grouping) }
+
+    if is_refused(cutoff, grouping) {
+      prove own.keys()[seen.size] == group and own.keys()[..seen.size] == seen
+      fail TooFewPeers {
+        measure,
+        group,
+        peer_count: cutoff.peer_count,
+        min_size: grouping.min_size,
+      }
+    }
+
+    spec seen = seen + [group]
+  }
 }
 
 // Even the widest comparison was too small, and the grouping gives such a group no cutoff.

@@ -13,16 +13,9 @@ pub spec fn come_from(cutoffs: Cutoffs, scheme: Scheme) -> Bool {
 // The wider groups' cutoffs are all there, and are right for these records.
 spec fn can_lend(cutoffs: Cutoffs, records: [Record], scheme: Scheme) -> Bool {
   every rule_index, of_rule in cutoffs.origins {
-    every origin in of_rule { is_ranked_from(origin, records, scheme.rules, rule_index) }
-  }
-}
-
-spec fn is_ranked_from(origin: Origin, records: [Record], rules: [Rule], rule_index: Int) -> Bool {
-  opaque
-  :relative(selection, grouping) = origin.condition.criterion else return true
-  peers = peers_of(origin.condition, records, rules, rule_index)
-  any members: List<Member> {
-    stand_for(members, peers, origin.condition.measure, grouping)
-      and are_wider(origin.wider, members, selection, grouping)
+    every origin in of_rule {
+      peers = peers_of(origin.condition, records, scheme.rules, rule_index)
+      are_wider_of_peers(origin.wider, origin.condition, peers)
+    }
   }
 }

@@ -1,11 +1,12 @@
 // What the members, pools and wider cutoffs that `classify` works with have to hold. Only the
 // claims of its helpers use these words, and proofs/report.stet ties them to those in cutoffs.stet.
-import /cutoff { Cutoff, Selection }
+import /cutoff { Cutoff, CutoffKey, Selection, TooFewPeers }
 import /grouping { Group, Grouping }
 import /peers { Member, Pools, Role }
 import /record { Record }
-import /scheme { Condition, Rule }
-import ./cutoffs { is_cutoff_of_values }
+import /scheme { Condition, Rule, Scheme }
+import /widening { is_refused }
+import ./cutoffs { belongs_in_listing, is_cutoff_of_values }
 import ./records { is_in, known_value }
 import ./standing { is_peer, is_taken, values_under }
 
@@ -80,6 +81,21 @@ pub spec fn is_cutoff_of_members(
     }
 }
 
+// Just the members' groups have a cutoff, in the members' order, and each is the right one.
+pub spec fn are_own(
+  own: Map<Group, Cutoff>,
+  members: [Member],
+  selection: Selection,
+  grouping: Grouping,
+) -> Bool {
+  (every member in members { own.has(member.group) })
+    and are_in_order(own.keys(), members)
+    and every group, cutoff in own {
+      is_cutoff_of_members(cutoff, group, members, selection, grouping)
+        and any member in members { member.group == group }
+    }
+}
+
 // The groups are in the order that they first appear among the members.
 pub spec fn are_in_order(groups: [Group], members: [Member]) -> Bool {
   every index, group in groups {
@@ -151,5 +167,62 @@ pub spec fn is_borrowed(
     none => refuses and values_in(members, group[..grouping.within.size]).size < grouping.min_size
     some(cutoff) => not (refuses and cutoff.is_too_small)
       and is_cutoff_of_members(cutoff, group, members, selection, grouping)
+  }
+}
+
+// The failure describes the first of these groups that's refused.
+pub spec fn is_first_refused(
+  small: TooFewPeers,
+  own: Map<Group, Cutoff>,
+  measure: Text,
+  grouping: Grouping,
+) -> Bool {
+  cutoff = own.get(small.group) else return false
+  is_refused(cutoff, grouping)
+    and (small.measure, small.min_size) == (measure, grouping.min_size)
+    and small.peer_count == cutoff.peer_count
+    and any at, group in own.keys() {
+      group == small.group and every earlier in own.keys()[..at] {
+        own.get(earlier) is some(kept) and not is_refused(kept, grouping)
+      }
+    }
+}
+
+// These are all of one condition's cutoffs that have to be listed, and no others.
+pub spec fn are_ready_to_list(
+  own: Map<Group, Cutoff>,
+  records: [Record],
+  scheme: Scheme,
+  rule_index: Size,
+  index: Size,
+) -> Bool {
+  rule = scheme.rules.get(rule_index) else return false
+  condition = rule.conditions.get(index) else return false
+  (every group, cutoff in own {
+    belongs_in_listing(
+      CutoffKey { rule: rule_index, condition: index, group },
+      cutoff,
+      records,
+      scheme,
+    )
+  })
+    and if condition.criterion is :relative(_, grouping) {
+      every record in records {
+        any group, _ in own { is_in(record, group, grouping) }
+      }
+    }
+}
+
+// The wider groups' cutoffs are all there, and come from the condition's peers.
+pub spec fn are_wider_of_peers(
+  wider: Map<Group, Cutoff>,
+  condition: Condition,
+  peers: [Record],
+) -> Bool {
+  opaque
+  :relative(selection, grouping) = condition.criterion else return true
+  any members: List<Member> {
+    stand_for(members, peers, condition.measure, grouping)
+      and are_wider(wider, members, selection, grouping)
   }
 }

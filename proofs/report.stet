@@ -2,6 +2,22 @@
 // and that widening a group step by step ends too small just when its widest group is too small.
 part of report
 
+// Marks that are out of date only reach a condition that ignores them.
+proof fn marks_give_the_peers(
+  taken: [Bool],
+  condition: Condition,
+  records: [Record],
+  rules: [Rule],
+  rule_index: Int,
+) {
+  require taken.size == records.size
+  require not condition.ranks_remaining() or are_marked(taken, records, rules, rule_index)
+  claim every at, record in records {
+    is_peer(record, condition, taken[at])
+      == is_peer(record, condition, is_taken(record, records, rules, rule_index))
+  }
+}
+
 proof fn members_stand_for_peers(
   members: [Member],
   condition: Condition,
@@ -54,6 +70,49 @@ proof fn same_values(
     same_values(group, members[..last], records[..last], counts, measure, grouping)
     prove group.is_prefix_of(members[last].group) == is_under(records[last], group, grouping)
   }
+}
+
+proof fn own_cutoffs_are_ready(
+  own: Map<Group, Cutoff>,
+  members: [Member],
+  records: [Record],
+  scheme: Scheme,
+  rule_index: Size,
+  index: Size,
+) {
+  require rule_index < scheme.rules.size, index < scheme.rules[rule_index].conditions.size
+
+  spec condition = scheme.rules[rule_index].conditions[index]
+  spec peers = peers_of(condition, records, scheme.rules, rule_index)
+
+  require were_ranked(own, members, records, peers, condition)
+
+  claim are_ready_to_list(own, records, scheme, rule_index, index)
+
+  prove every group, cutoff in own {
+    belongs_in_listing(
+      CutoffKey { rule: rule_index, condition: index, group },
+      cutoff,
+      records,
+      scheme,
+    )
+  } by {
+    members_cutoff_is_of_peers(cutoff, group, members, peers, condition)
+  }
+}
+
+// The members were read from these records and peers, and the cutoffs are those of their groups.
+spec fn were_ranked(
+  own: Map<Group, Cutoff>,
+  members: [Member],
+  records: [Record],
+  peers: [Record],
+  condition: Condition,
+) -> Bool {
+  condition.criterion is :relative(selection, grouping)
+    and are_grouped(members, records, grouping)
+    and stand_for(members, peers, condition.measure, grouping)
+    and are_own(own, members, selection, grouping)
 }
 
 proof fn members_cutoff_is_of_peers(
@@ -143,34 +202,49 @@ proof fn passes_as_peers_say(
   }
 }
 
-proof fn too_small_when_widest_is(
-  by_group: Map<Group, Cutoff>,
+// A group is refused just when its records lack peers, so the first such group has the first such
+// record.
+proof fn refused_when_peers_lack(
+  own: Map<Group, Cutoff>,
   members: [Member],
   records: [Record],
   peers: [Record],
   condition: Condition,
 ) {
-  require condition.criterion is :relative(selection, grouping)
-    and are_grouped(members, records, grouping)
-    and stand_for(members, peers, condition.measure, grouping)
-    and every group, cutoff in by_group {
-      is_cutoff_of_members(cutoff, group, members, selection, grouping)
+  require were_ranked(own, members, records, peers, condition)
+  claim condition.criterion is :relative(_, grouping)
+    and have_enough_peers(records, peers, condition)
+      == every _, cutoff in own { not is_refused(cutoff, grouping) }
+  claim condition.criterion is :relative(_, grouping) and every small: TooFewPeers {
+    if is_first_refused(small, own, condition.measure, grouping) {
+      is_first_too_small(small, records, peers, condition)
     }
+  }
 
-  require every member in members { by_group.has(member.group) }
+  too_small_when_widest_is(own, members, records, peers, condition)
+}
+
+proof fn too_small_when_widest_is(
+  own: Map<Group, Cutoff>,
+  members: [Member],
+  records: [Record],
+  peers: [Record],
+  condition: Condition,
+) {
+  require were_ranked(own, members, records, peers, condition)
   claim every at, record in records {
-    agrees_with_widest(by_group[members[at].group], record, peers, condition)
+    agrees_with_widest(own[members[at].group], record, peers, condition)
   }
 
   if condition.criterion is :relative(_, grouping) {
     prove every at, record in records {
-      agrees_with_widest(by_group[members[at].group], record, peers, condition)
+      agrees_with_widest(own[members[at].group], record, peers, condition)
     } by {
       widest_is_under(record, members[at].group, peers, condition.measure, grouping)
       wider_is_no_smaller(
         members,
         members[at].group[..grouping.within.size],
-        by_group[members[at].group].compared_with,
+        own[members[at].group].compared_with,
       )
     }
   }
@@ -221,7 +295,7 @@ pub proof fn get_answers_lookup(
       and condition.criterion is :relative(selection, grouping) {
     peers = peers_of(condition, records, scheme.rules, key.rule)
     origin = cutoffs.origins[key.rule][key.condition]
-    prove origin.condition == condition and is_ranked_from(origin, records, scheme.rules, key.rule)
+    prove origin.condition == condition and are_wider_of_peers(origin.wider, condition, peers)
     prove covers(cutoffs.listed, records, key.rule, scheme.rules[key.rule].conditions)
     prove not is_classified(key, records, scheme)
     if key.group.size == grouping.within.size + grouping.by.size {
