@@ -6,9 +6,9 @@ import /record { Record }
 import /scheme { Condition, Scheme }
 import /threshold { Threshold }
 import ./places { ends_at_a_peer, gives_places, has_place, is_ranked }
-import ./records { is_in }
+import ./records { is_in, is_under, known_value }
 import ./rounding { rounded_or_exact }
-import ./standing { peers_of, values_under }
+import ./standing { is_peer, is_taken, peers_of, values_under }
 
 // The cutoff has the places that its quota asks for, admits just the values that have one, and
 // names the last of them, rounded to its step.
@@ -171,4 +171,28 @@ pub spec fn are_listed_before(
     and every rule_index, rule in scheme.rules {
       if rule_index < count { covers(listed, records, rule_index, rule.conditions) }
     }
+}
+
+// The condition is a bottom share above 0%, and the cutoff's group was compared.
+pub spec fn compares_zeros(cutoff: Cutoff, selection: Selection, grouping: Grouping) -> Bool {
+  selection.end is :bottom
+    and selection.quota is :share(fraction, _)
+    and fraction.part > 0
+    and (not cutoff.is_too_small or grouping.if_still_too_small is :compare_anyway)
+}
+
+// The record is a peer whose value is zero, in the group that was compared for a bottom share.
+pub spec fn is_compared_zero(
+  record: Record,
+  key: CutoffKey,
+  cutoff: Cutoff,
+  records: [Record],
+  scheme: Scheme,
+) -> Bool {
+  condition = condition_of(key, scheme) else return false
+  condition.criterion is :relative(selection, grouping)
+    and compares_zeros(cutoff, selection, grouping)
+    and is_peer(record, condition, is_taken(record, records, scheme.rules, key.rule))
+    and is_under(record, cutoff.compared_with, grouping)
+    and known_value(record, condition.measure) == 0
 }

@@ -1,7 +1,9 @@
-// What one record holds and lacks: its values, its groups and whether it's eligible.
+// What one record holds and lacks: its values, its groups and whether it's eligible. The last
+// three words compare records.
 import /eligibility { Limit }
 import /grouping { Grouping }
 import /record { Record }
+import /scheme { Condition, Scheme }
 
 // None if the value is unknown, or the record lacks the measure.
 pub spec fn known_value(record: Record, measure: Text) -> Int? { try record.values.get(measure) }
@@ -69,4 +71,46 @@ pub spec fn is_first_lacking(measure: Text, record: Record, limits: [Limit]) -> 
     limit.measure == measure
       and every earlier in 0..at { record.values.has(limits[earlier].measure) }
   }
+}
+
+// The records have equal values and are in the same groups, as far as the scheme looks.
+pub spec fn are_alike(a: Record, b: Record, scheme: Scheme) -> Bool {
+  every rule in scheme.rules {
+    every condition in rule.conditions {
+      known_value(a, condition.measure) == known_value(b, condition.measure)
+        and if condition.criterion is :relative(selection, grouping) {
+          (every limit in selection.eligibility {
+            known_value(a, limit.measure) == known_value(b, limit.measure)
+          })
+            and every name in grouping.within + grouping.by {
+              a.labels.get(name) == b.labels.get(name)
+            }
+        }
+    }
+  }
+}
+
+// The record is eligible, is in the rival's group, and has a value that's at least as good.
+pub spec fn does_as_well(record: Record, rival: Record, condition: Condition) -> Bool {
+  value = known_value(record, condition.measure) else return false
+  other = known_value(rival, condition.measure) else return false
+  match condition.criterion {
+    :absolute(:at_least(_)) => value >= other
+    :absolute(:at_most(_)) => value <= other
+    :absolute(:nobody) => true
+    :relative(selection, grouping) => {
+      is_as_good = if selection.end is :top { value >= other } else { value <= other }
+      is_as_good
+        and is_eligible(record, selection.eligibility)
+        and every name in grouping.within + grouping.by {
+          record.labels.get(name) == rival.labels.get(name)
+        }
+    }
+  }
+}
+
+// `padded` is the records and one more, whose values are all unknown.
+pub spec fn adds_blank(padded: [Record], records: [Record]) -> Bool {
+  blank = padded.last() else return false
+  identical(padded, records + [blank]) and every _, value in blank.values { value is none }
 }

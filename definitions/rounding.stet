@@ -1,6 +1,9 @@
 // What a step makes of a cutoff's number.
+import /cutoff { Cutoff }
+import /scheme { Condition }
 import /step { Step }
 import /threshold { Threshold }
+import ./schemes { step_of }
 
 // The number is the next multiple outward. It stays exact if that's zero or isn't an Int, or a peer
 // lies in the way, so it may be a peer's own value and not fit to publish.
@@ -36,7 +39,7 @@ spec fn multiple_below(number: Int, step: Step) -> Int {
 }
 
 // The rounded threshold is no stricter, and has moved by less than one step.
-pub spec fn is_within_a_step(rounded: Threshold, exact: Threshold, step: Int) -> Bool {
+spec fn is_within_a_step(rounded: Threshold, exact: Threshold, step: Int) -> Bool {
   match exact {
     :at_least(floor) => rounded is :at_least(number) and floor - step < number <= floor
     :at_most(ceiling) => rounded is :at_most(number) and ceiling <= number < ceiling + step
@@ -46,7 +49,22 @@ pub spec fn is_within_a_step(rounded: Threshold, exact: Threshold, step: Int) ->
 
 // A record that sold nothing passes both or neither, and if one's number is zero, so is the
 // other's.
-pub spec fn agree_on_zero(a: Threshold, b: Threshold) -> Bool {
+spec fn agree_on_zero(a: Threshold, b: Threshold) -> Bool {
   a.admits(0) == b.admits(0)
     and (a is :at_least(0) | :at_most(0)) == (b is :at_least(0) | :at_most(0))
+}
+
+// Only the number differs, and not in what it does with zero. If `condition` has no step, the
+// number is no stricter, and has moved by less than the step of `stepped`.
+pub spec fn differs_only_by_rounding(
+  rounded: Cutoff,
+  cutoff: Cutoff,
+  stepped: Condition,
+  condition: Condition,
+) -> Bool {
+  rounded == Cutoff { ..cutoff, threshold: rounded.threshold }
+    and agree_on_zero(rounded.threshold, cutoff.threshold)
+    and if step_of(condition) == 1 {
+      is_within_a_step(rounded.threshold, cutoff.threshold, step_of(stepped))
+    }
 }

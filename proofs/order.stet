@@ -2,7 +2,7 @@
 // or not there's one more with no known value. So the claims of `classify` leave no field open.
 import /cutoff { Cutoff, CutoffKey }
 import /grouping { Group }
-import /proved { adds_blank, always_borrows }
+import /peerrank { Classification }
 import /record { Record }
 import /report { Cutoffs, come_from }
 import /scheme { Assignment, Condition, Rule, Scheme }
@@ -11,14 +11,60 @@ import /definitions/cutoffs {
   answers_lookup, belongs_in_listing, covers, is_classified, is_cutoff_of_key, is_cutoff_of_peers,
   may_borrow,
 }
-import /definitions/records { is_in }
+import /definitions/records { adds_blank, is_in }
+import /definitions/schemes { always_borrows }
 import /definitions/standing { is_peer, is_taken, peers_of, qualifies }
 import /definitions/validity { applies, are_readable, is_valid }
+import ./results { is_report, is_result }
 import ./unique {
   cutoff_carries_over, pools_agree, readable_peers_can_rank, right_cutoffs_agree, widest_is_under,
 }
 
-pub proof fn reports_agree(
+pub proof fn reordered_results_agree(
+  found: Classification,
+  again: Classification,
+  records: [Record],
+  reordered: [Record],
+  scheme: Scheme,
+) {
+  require is_permutation(records, reordered)
+  require is_result(found, records, scheme), is_result(again, reordered, scheme)
+
+  spec a = found.cutoffs
+  spec b = again.cutoffs
+  claim a.listed == b.listed and every key: CutoffKey { a.get(key) == b.get(key) }
+  claim every i, record in records {
+    every j, moved in reordered {
+      if identical(record, moved) { found.assignments[i] == again.assignments[j] }
+    }
+  } by {
+    assignments_agree(found.assignments[i], again.assignments[j], a, b, record, scheme)
+  }
+
+  reports_agree(a, b, records, reordered, scheme)
+  prove every key: CutoffKey { a.get(key) == b.get(key) } by {
+    reordered_lookups_agree(key, a.get(key), b.get(key), records, reordered, scheme)
+  }
+}
+
+pub proof fn padded_results_agree(
+  found: Classification,
+  again: Classification,
+  records: [Record],
+  padded: [Record],
+  scheme: Scheme,
+) {
+  require adds_blank(padded, records), always_borrows(scheme)
+  require is_result(found, records, scheme), is_result(again, padded, scheme)
+
+  spec a = found.cutoffs
+  spec b = again.cutoffs
+  claim every key: CutoffKey { a.get(key) == b.get(key) } by {
+    padded_lookups_agree(key, a.get(key), b.get(key), records, padded, scheme)
+  }
+}
+
+proof fn reports_agree(
   a: Cutoffs,
   b: Cutoffs,
   records: [Record],
@@ -39,7 +85,7 @@ pub proof fn reports_agree(
   }
 }
 
-pub proof fn reordered_lookups_agree(
+proof fn reordered_lookups_agree(
   key: CutoffKey,
   a: Cutoff?,
   b: Cutoff?,
@@ -57,7 +103,7 @@ pub proof fn reordered_lookups_agree(
   }
 }
 
-pub proof fn padded_lookups_agree(
+proof fn padded_lookups_agree(
   key: CutoffKey,
   a: Cutoff?,
   b: Cutoff?,
@@ -104,7 +150,7 @@ pub proof fn assign_agrees(a: Cutoffs, b: Cutoffs, record: Record, scheme: Schem
     == can_decide_rules(record, scheme, scheme.rules.size, b)
 }
 
-pub proof fn assignments_agree(
+proof fn assignments_agree(
   first: Assignment,
   second: Assignment,
   a: Cutoffs,
@@ -115,13 +161,6 @@ pub proof fn assignments_agree(
   require every key: CutoffKey { a.get(key) == b.get(key) }
   require follows_from(first, record, scheme, a), follows_from(second, record, scheme, b)
   claim first == second
-}
-
-spec fn is_report(cutoffs: Cutoffs, records: [Record], scheme: Scheme) -> Bool {
-  (every key, cutoff in cutoffs.listed { belongs_in_listing(key, cutoff, records, scheme) })
-    and every index, rule in scheme.rules {
-      covers(cutoffs.listed, records, index, rule.conditions)
-    }
 }
 
 proof fn key_is_reported(

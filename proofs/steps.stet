@@ -2,16 +2,18 @@
 // cutoff admits the same peers whatever it's rounded to.
 import /cutoff { Cutoff, CutoffKey }
 import /grouping { Group }
-import /proved { differ_only_in_step, differ_only_in_steps, differs_only_by_rounding }
+import /peerrank { Classification }
 import /record { Record }
 import /scheme { Condition, Rule, Scheme }
 import /threshold { Threshold }
 import /definitions/cutoffs { answers_lookup, is_cutoff_of_peers, is_cutoff_of_values }
 import /definitions/places { ends_at_a_peer }
 import /definitions/records { is_in, is_under, known_value }
-import /definitions/rounding { rounded_or_exact }
+import /definitions/rounding { differs_only_by_rounding, rounded_or_exact }
+import /definitions/schemes { differ_only_in_step, differ_only_in_steps }
 import /definitions/standing { is_peer, is_taken, peers_of, qualifies, values_under }
 import /definitions/validity { applies, is_valid }
+import ./results { is_result, taken_follows_result }
 import ./unique { readable_peers_can_rank, right_cutoffs_agree }
 
 pub proof fn steps_keep_validity(records: [Record], a: [Rule], b: [Rule]) {
@@ -24,6 +26,31 @@ pub proof fn steps_keep_validity(records: [Record], a: [Rule], b: [Rule]) {
     prove applies(a[rule_index].conditions[index], records, a, rule_index)
     steps_keep_taken(records, a, b, rule_index)
     steps_keep_peers(a[rule_index].conditions[index], condition, records, a, b, rule_index)
+  }
+}
+
+pub proof fn steps_keep_assignment(
+  found: Classification,
+  again: Classification,
+  records: [Record],
+  a: Scheme,
+  b: Scheme,
+  i: Size,
+) {
+  require differ_only_in_steps(a.rules, b.rules), a.otherwise == b.otherwise
+  require is_result(found, records, a), is_result(again, records, b), i < records.size
+  claim found.assignments[i] == again.assignments[i]
+
+  // If either scheme gave the record an earlier rule, they'd disagree on whether it's taken by
+  // then.
+  first =
+    min(found.assignments[i].rule else a.rules.size, again.assignments[i].rule else a.rules.size)
+  if first < a.rules.size {
+    steps_keep_taken(records, a.rules, b.rules, first + 1)
+    taken_follows_result(found, records, a, i, first + 1)
+
+    // The same goes for the other scheme.
+    taken_follows_result(again, records, b, i, first + 1)
   }
 }
 
@@ -66,7 +93,7 @@ pub proof fn steps_keep_lookups(
 
 // A record that reaches a rule is a peer for each condition that it could pass, so no step lets it
 // in.
-pub proof fn steps_keep_taken(records: [Record], a: [Rule], b: [Rule], count: Size) {
+proof fn steps_keep_taken(records: [Record], a: [Rule], b: [Rule], count: Size) {
   require differ_only_in_steps(a, b)
   claim schemes_take_the_same(records, a, b, count)
 

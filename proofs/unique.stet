@@ -1,10 +1,10 @@
 // Shows that the peers give a group only one right cutoff, whatever order they're in.
 import /cutoff { Cutoff, Selection }
-import /grouping { Grouping }
+import /grouping { Group, Grouping }
 import /quota { Quota }
 import /ranking { End }
 import /record { Record }
-import /scheme { Condition, Rule }
+import /scheme { Condition, Rule, Scheme }
 import /definitions/cutoffs { is_cutoff_of_peers, is_cutoff_of_values }
 import /definitions/places { gives_places, is_ranked }
 import /definitions/records { is_in, is_under, known_value }
@@ -131,6 +131,26 @@ pub proof fn widest_is_under(
 
   if peers.size > 0 {
     widest_is_under(record, group, peers[..peers.size - 1], measure, grouping)
+  }
+}
+
+// For every condition, a record and its group name the same widest comparison.
+pub proof fn widest_groups_agree(record: Record, records: [Record], scheme: Scheme) {
+  claim every rule_index, rule in scheme.rules {
+    every condition in rule.conditions {
+      every group: Group {
+        if condition.criterion is :relative(_, grouping) and is_in(record, group, grouping) {
+          peers = peers_of(condition, records, scheme.rules, rule_index)
+          widest_count(record, peers, condition.measure, grouping)
+            == values_under(group[..grouping.within.size], peers, condition.measure, grouping).size
+        }
+      }
+    }
+  } by {
+    if condition.criterion is :relative(_, grouping) {
+      peers = peers_of(condition, records, scheme.rules, rule_index)
+      widest_is_under(record, group, peers, condition.measure, grouping)
+    }
   }
 }
 

@@ -3,10 +3,11 @@ import /cutoff { Cutoff, CutoffKey, Selection }
 import /grouping { Grouping }
 import /record { Record }
 import /scheme { Scheme }
-import /definitions/cutoffs { is_cutoff_of_key, is_cutoff_of_values }
+import /definitions/cutoffs {
+  compares_zeros, is_compared_zero, is_cutoff_of_key, is_cutoff_of_values,
+}
 import /definitions/places { gives_places }
-import /definitions/records { is_under, known_value }
-import /definitions/standing { is_peer, is_taken, peers_of, values_under }
+import /definitions/standing { peers_of, values_under }
 import /definitions/validity { is_valid }
 import ./unique { readable_peers_can_rank }
 
@@ -21,20 +22,11 @@ pub proof fn zero_gets_in(
     is_valid(records, scheme.rules),
     is_cutoff_of_key(key, cutoff, records, scheme)
 
-  spec condition = scheme.rules[key.rule].conditions[key.condition]
-  claim if condition.criterion is :relative(selection, grouping)
-      and compares_zeros(cutoff, selection, grouping)
-      and is_peer(records[i], condition, is_taken(records[i], records, scheme.rules, key.rule))
-      and is_under(records[i], cutoff.compared_with, grouping)
-      and known_value(records[i], condition.measure) == 0 {
-    cutoff.threshold.admits(0)
-  }
+  claim if is_compared_zero(records[i], key, cutoff, records, scheme) { cutoff.threshold.admits(0) }
 
-  if condition.criterion is :relative(selection, grouping)
-      and compares_zeros(cutoff, selection, grouping)
-      and is_peer(records[i], condition, is_taken(records[i], records, scheme.rules, key.rule))
-      and is_under(records[i], cutoff.compared_with, grouping)
-      and known_value(records[i], condition.measure) == 0 {
+  condition = scheme.rules[key.rule].conditions[key.condition]
+  if is_compared_zero(records[i], key, cutoff, records, scheme)
+      and condition.criterion is :relative(selection, grouping) {
     peers = peers_of(condition, records, scheme.rules, key.rule)
     readable_peers_can_rank(condition, records, scheme.rules, key.rule)
     zero_has_a_place(
@@ -57,11 +49,4 @@ proof fn zero_has_a_place(cutoff: Cutoff, values: [Int], selection: Selection, g
       cutoff.places >= values.count(value => value == 0)
     }
   }
-}
-
-spec fn compares_zeros(cutoff: Cutoff, selection: Selection, grouping: Grouping) -> Bool {
-  selection.end is :bottom
-    and selection.quota is :share(fraction, _)
-    and fraction.part > 0
-    and (not cutoff.is_too_small or grouping.if_still_too_small is :compare_anyway)
 }
