@@ -79,16 +79,14 @@ fn nearest_wider(
     }
   }
 
-  var depth = group.size
-  while depth > grouping.within.size and not wider.has(group[..depth]) {
-    invariant grouping.within.size <= depth <= group.size
-    invariant every passed in depth + 1..group.size + 1 { not wider.has(group[..passed]) }
+  for depth in reverse grouping.within.size..group.size + 1 {
+    invariant every passed in depth..group.size + 1 { not wider.has(group[..passed]) }
 
-    depth -= 1
+    if wider.get(group[..depth]) is some(cutoff) { return cutoff }
   }
 
   // The widest group is only missing if it had no peer.
-  wider.get(group[..depth]) else cutoff_of_values(group[..depth], [], selection, grouping)
+  cutoff_of_values(group[..grouping.within.size], [], selection, grouping)
 }
 
 fn own_cutoffs(
