@@ -8,7 +8,7 @@ import ./peers { Member, read_members }
 import ./record { BadRecord, Record, check_measure }
 import ./scheme { Condition, Rule, Scheme }
 import ./threshold { Threshold }
-import ./widening { GroupCutoffs, borrow_cutoff, is_refused, rank_groups, refuse_small_groups }
+import ./widening { GroupCutoffs, borrow_cutoff, rank_groups, refuse_small_groups }
 import ./definitions/assigning { can_decide, can_test, meets, passes }
 import ./definitions/cutoffs {
   answers_lookup, are_listed_before, belongs_in_listing, condition_of, covers, covers_condition,
@@ -21,8 +21,9 @@ import ./definitions/validity {
   is_first_too_small, is_first_unreadable, is_valid, is_valid_before, widest_count,
 }
 import ./definitions/working {
-  are_grouped, are_marked, are_own, are_ready_to_list, are_wider, are_wider_of_peers, is_borrowed,
-  is_cutoff_of_members, is_first_refused, is_role_of, stand_for, value_of, values_in,
+  are_grouped, are_marked, are_own_cutoffs, are_ready_to_list, are_wider, are_wider_of_peers,
+  has_to_be_refused, is_borrowed, is_cutoff_of_members, is_first_refused, is_role_of, stand_for,
+  value_of, values_in,
 }
 import ./proofs/unique { readable_peers_can_rank, right_cutoffs_agree, widest_is_under }
 

@@ -8,8 +8,8 @@ import ./cutoff { Cutoff, Selection, TooFewPeers, cutoff_of_values }
 import ./grouping { Group, Grouping }
 import ./peers { Member, Pools, pool_values }
 import ./definitions/working {
-  are_in_order, are_own, are_pooled, are_wider, has_to_borrow, is_borrowed, is_cutoff_of_members,
-  is_first_refused, is_whole, is_wider, stops_at, values_in,
+  are_in_order, are_own_cutoffs, are_pooled, are_wider, has_to_be_refused, has_to_borrow,
+  is_borrowed, is_cutoff_of_members, is_first_refused, is_whole, is_wider, stops_at, values_in,
 }
 
 // What one condition came to.
@@ -20,9 +20,10 @@ pub data GroupCutoffs {
   wider: Map<Group, Cutoff> = Map(),
 }
 
+// Ranks the peers of each group that's compared, whether or not it'll be refused.
 pub fn rank_groups(members: [Member], selection: Selection, grouping: Grouping) -> GroupCutoffs {
   proved require every member in members { is_whole(member.group, grouping) }
-  claim are_own(result.own, members, selection, grouping)
+  claim are_own_cutoffs(result.own, members, selection, grouping)
   claim are_wider(result.wider, members, selection, grouping)
 
   pools = pool_values(members)
@@ -98,7 +99,7 @@ fn own_cutoffs(
 ) -> Map<Group, Cutoff> {
   proved require are_pooled(pools, members), are_wider(wider, members, selection, grouping)
   proved require every member in members { is_whole(member.group, grouping) }
-  claim are_own(result, members, selection, grouping)
+  claim are_own_cutoffs(result, members, selection, grouping)
 
   var cutoffs = Map<Group, Cutoff>()
   for at, member in members {
@@ -144,14 +145,16 @@ pub fn borrow_cutoff(
 // Fails at the first of these groups that's refused.
 pub fn refuse_small_groups(own: Map<Group, Cutoff>, measure: Text, grouping: Grouping)
     fails TooFewPeers {
-  claim succeeds == every _, cutoff in own { not is_refused(cutoff, grouping) }
+  claim succeeds == every _, cutoff in own { not has_to_be_refused(cutoff, grouping) }
   claim if fails small { is_first_refused(small, own, measure, grouping) }
 
   spec var seen: [Group] = []
   for group, cutoff in own {
     invariant seen + _rest.keys() == own.keys()
     invariant every done in seen { own.has(done) and not _rest.has(done) }
-    invariant every done, earlier in own { _rest.has(done) or not is_refused(earlier, grouping) }
+    invariant every done, earlier in own {
+      _rest.has(done) or not has_to_be_refused(earlier, grouping)
+    }
 
     if is_refused(cutoff, grouping) {
       prove own.keys()[seen.size] == group and own.keys()[..seen.size] == seen
@@ -168,6 +171,6 @@ pub fn refuse_small_groups(own: Map<Group, Cutoff>, measure: Text, grouping: Gro
 }
 
 // Even the widest comparison was too small, and the grouping gives such a group no cutoff.
-pub fn is_refused(cutoff: Cutoff, grouping: Grouping) -> Bool {
+fn is_refused(cutoff: Cutoff, grouping: Grouping) -> Bool {
   cutoff.is_too_small and grouping.if_still_too_small is :refuse
 }

@@ -1,5 +1,5 @@
-// Which cutoff is the right one. Each word builds on the one before: the cutoff of some values, of
-// a group among some peers, and of a key. The rest say which keys have one.
+// Which cutoff is the right one. The first three words build on one another: the cutoff of some
+// values, of a group among some peers, and of a key. Those after them say which keys have one.
 import /cutoff { Cutoff, CutoffKey, Listing, Selection }
 import /grouping { Grouping }
 import /record { Record }

@@ -5,7 +5,6 @@ import /grouping { Group, Grouping }
 import /peers { Member, Pools, Role }
 import /record { Record }
 import /scheme { Condition, Rule, Scheme }
-import /widening { is_refused }
 import ./cutoffs { belongs_in_listing, is_cutoff_of_values }
 import ./records { is_in, known_value }
 import ./standing { is_peer, is_taken, values_under }
@@ -82,7 +81,7 @@ pub spec fn is_cutoff_of_members(
 }
 
 // Just the members' groups have a cutoff, in the members' order, and each is the right one.
-pub spec fn are_own(
+pub spec fn are_own_cutoffs(
   own: Map<Group, Cutoff>,
   members: [Member],
   selection: Selection,
@@ -170,6 +169,13 @@ pub spec fn is_borrowed(
   }
 }
 
+pub spec fn has_to_be_refused(cutoff: Cutoff, grouping: Grouping) -> Bool {
+  match grouping.if_still_too_small {
+    :refuse => cutoff.is_too_small
+    :admit_nobody | :compare_anyway => false
+  }
+}
+
 // The failure describes the first of these groups that's refused.
 pub spec fn is_first_refused(
   small: TooFewPeers,
@@ -178,12 +184,12 @@ pub spec fn is_first_refused(
   grouping: Grouping,
 ) -> Bool {
   cutoff = own.get(small.group) else return false
-  is_refused(cutoff, grouping)
+  has_to_be_refused(cutoff, grouping)
     and (small.measure, small.min_size) == (measure, grouping.min_size)
     and small.peer_count == cutoff.peer_count
     and any at, group in own.keys() {
       group == small.group and every earlier in own.keys()[..at] {
-        own.get(earlier) is some(kept) and not is_refused(kept, grouping)
+        own.get(earlier) is some(kept) and not has_to_be_refused(kept, grouping)
       }
     }
 }

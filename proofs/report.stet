@@ -112,7 +112,7 @@ spec fn were_ranked(
   condition.criterion is :relative(selection, grouping)
     and are_grouped(members, records, grouping)
     and stand_for(members, peers, condition.measure, grouping)
-    and are_own(own, members, selection, grouping)
+    and are_own_cutoffs(own, members, selection, grouping)
 }
 
 proof fn members_cutoff_is_of_peers(
@@ -214,7 +214,7 @@ proof fn refused_when_peers_lack(
   require were_ranked(own, members, records, peers, condition)
   claim condition.criterion is :relative(_, grouping)
     and have_enough_peers(records, peers, condition)
-      == every _, cutoff in own { not is_refused(cutoff, grouping) }
+      == every _, cutoff in own { not has_to_be_refused(cutoff, grouping) }
   claim condition.criterion is :relative(_, grouping) and every small: TooFewPeers {
     if is_first_refused(small, own, condition.measure, grouping) {
       is_first_too_small(small, records, peers, condition)
