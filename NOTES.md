@@ -26,11 +26,13 @@
 ## Other rules
 - A share stops as soon as it's reached. So the top 100% of sales leaves out the items that sold
   nothing, and a top share of a group that sold nothing takes nobody.
+- `only_remaining` leaves out the records that any earlier rule took, whatever their category. Earlier
+  conditions of the same rule leave nobody out.
 - A grouping's last resort applies even to a group that has records but no peers. Under
   `:compare_anyway` the group counts as compared, so a bottom share takes its zeros.
 - Any peer that was ranked can stop a cutoff from being rounded: even one that misses a floor in the
   rule, one that an earlier rule took, and for a borrowed cutoff, one from another part of the wider
-  group. No finer round number is tried.
+  group. No finer round number is tried, and a step never rounds an eligibility test.
 - Labels are compared exactly, so "North" and "north" are different groups.
 - Cutoffs are listed by rule, then by condition, then in the order that their groups first appear,
   counting records that aren't peers.
