@@ -1,8 +1,8 @@
 // Which rule a record gets from a scheme's cutoffs, and what can be missing for that.
-import /cutoff { CutoffKey }
-import /record { Flaw, Record }
-import /report { Cutoffs }
-import /scheme { Assignment, Condition, Rule, Scheme }
+import ../cutoff { CutoffKey }
+import ../record { Flaw, Record }
+import ../report { Cutoffs }
+import ../scheme { Assignment, Condition, Rule, Scheme }
 import ./records {
   blocks_limits, can_test_limits, is_eligible, is_first_missing, is_in, known_value,
 }

@@ -1,10 +1,10 @@
 // Which cutoff is the right one. The first three words build on one another: the cutoff of some
 // values, of a group among some peers, and of a key. Those after them say which keys have one.
-import /cutoff { Cutoff, CutoffKey, Listing, Selection }
-import /grouping { Grouping }
-import /record { Record }
-import /scheme { Condition, Scheme }
-import /threshold { Threshold }
+import ../cutoff { Cutoff, CutoffKey, Listing, Selection }
+import ../grouping { Grouping }
+import ../record { Record }
+import ../scheme { Condition, Scheme }
+import ../threshold { Threshold }
 import ./places { ends_at_a_peer, gives_places, has_place, is_ranked }
 import ./records { is_in, is_under, known_value }
 import ./rounding { rounded_or_exact }

@@ -1,8 +1,8 @@
 // How many places a quota gives, and which values have one.
-import /cutoff { Selection }
-import /quota { Fraction, Quota, Rounding }
-import /ranking { End, Ties }
-import /threshold { Threshold }
+import ../cutoff { Selection }
+import ../quota { Fraction, Quota, Rounding }
+import ../ranking { End, Ties }
+import ../threshold { Threshold }
 
 pub spec fn is_ranked(values: [Int], end: End) -> Bool {
   every j in 0..values.size {

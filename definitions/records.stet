@@ -1,9 +1,9 @@
 // What one record holds and lacks: its values, its groups and whether it's eligible. The last
 // three words compare records.
-import /eligibility { Limit }
-import /grouping { Grouping }
-import /record { Record }
-import /scheme { Condition, Scheme }
+import ../eligibility { Limit }
+import ../grouping { Grouping }
+import ../record { Record }
+import ../scheme { Condition, Scheme }
 
 // None if the value is unknown, or the record lacks the measure.
 pub spec fn known_value(record: Record, measure: Text) -> Int? { try record.values.get(measure) }

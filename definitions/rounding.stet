@@ -1,8 +1,8 @@
 // What a step makes of a cutoff's number.
-import /cutoff { Cutoff }
-import /scheme { Condition }
-import /step { Step }
-import /threshold { Threshold }
+import ../cutoff { Cutoff }
+import ../scheme { Condition }
+import ../step { Step }
+import ../threshold { Threshold }
 import ./schemes { step_of }
 
 // The number is the next multiple outward. It stays exact if that's zero or isn't an Int, or a peer

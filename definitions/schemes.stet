@@ -1,11 +1,11 @@
 // What a condition or a scheme declares, and how two of them compare.
-import /cutoff { Selection }
-import /eligibility { Limit }
-import /grouping { Grouping }
-import /quota { Quota }
-import /ranking { End, Ties }
-import /scheme { Condition, Rule, Scheme }
-import /step { Step }
+import ../cutoff { Selection }
+import ../eligibility { Limit }
+import ../grouping { Grouping }
+import ../quota { Quota }
+import ../ranking { End, Ties }
+import ../scheme { Condition, Rule, Scheme }
+import ../step { Step }
 
 // The condition keeps all that its caller declared. The claims of `classify` start from there.
 pub spec fn asks_for(

@@ -1,9 +1,9 @@
 // Who a condition's peers are, and which records the rules take. It's stated on the caller's own
 // records, with none of the code that it judges.
-import /cutoff { Cutoff }
-import /grouping { Group, Grouping }
-import /record { Record }
-import /scheme { Condition, Rule }
+import ../cutoff { Cutoff }
+import ../grouping { Group, Grouping }
+import ../record { Record }
+import ../scheme { Condition, Rule }
 import ./cutoffs { is_cutoff_of_peers }
 import ./records { is_eligible, is_in, is_under, known_value }
 

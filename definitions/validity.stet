@@ -1,9 +1,9 @@
 // Which input `classify` has to accept, and what it reports of the rest. It's stated on the
 // caller's own records, with none of the code that it judges.
-import /cutoff { TooFewPeers }
-import /grouping { Grouping }
-import /record { BadRecord, Flaw, Record }
-import /scheme { Condition, Rule }
+import ../cutoff { TooFewPeers }
+import ../grouping { Grouping }
+import ../record { BadRecord, Flaw, Record }
+import ../scheme { Condition, Rule }
 import ./records {
   has_measures, is_first_lacking, is_first_missing, is_in, known_value, shares_labels,
 }

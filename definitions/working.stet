@@ -1,10 +1,10 @@
 // What the members, pools and wider cutoffs that `classify` works with have to hold. Only the
 // claims of its helpers use these words, and proofs/report.stet ties them to those in cutoffs.stet.
-import /cutoff { Cutoff, CutoffKey, Selection, TooFewPeers }
-import /grouping { Group, Grouping }
-import /peers { Member, Pools, Role }
-import /record { Record }
-import /scheme { Condition, Rule, Scheme }
+import ../cutoff { Cutoff, CutoffKey, Selection, TooFewPeers }
+import ../grouping { Group, Grouping }
+import ../peers { Member, Pools, Role }
+import ../record { Record }
+import ../scheme { Condition, Rule, Scheme }
 import ./cutoffs { belongs_in_listing, is_cutoff_of_values }
 import ./records { is_in, known_value }
 import ./standing { is_peer, is_taken, values_under }

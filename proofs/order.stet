@@ -1,20 +1,20 @@
 // Shows that only one cutoff is right for a group, whatever order the records are in, and whether
 // or not there's one more with no known value. So the claims of `classify` leave no field open.
-import /cutoff { Cutoff, CutoffKey }
-import /grouping { Group }
-import /peerrank { Classification }
-import /record { Record }
-import /report { Cutoffs, come_from }
-import /scheme { Assignment, Condition, Rule, Scheme }
-import /definitions/assigning { can_decide_rules, follows_from }
-import /definitions/cutoffs {
+import ../cutoff { Cutoff, CutoffKey }
+import ../grouping { Group }
+import ../peerrank { Classification }
+import ../record { Record }
+import ../report { Cutoffs, come_from }
+import ../scheme { Assignment, Condition, Rule, Scheme }
+import ../definitions/assigning { can_decide_rules, follows_from }
+import ../definitions/cutoffs {
   answers_lookup, belongs_in_listing, covers, is_classified, is_cutoff_of_key, is_cutoff_of_peers,
   may_borrow,
 }
-import /definitions/records { adds_blank, is_in }
-import /definitions/schemes { always_borrows }
-import /definitions/standing { is_peer, is_taken, peers_of, qualifies }
-import /definitions/validity { applies, are_readable, is_valid }
+import ../definitions/records { adds_blank, is_in }
+import ../definitions/schemes { always_borrows }
+import ../definitions/standing { is_peer, is_taken, peers_of, qualifies }
+import ../definitions/validity { applies, are_readable, is_valid }
 import ./results { is_report, is_result }
 import ./unique {
   cutoff_carries_over, pools_agree, readable_peers_can_rank, right_cutoffs_agree, widest_is_under,

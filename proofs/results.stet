@@ -1,14 +1,14 @@
 // Shows what follows from the claims of `classify` for the records of one result.
-import /cutoff { CutoffKey }
-import /peerrank { Classification }
-import /record { Record }
-import /report { Cutoffs, come_from, cutoffs_take_as_peers_do }
-import /scheme { Assignment, Scheme }
-import /definitions/assigning { follows_from, meets, passes }
-import /definitions/cutoffs { answers_lookup, belongs_in_listing, covers, is_cutoff_of_key }
-import /definitions/records { are_alike, does_as_well }
-import /definitions/standing { is_taken }
-import /definitions/validity { is_valid }
+import ../cutoff { CutoffKey }
+import ../peerrank { Classification }
+import ../record { Record }
+import ../report { Cutoffs, come_from, cutoffs_take_as_peers_do }
+import ../scheme { Assignment, Scheme }
+import ../definitions/assigning { follows_from, meets, passes }
+import ../definitions/cutoffs { answers_lookup, belongs_in_listing, covers, is_cutoff_of_key }
+import ../definitions/records { are_alike, does_as_well }
+import ../definitions/standing { is_taken }
+import ../definitions/validity { is_valid }
 
 // This is all that `classify` claims when it succeeds.
 pub spec fn is_result(found: Classification, records: [Record], scheme: Scheme) -> Bool {

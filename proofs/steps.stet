@@ -1,18 +1,18 @@
 // Shows that schemes which differ only in their steps have the same peers, rule by rule, since a
 // cutoff admits the same peers whatever it's rounded to.
-import /cutoff { Cutoff, CutoffKey }
-import /grouping { Group }
-import /peerrank { Classification }
-import /record { Record }
-import /scheme { Condition, Rule, Scheme }
-import /threshold { Threshold }
-import /definitions/cutoffs { answers_lookup, is_cutoff_of_peers, is_cutoff_of_values }
-import /definitions/places { ends_at_a_peer }
-import /definitions/records { is_in, is_under, known_value }
-import /definitions/rounding { differs_only_by_rounding, rounded_or_exact }
-import /definitions/schemes { differ_only_in_step, differ_only_in_steps }
-import /definitions/standing { is_peer, is_taken, peers_of, qualifies, values_under }
-import /definitions/validity { applies, is_valid }
+import ../cutoff { Cutoff, CutoffKey }
+import ../grouping { Group }
+import ../peerrank { Classification }
+import ../record { Record }
+import ../scheme { Condition, Rule, Scheme }
+import ../threshold { Threshold }
+import ../definitions/cutoffs { answers_lookup, is_cutoff_of_peers, is_cutoff_of_values }
+import ../definitions/places { ends_at_a_peer }
+import ../definitions/records { is_in, is_under, known_value }
+import ../definitions/rounding { differs_only_by_rounding, rounded_or_exact }
+import ../definitions/schemes { differ_only_in_step, differ_only_in_steps }
+import ../definitions/standing { is_peer, is_taken, peers_of, qualifies, values_under }
+import ../definitions/validity { applies, is_valid }
 import ./results { is_result, taken_follows_result }
 import ./unique { readable_peers_can_rank, right_cutoffs_agree }
 

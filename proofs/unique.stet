@@ -1,15 +1,15 @@
 // Shows that the peers give a group only one right cutoff, whatever order they're in.
-import /cutoff { Cutoff, Selection }
-import /grouping { Group, Grouping }
-import /quota { Quota }
-import /ranking { End }
-import /record { Record }
-import /scheme { Condition, Rule, Scheme }
-import /definitions/cutoffs { is_cutoff_of_peers, is_cutoff_of_values }
-import /definitions/places { gives_places, is_ranked }
-import /definitions/records { is_in, is_under, known_value }
-import /definitions/standing { peers_of, values_under }
-import /definitions/validity { are_readable, widest_count }
+import ../cutoff { Cutoff, Selection }
+import ../grouping { Group, Grouping }
+import ../quota { Quota }
+import ../ranking { End }
+import ../record { Record }
+import ../scheme { Condition, Rule, Scheme }
+import ../definitions/cutoffs { is_cutoff_of_peers, is_cutoff_of_values }
+import ../definitions/places { gives_places, is_ranked }
+import ../definitions/records { is_in, is_under, known_value }
+import ../definitions/standing { peers_of, values_under }
+import ../definitions/validity { are_readable, widest_count }
 
 pub proof fn right_cutoffs_agree(
   a: Cutoff,

@@ -1,14 +1,14 @@
 // Shows that giving each zero a place gets it past the threshold, however ties are settled.
-import /cutoff { Cutoff, CutoffKey, Selection }
-import /grouping { Grouping }
-import /record { Record }
-import /scheme { Scheme }
-import /definitions/cutoffs {
+import ../cutoff { Cutoff, CutoffKey, Selection }
+import ../grouping { Grouping }
+import ../record { Record }
+import ../scheme { Scheme }
+import ../definitions/cutoffs {
   compares_zeros, is_compared_zero, is_cutoff_of_key, is_cutoff_of_values,
 }
-import /definitions/places { gives_places }
-import /definitions/standing { peers_of, values_under }
-import /definitions/validity { is_valid }
+import ../definitions/places { gives_places }
+import ../definitions/standing { peers_of, values_under }
+import ../definitions/validity { is_valid }
 import ./unique { readable_peers_can_rank }
 
 pub proof fn zero_gets_in(
