@@ -299,6 +299,7 @@ pub proof fn get_answers_lookup(
     prove covers(cutoffs.listed, records, key.rule, scheme.rules[key.rule].conditions)
     prove not is_classified(key, records, scheme)
     if key.group.size == grouping.within.size + grouping.by.size {
+      new_group_has_no_values(key.group, condition, grouping, records, scheme.rules, key.rule)
       prove every members: List<Member> {
         if stand_for(members, peers, condition.measure, grouping)
             and are_wider(origin.wider, members, selection, grouping) {
@@ -306,7 +307,6 @@ pub proof fn get_answers_lookup(
         }
       } by {
         widest = key.group[..grouping.within.size]
-        prove every peer in peers { not is_under(peer, key.group, grouping) }
         prove values_in(members, key.group).size == 0
         prove is_borrowed(cutoffs.get(key), key.group, members, selection, grouping)
         if cutoffs.get(key) is some(cutoff) {
@@ -316,4 +316,22 @@ pub proof fn get_answers_lookup(
       }
     }
   }
+}
+
+proof fn new_group_has_no_values(
+  group: [Text],
+  condition: Condition,
+  grouping: Grouping,
+  records: [Record],
+  rules: [Rule],
+  rule_index: Int,
+) {
+  require group.size == grouping.within.size + grouping.by.size
+  require every record in records { not is_in(record, group, grouping) }
+
+  spec peers = peers_of(condition, records, rules, rule_index)
+  claim values_under(group, peers, condition.measure, grouping).size == 0
+
+  prove every record in records { not is_under(record, group, grouping) }
+  prove every peer in peers { not is_under(peer, group, grouping) }
 }
