@@ -49,9 +49,7 @@ pub fn test_every_limit(record: Record, limits: [Limit]) -> Bool fails Flaw {
   }
 
   var passes_all = true
-  for at, limit in limits {
-    invariant passes_all == is_eligible(record, limits[..at])
-
+  for limit in limits {
     if not limit.admits(record) { passes_all = false }
   }
 

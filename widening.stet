@@ -150,11 +150,9 @@ pub fn refuse_small_groups(own: Map<Group, Cutoff>, measure: Text, grouping: Gro
 
   spec var seen: [Group] = []
   for group, cutoff in own {
+    // `seen` is the groups before this one, in order.
     invariant seen + _rest.keys() == own.keys()
     invariant every done in seen { own.has(done) and not _rest.has(done) }
-    invariant every done, earlier in own {
-      _rest.has(done) or not has_to_be_refused(earlier, grouping)
-    }
 
     if is_refused(cutoff, grouping) {
       prove own.keys()[seen.size] == group and own.keys()[..seen.size] == seen

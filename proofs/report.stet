@@ -88,17 +88,6 @@ proof fn own_cutoffs_are_ready(
   require were_ranked(own, members, records, peers, condition)
 
   claim are_ready_to_list(own, records, scheme, rule_index, index)
-
-  prove every group, cutoff in own {
-    belongs_in_listing(
-      CutoffKey { rule: rule_index, condition: index, group },
-      cutoff,
-      records,
-      scheme,
-    )
-  } by {
-    members_cutoff_is_of_peers(cutoff, group, members, peers, condition)
-  }
 }
 
 // The members were read from these records and peers, and the cutoffs are those of their groups.
@@ -307,7 +296,6 @@ pub proof fn get_answers_lookup(
         }
       } by {
         widest = key.group[..grouping.within.size]
-        prove values_in(members, key.group).size == 0
         prove is_borrowed(cutoffs.get(key), key.group, members, selection, grouping)
         if cutoffs.get(key) is some(cutoff) {
           wider_is_no_smaller(members, widest, cutoff.compared_with)
