@@ -43,36 +43,36 @@ test "a record has to pass every test, and one that doesn't is part of no tie" {
 
 fn items() -> List<Record> { reps("North", [600, 250, 100, 50, -40]) }
 
-fn most_sales(eligibility: [Limit]) -> Scheme {
+fn top_share(eligibility: [Limit]) -> Scheme {
   one_rule([top("sales", :share(percent(80), :round_up), by_region, :include, eligibility)])
 }
 
-fn slowest(eligibility: [Limit]) -> Scheme {
+fn bottom_share(eligibility: [Limit]) -> Scheme {
   one_rule([bottom("sales", :share(percent(5), :round_up), by_region, :include, eligibility)])
 }
 
 test "a negative value only refuses a share if it's a peer's" {
-  scheme = most_sales([Limit.at_least("sales", 0)])
+  scheme = top_share([Limit.at_least("sales", 0)])
   expect categories(items(), scheme) == "AA---"
   expect cutoffs_of(0, items(), scheme)
     == [`North: at least 250, for 2 places among 4 peers in ["North"]`]
 
-  expect classify(items(), most_sales([Limit.at_least("sales", -50)])) fails BadRecord {
+  expect classify(items(), top_share([Limit.at_least("sales", -50)])) fails BadRecord {
     index: 4,
     flaw: :negative_share("sales"),
   }
 }
 
 test "a record that isn't eligible misses a bottom share, however low its value" {
-  scheme = slowest([Limit.at_least("sales", 0)])
+  scheme = bottom_share([Limit.at_least("sales", 0)])
   expect categories(items(), scheme) == "---A-"
   expect later_categories(reps("North", [0, -5]), items(), scheme) == "A-"
 }
 
 test "a bottom share takes only the zeros that are peers" {
   records = [rep("North", 0), rep("North", 0, 2), rep("North", 0)]
-  expect categories(records, slowest(full_year)) == "A-A"
-  expect cutoffs_of(0, records, slowest(full_year))
+  expect categories(records, bottom_share(full_year)) == "A-A"
+  expect cutoffs_of(0, records, bottom_share(full_year))
     == [`North: at most 0, for 2 places among 2 peers in ["North"]`]
 }
 
@@ -112,7 +112,7 @@ test "a record that isn't a peer still needs each measure and label" {
 }
 
 test "the eligibility measures are checked in order, between a record's measure and its sign" {
-  scheme = most_sales(full_year + [Limit.at_most("age", 65)])
+  scheme = top_share(full_year + [Limit.at_most("age", 65)])
   refunds = only_sales(-1)
   (record, flaw) = each(
     (Record {}, Flaw.no_measure("sales")),
@@ -131,7 +131,7 @@ test "a later record is only read as far as its first unknown value or missed te
   expect later_categories([only_sales(300)], team(), coach()) fails Flaw.no_measure("months")
   expect later_categories([rep("East", 300)], team(), coach()) fails Flaw.no_cutoff(["East"])
 
-  scheme = most_sales(full_year + [Limit.at_most("age", 65)])
+  scheme = top_share(full_year + [Limit.at_most("age", 65)])
   expect later_categories([rep("North", 300, each(2, none))], [], scheme) == "-"
   expect later_categories([rep("North", 300)], [], scheme) fails Flaw.no_measure("age")
 }

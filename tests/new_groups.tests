@@ -37,14 +37,14 @@ test "a new group never leaves `within`, and gets the last resort there" {
   expect later_categories([paris, east], records, best_of(at_home(3, :compare_anyway))) == "A-"
 }
 
-fn cutoff_for(group: [Text], grouping: Grouping, records: [Record] = two_countries()) -> Cutoff? {
+fn look_up(group: [Text], grouping: Grouping, records: [Record] = two_countries()) -> Cutoff? {
   classify(records, best_of(grouping)).cutoffs.get(CutoffKey { rule: 0, condition: 0, group })
 }
 
 test "a borrowed cutoff can be looked up, but isn't listed" {
   expect classify(two_countries(), best_of(nested_threes)).cutoffs.listed.map((key, _) => key.group)
     == [["UK", "North"], ["FR", "South"]]
-  expect cutoff_for(["UK", "West"], nested_threes) == Cutoff {
+  expect look_up(["UK", "West"], nested_threes) == Cutoff {
     threshold: :at_least(900),
     compared_with: ["UK"],
     is_too_small: false,
@@ -52,7 +52,7 @@ test "a borrowed cutoff can be looked up, but isn't listed" {
     places: 1,
   }
 
-  expect cutoff_for(each(["FR", "Paris"], ["DE", "East"]), nested_threes) == Cutoff {
+  expect look_up(each(["FR", "Paris"], ["DE", "East"]), nested_threes) == Cutoff {
     threshold: :at_least(2000),
     compared_with: [],
     is_too_small: false,
@@ -82,7 +82,7 @@ test "a new group borrows for each condition of a later rule" {
 
 test "a new group whose widest group had no records is compared with nobody" {
   records = each(two_countries(), [])
-  expect cutoff_for(["DE", "East"], at_home(3, :compare_anyway), records) == Cutoff {
+  expect look_up(["DE", "East"], at_home(3, :compare_anyway), records) == Cutoff {
     threshold: :nobody,
     compared_with: ["DE"],
     is_too_small: true,

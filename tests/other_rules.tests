@@ -14,7 +14,7 @@ fn original() -> Scheme { scheme_of([star([best]), close()]) }
 fn swapped() -> Scheme { scheme_of([close(), star([best])]) }
 
 // Applies the original scheme's cutoffs.
-fn category(later: Record, scheme: Scheme) -> Text {
+fn category_under_original(later: Record, scheme: Scheme) -> Text {
   found = classify(uk_north(), original())
   scheme.assign(later, found.cutoffs).category
 }
@@ -27,7 +27,7 @@ test "cutoffs that other rules made are refused" {
     scheme_of([star([best])]),
   )
 
-  expect category(store("UK", "North", 900), edited) fails :other_rules
+  expect category_under_original(store("UK", "North", 900), edited) fails :other_rules
 }
 
 test "the conditions have to be the same as written, and in the same rules and order" {
@@ -47,7 +47,7 @@ test "the conditions have to be the same as written, and in the same rules and o
 }
 
 test "they're refused before the record is read" {
-  expect category(Record {}, swapped()) fails :other_rules
+  expect category_under_original(Record {}, swapped()) fails :other_rules
 }
 
 test "they're refused even if no records were classified" {
@@ -59,7 +59,7 @@ test "they're refused even if no records were classified" {
 test "the categories' names may differ" {
   var renamed = original()
   renamed.rules[0].category = "gold"
-  expect category(store("UK", "North", 900), renamed) == "gold"
+  expect category_under_original(store("UK", "North", 900), renamed) == "gold"
   renamed.otherwise = "hold"
-  expect category(store("UK", "North", 400), renamed) == "hold"
+  expect category_under_original(store("UK", "North", 400), renamed) == "hold"
 }

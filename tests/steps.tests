@@ -7,11 +7,16 @@ import ./helpers {
   north_and_isles, one_rule, rep, reps, threes,
 }
 
-fn best(places: Size, step: Step, grouping: Grouping = by_region, ties: Ties = :include) -> Scheme {
+fn top_rank(
+  places: Size,
+  step: Step,
+  grouping: Grouping = by_region,
+  ties: Ties = :include,
+) -> Scheme {
   one_rule([top("sales", :rank(places), grouping, ties, step: step)])
 }
 
-fn worst(places: Size, step: Step) -> Scheme {
+fn bottom_rank(places: Size, step: Step) -> Scheme {
   one_rule([bottom("sales", :rank(places), by_region, :include, step: step)])
 }
 
@@ -23,7 +28,7 @@ fn threshold_of(sales: [Int], scheme: Scheme) -> Text {
 
 test "a top test's floor is rounded down, and later records are judged by it" {
   records = reps("North", [52_940, 48_317, 41_200, 30_050])
-  scheme = best(2, 1000)
+  scheme = top_rank(2, 1000)
   expect categories(records, scheme) == "AA--"
   expect cutoffs_of(0, records, scheme)
     == [`North: at least 48000, for 2 places among 4 peers in ["North"]`]
@@ -32,7 +37,7 @@ test "a top test's floor is rounded down, and later records are judged by it" {
 
 test "no step and a step of 1 round nothing" {
   sales = [52_940, 48_317, 41_200, 30_050]
-  scheme = each(one_rule([top("sales", :rank(2), by_region, :include)]), best(2, 1))
+  scheme = each(one_rule([top("sales", :rank(2), by_region, :include)]), top_rank(2, 1))
   expect threshold_of(sales, scheme) == "at least 48317"
   expect later_categories(reps("North", [48_000]), reps("North", sales), scheme) == "-"
 }
@@ -48,18 +53,18 @@ test "a bottom test's ceiling is rounded up, unless it's a multiple" {
 }
 
 test "negative numbers go the same way" {
-  expect threshold_of([-130, -470, -820], best(1, 100)) == "at least -200"
-  expect threshold_of([-130, -470, -820], worst(1, 100)) == "at most -800"
+  expect threshold_of([-130, -470, -820], top_rank(1, 100)) == "at least -200"
+  expect threshold_of([-130, -470, -820], bottom_rank(1, 100)) == "at most -800"
 }
 
 test "a number whose multiple isn't a value stays" {
-  expect threshold_of([Int.max_value()], worst(1, 100)) == "at most 9223372036854775807"
-  expect threshold_of([Int.min_value()], best(1, 100)) == "at least -9223372036854775808"
+  expect threshold_of([Int.max_value()], bottom_rank(1, 100)) == "at most 9223372036854775807"
+  expect threshold_of([Int.min_value()], top_rank(1, 100)) == "at least -9223372036854775808"
 }
 
 test "borrowed cutoffs are rounded, even for a new group" {
   records = north_and_isles()
-  scheme = best(1, 100, threes)
+  scheme = top_rank(1, 100, threes)
   expect categories(records, scheme) == "A--A"
   expect cutoffs_of(0, records, scheme) == [
     `North: at least 900, for 1 place among 3 peers in ["North"]`,
@@ -106,7 +111,7 @@ test "each condition has its own step" {
 
 test "a floor above zero isn't rounded to zero, so a later rep who sold nothing misses it" {
   most = top("sales", :share(percent(80), :round_up), by_region, :include, step: 1000)
-  scheme = each(best(2, 1000), one_rule([most]))
+  scheme = each(top_rank(2, 1000), one_rule([most]))
   records = reps("North", [870, 420])
   expect categories(records, scheme) == "AA"
   expect threshold_of([870, 420], scheme) == "at least 420"
@@ -115,27 +120,27 @@ test "a floor above zero isn't rounded to zero, so a later rep who sold nothing 
 
 test "nor is a ceiling below zero" {
   records = reps("North", [-130, -470])
-  expect threshold_of([-130, -470], worst(2, 1000)) == "at most -130"
-  expect later_categories(reps("North", [-130, -129, 0]), records, worst(2, 1000)) == "A--"
+  expect threshold_of([-130, -470], bottom_rank(2, 1000)) == "at most -130"
+  expect later_categories(reps("North", [-130, -129, 0]), records, bottom_rank(2, 1000)) == "A--"
 }
 
 test "every other number near zero is rounded, and zero stays" {
-  expect threshold_of([870, 420], best(2, 100)) == "at least 400"
-  expect threshold_of([1870, 1420], best(2, 1000)) == "at least 1000"
-  expect threshold_of([-130, -470], worst(2, 100)) == "at most -100"
-  expect threshold_of([-130, -470], best(2, 1000)) == "at least -1000"
-  expect threshold_of([120], worst(1, 1000)) == "at most 1000"
-  expect threshold_of([870, 0], best(2, 1000)) == "at least 0"
+  expect threshold_of([870, 420], top_rank(2, 100)) == "at least 400"
+  expect threshold_of([1870, 1420], top_rank(2, 1000)) == "at least 1000"
+  expect threshold_of([-130, -470], bottom_rank(2, 100)) == "at most -100"
+  expect threshold_of([-130, -470], top_rank(2, 1000)) == "at least -1000"
+  expect threshold_of([120], bottom_rank(1, 1000)) == "at most 1000"
+  expect threshold_of([870, 0], top_rank(2, 1000)) == "at least 0"
 }
 
 // The rest are about a record that lies between the last value that got in and the round number.
 
 test "a cutoff that would admit a peer with no place stays exact, and reproduces the categories" {
   (sales, scheme, threshold) = each(
-    ([52_940, 48_317, 48_100, 30_050], best(2, 1000), "at least 48317"),
-    ([52_940, 48_317, 48_000, 30_050], best(2, 1000), "at least 48317"),
-    ([1100, 1230, 1300, 5010], worst(2, 100), "at most 1230"),
-    ([990, 870, 850, 850], best(3, 100, ties: :exclude), "at least 870"),
+    ([52_940, 48_317, 48_100, 30_050], top_rank(2, 1000), "at least 48317"),
+    ([52_940, 48_317, 48_000, 30_050], top_rank(2, 1000), "at least 48317"),
+    ([1100, 1230, 1300, 5010], bottom_rank(2, 100), "at most 1230"),
+    ([990, 870, 850, 850], top_rank(3, 100, ties: :exclude), "at least 870"),
   )
 
   records = reps("North", sales)
@@ -166,7 +171,7 @@ test "a record that isn't a peer, or is in another group, doesn't stop the round
 
 test "any peer in the wider group keeps a borrowed cutoff exact, for a new group too" {
   records = north_and_isles() + [rep(each("Isles", "West", "North"), 1250)]
-  scheme = best(1, 100, threes)
+  scheme = top_rank(1, 100, threes)
   expect later_categories(reps(each("Isles", "East"), [1270, 1269]), records, scheme) == "A-"
 }
 
